@@ -1,0 +1,75 @@
+// A set of small numbers as two words of bits. It holds a row's tracks, or an organ's sets of
+// pipes. One word wouldn't do, since the large fairground organs read over a hundred tracks.
+
+pub const width = 128
+pub type Bit = Int where 0 <= it < width
+
+pub type Bits { low: u64, high: u64 }
+
+pub fn Bits.empty() -> Bits {
+  claim every bit in 0..width { not result.has(bit) }
+
+  Bits { low: 0, high: 0 }
+}
+
+pub fn Bits.of(members: [Bit]) -> Bits {
+  var bits = Bits.empty()
+  for bit in members { bits.add(bit) }
+  bits
+}
+
+pub fn Bits.has(self, bit: Bit) -> Bool {
+  if bit < 64 { (@low >> bit) & 1 == 1 } else { (@high >> (bit - 64)) & 1 == 1 }
+}
+
+pub fn Bits.is_empty(self) -> Bool { (@low | @high) == 0 }
+
+pub fn Bits.add(edit self, added: Bit) {
+  claim every bit in 0..width { @has(bit) == ((old self).has(bit) or bit == added) } by bits
+
+  if added < 64 { @low |= u64(1) << added } else { @high |= u64(1) << (added - 64) }
+}
+
+pub fn Bits.remove(edit self, removed: Bit) {
+  claim every bit in 0..width { @has(bit) == ((old self).has(bit) and bit != removed) } by bits
+
+  if removed < 64 { @low &= ~(u64(1) << removed) } else { @high &= ~(u64(1) << (removed - 64)) }
+}
+
+pub fn Bits.intersection(self, other: Bits) -> Bits {
+  claim every bit in 0..width { result.has(bit) == (@has(bit) and other.has(bit)) } by bits
+
+  Bits { low: @low & other.low, high: @high & other.high }
+}
+
+pub fn Bits.difference(self, other: Bits) -> Bits {
+  claim every bit in 0..width { result.has(bit) == (@has(bit) and not other.has(bit)) } by bits
+
+  Bits { low: @low & ~other.low, high: @high & ~other.high }
+}
+
+// Visits the members from the lowest up, at a cost for each member and not for each bit.
+pub inline fn Bits.each(self, visit: fn(Bit)) {
+  for base, word in [@low, @high] {
+    var remaining = word
+    while remaining != 0 {
+      visit(64 * base + remaining.trailing_zeros())
+      remaining &= remaining - 1  // This clears the lowest bit that's set.
+    }
+  }
+}
+
+pub fn Bits.list(self) -> List<Bit> {
+  var members = List<Bit>()
+  @each(bit => members.push(bit))
+  members
+}
+
+expect Bits.of([127, 64, 0, 63, 64]).list() == [0, 63, 64, 127]
+
+test "it has and lists just what was added" (members: List<Bit>) {
+  bits = Bits.of(members)
+  expect bits.list() == Set.of(members).keys().sorted()
+  expect bits.is_empty() == members.is_empty()
+  for bit in 0..width { expect bits.has(bit) == members.has(bit) }
+}

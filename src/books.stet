@@ -1,0 +1,80 @@
+// Reads a punched book. Each line is a row of the card, with a symbol for each track:
+//
+//   0 or .   solid card
+//   1        a hole
+//   M        a hole that's part of the melody
+//   x        a hole that has been taped over, which plays as solid card
+//
+// Spaces between symbols are ignored, a line of dashes is a bar line, and // begins a comment.
+import ./bits { Bits }
+
+pub type TrackCount = Int where 1 <= it <= bits.width
+
+pub data Row {
+  holes: Bits,
+  melody: Bits,  // The holes that are marked M.
+  bar: Size,     // The first bar is 0.
+  offset: Size,  // Where the row's line begins in the book's text.
+}
+
+pub type BadBook =
+  | unknown_symbol(line: Int, column: Int)
+  | wrong_width(line: Int, found: Int, expected: Int)
+  | no_rows
+
+BadBook is Shown {
+  fn text(self) -> LogLine {
+    match self {
+      :unknown_symbol(line, column) =>
+        "line {line}, column {column}: a row can only have the symbols 0 . 1 M x"
+      :wrong_width(line, found, expected) =>
+        "line {line}: the row's width is {found}, but the reader's is {expected}"
+      :no_rows => "the book has no rows"
+    }
+  }
+}
+
+const byte_order_mark: [u8; 3] = [0xef, 0xbb, 0xbf]
+
+pub fn parse(text: [u8], tracks: TrackCount) -> List<Row> fails BadBook {
+  var rows = List<Row>(), bar = 0, line_number = 0
+  var offset = if text.starts_with(byte_order_mark) { byte_order_mark.size } else { 0 }
+  for line in text[offset..].split('\n') {
+    line_number += 1
+    (symbols, _) = line.cut_bytes("//")
+    if symbols.any(symbol => symbol != '-' and not symbol.is_space()) {
+      (holes, melody) = parse_row(symbols, tracks, line_number)
+      rows.push(Row { holes, melody, bar, offset })
+    } else if symbols.has('-') {
+      // Bar lines with no rows between them count as one.
+      bar = bar_count(rows)
+    }
+
+    offset += line.size + 1
+  }
+
+  if rows.is_empty() { fail :no_rows }
+  rows
+}
+
+pub fn bar_count(rows: [Row]) -> Size {
+  if rows.last() is some(last) { last.bar + 1 } else { 0 }
+}
+
+// Returns the row's holes, and those of them that are melody.
+fn parse_row(symbols: [u8], tracks: TrackCount, line: Int) -> (Bits, Bits) fails BadBook {
+  var holes = Bits.empty(), melody = Bits.empty(), track = 0
+  for at, symbol in symbols {
+    if symbol.is_space() { continue }
+    if symbol is not '0' | '.' | '1' | 'M' | 'x' { fail :unknown_symbol(line, at + 1) }
+    if track < tracks {
+      if symbol is '1' | 'M' { holes.add(track) }
+      if symbol == 'M' { melody.add(track) }
+    }
+
+    track += 1
+  }
+
+  if track != tracks { fail :wrong_width(line, track, tracks) }
+  (holes, melody)
+}
