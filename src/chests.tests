@@ -1,0 +1,48 @@
+import ./organ_file
+
+// At 60 turns a minute, a row lasts 100 ticks, and 1,000 units are pumped in an average tick.
+const organ_text = """
+  reader tracks=6 rows_per_turn=10
+  bellows pump=1000 reservoir=2000
+  pipes tone=flute track=1 notes=C4 air=100
+  pipes tone=trumpet track=1 notes=C4 air=2000 stop=2 cancel=4
+  pipes tone=violin track=1 notes=C4 air=300 stop=3 cancel=4
+  drum sound=bass track=5 air=7
+  figure name=monkey track=6 air=20
+  """
+
+fn play_book(lines: [Str]) -> Performance {
+  organ = organ_file.parse(organ_text)
+  perform(organ, Crank.of(organ, 60), books.parse(lines.join("\n"), 6))
+}
+
+test "a stop stays on until its cancel, and wins if they come together" {
+  played =
+    play_book(["......", ".1....", "......", "..1...", "..11..", "......", "...1..", "......"])
+  expect played.readings.map(reading => reading.ranks_on.list())
+    == [[0], [0, 1], [0, 1], [0, 1, 2], [0, 2], [0, 2], [0], [0]]
+}
+
+test "only the sets of pipes that are on take air" {
+  expect play_book(["1....."]).reservoir.played == 100 * 100
+  expect play_book(["..1...", "M....."]).reservoir.played == 100 * (100 + 300)
+  expect play_book(["..1...", "x....."]).reservoir.played == 0
+}
+
+test "a drum takes air once for each hole, and a figure for as long as its hole lasts" {
+  expect play_book(["....1.", "....1.", "......", "....1."]).reservoir.played == 2 * 7000
+  expect play_book([".....1", ".....1", "......"]).reservoir.played == 200 * 20
+}
+
+test "with nothing playing, all that's pumped is spilled" {
+  reservoir = play_book(List.filled(10, "......")).reservoir
+  expect (reservoir.pumped, reservoir.stored, reservoir.spilled)
+    == (3_000_000, 2_000_000, 1_000_000)
+}
+
+test "a greedy chord lives on the reservoir, sags, and recovers in a rest" {
+  readings = play_book(List.filled(30, "11....") + List.filled(20, "......")).readings
+  expect readings[5].pressure == wind.full_pressure
+  expect readings[29].is_short() and 440 < readings[29].pressure < 1000 * 1000 / 2100
+  expect readings[49].pressure == wind.full_pressure
+}
