@@ -1,45 +1,68 @@
-// windchest ORGAN BOOK [--crank TURNS]
+// windchest ORGAN BOOK --out FOLDER [--crank TURNS]
 //
 // Plays a punched book on a street organ, and says where the air runs short.
 import cli
 import io
 import system
-import ./books { Row }
+import ./books
 import ./chests
 import ./cranks { Crank }
 import ./organ_file
 import ./organs { Organ }
 import ./report
+import ./sound
 
 // Plays a punched book on a street organ, and says where the air runs short.
 data Options {
   organ: cli.File,
   book: cli.File,
+  out: cli.File,             // the folder to write the results in
   crank: cranks.Speed = 60,  // turns of the crank in a minute
 }
 
 Options is cli.Cli {
-  organ as "ORGAN", book as "BOOK", crank as "-c --crank TURNS"
+  organ as "ORGAN", book as "BOOK", out as "-o --out FOLDER", crank as "-c --crank TURNS"
 }
 
 // The ways that a run can fail. Each one holds the message for the user.
-type Failure = bad_input(Text) | read_failed(Text) | write_failed(Text)
+type Failure = bad_input(Text) | read_failed(Text) | would_overwrite(Text) | write_failed(Text)
 
-fn read_organ(file: cli.File) -> Organ {
-  text = io.read_text(file.path()) catch e { fail Failure.read_failed(e.unquoted()) }
-  organ_file.parse(text) catch e { fail Failure.bad_input("{file.text()}: {e}") }
+fn read_organ(options: Options) -> Organ {
+  text = io.read_text(options.organ.path()) catch e { fail Failure.read_failed(e.unquoted()) }
+  organ_file.parse(text) catch e { fail Failure.bad_input("{options.organ.text()}: {e}") }
+}
+
+// Fails if writing there would replace one of the inputs.
+fn output_path(options: Options, name: Str) -> Path {
+  path: Path = "{options.out.path()}/{name}"
+  if io.is_same_file(path, options.organ.path()) or io.is_same_file(path, options.book.path()) {
+    fail Failure.would_overwrite("{name} would replace an input, so choose another --out")
+  }
+
+  path
 }
 
 fn run(options: Options) {
-  organ = read_organ(options.organ)
+  organ = read_organ(options)
   text = io.read(options.book.path()) catch e { fail Failure.read_failed(e.unquoted()) }
   rows = books.parse(text, organ.reader.tracks) catch e {
     fail Failure.bad_input("{options.book.text()}: {e}")
   }
 
   crank = Crank.of(organ, options.crank)
+  if crank.row_start(rows.size) > sound.max_book_ticks {
+    fail Failure.bad_input(
+      "at this speed the book is too long for a WAV file, which holds 18 hours"
+    )
+  }
+
   played = chests.perform(organ, crank, rows)
-  io.write_stdout(report.summary(rows, crank, played)) catch e {
+  {
+    io.make_folders(options.out.path())
+    sound_path = output_path(options, "sound.wav")
+    io.save_with(sound_path, add => sound.record(organ, crank, rows, add))
+    io.write_stdout(report.summary(rows, crank, played))
+  } catch io.Error(e) {
     fail Failure.write_failed(e.unquoted())
   }
 }
@@ -54,7 +77,7 @@ fn main() -> u8 {
   run(options) catch failure {
     return match failure {
       :bad_input(message) => report_error(1, message)
-      :read_failed(message) => report_error(2, message)
+      :read_failed(message) | :would_overwrite(message) => report_error(2, message)
       :write_failed(message) => report_error(3, message)
     }
   }

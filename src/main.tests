@@ -1,5 +1,5 @@
 // These tests run the real main on a simulated machine.
-import server/scenarios { CommandResult, run_command, write_file }
+import server/scenarios { CommandResult, read_file, read_file_bytes, run_command, write_file }
 
 // At 60 turns a minute a row lasts 100 ms, and the bellows can feed any two of these pipes.
 const organ_text = """
@@ -22,13 +22,15 @@ test "a book with one greedy bar" with scenarios {
       Bar 2 sags to 86%
 
       """
-    expect run_command("organ book") == CommandResult { stdout }
+    expect run_command("organ book -o out") == CommandResult { stdout }
+    expect read_file_bytes("out/sound.wav")?.size == 44 + (700 + 500) * 64
   })
 }
 
 test "a faster crank pumps more air" with scenarios {
   with_tool(() => {
-    expect run_command("organ book --crank 90").stdout.ends_with("Every bar has enough air.\n")
+    expect run_command("organ book -o out --crank 90").stdout
+      .ends_with("Every bar has enough air.\n")
   })
 }
 
@@ -39,10 +41,33 @@ fn refusal(exit_code: Int, message: Str) -> CommandResult {
 test "each way that the input can be wrong" with scenarios {
   with_tool(() => {
     write_file("narrow", "1.M\n1.\n")
-    expect run_command("organ narrow")
+    expect run_command("organ narrow -o out")
       == refusal(1, "narrow: line 2: the row's width is 2, but the reader's is 3")
-    expect run_command("book organ") == refusal(1, "book: the organ has no reader line")
-    expect run_command("organ lost") == refusal(2, "lost: no such file or folder")
-    expect run_command("organ book --crank {each(0, 301)}").exit_code == 2
+    expect run_command("book organ -o out") == refusal(1, "book: the organ has no reader line")
+    expect run_command("organ lost -o out") == refusal(2, "lost: no such file or folder")
+    expect run_command("organ book -o out --crank {each(0, 301)}").exit_code == 2
   })
+}
+
+test "a book that's too long for a WAV file is refused" with scenarios {
+  with_tool(() => {
+    write_file("long", "...\n".repeat(11_185))  // At one turn a minute, a row lasts 6 s.
+    expect run_command("organ long -o out --crank 1")
+      == refusal(1, "at this speed the book is too long for a WAV file, which holds 18 hours")
+  })
+}
+
+test "an input is never overwritten" with scenarios {
+  name = "sound.wav"
+  (text, operands) = each((book_text, "organ {name}"), (organ_text, "{name} book"))
+  with_tool(() => {
+    write_file(name, text)
+    expect run_command("{operands} -o .")
+      == refusal(2, "{name} would replace an input, so choose another --out")
+    expect read_file(name) == text
+  })
+}
+
+test "a folder that can't be made" with scenarios {
+  with_tool(() => { expect run_command("organ book -o book").exit_code == 3 })
 }
