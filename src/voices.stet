@@ -121,31 +121,48 @@ fn Gain.level(self, loudness: Size) -> Level { (loudness * @factor) >> gain_bits
 
 // Returns the samples of the tick that `advance` moved to.
 pub simd fn Voices.mix(edit self, gain: Gain) -> Mix {
-  var mix = [i32(0); samples_per_tick]
+  var mix = [i32(0); samples_per_tick], total = 0
   for edit pipe in @pipes {
     if pipe.last_loudness == 0 and pipe.loudness == 0 { continue }
-    cycle = waves.cycle(pipe.tone, pipe.pitch)
-    step = sagged(pipe.tuned_step, @pressure)
-    from = i32(gain.level(pipe.last_loudness))
-    to = i32(gain.level(pipe.loudness))
-    for i in 0..samples_per_tick {
-      phase = pipe.phase +% step *% u32(i)
-      level = (from * i32(samples_per_tick - i) + to * i32(i)) / samples_per_tick
-      mix[i] += i32(cycle[phase >> (32 - waves.cycle_bits)]) * level
-    }
+    from = gain.level(pipe.last_loudness)
+    to = gain.level(pipe.loudness)
+    total += max(from, to)
 
+    step = sagged(pipe.tuned_step, @pressure)
+    add_pipe(edit mix, waves.cycle(pipe.tone, pipe.pitch), pipe.phase, step, from, to)
     pipe.phase = pipe.phase +% step *% samples_per_tick
   }
 
   for drum in @drums {
     if drum.loudness == 0 { continue }
+    level = gain.level(drum.loudness)
+    total += level
+
     start = drum.age * samples_per_tick
     samples = waves.stroke(drum.sound)[start..start + samples_per_tick]
-    level = i32(gain.level(drum.loudness))
-    for i in 0..samples_per_tick { mix[i] += i32(samples[i]) * level }
+    for i in 0..samples_per_tick { mix[i] = mix[i] +% i32(samples[i]) * i32(level) }
   }
 
+  // This keeps every sum within 2^30. It stands in for an overflow check on each sample, which
+  // would stop the loops from running as vectors.
+  if total > 1 << level_bits { panic("the gain was set for a quieter tick than this") }
   mix
+}
+
+// Adds a tick of a pipe's tone, while its level slides from one value to the next.
+inline fn add_pipe(edit mix: Mix, cycle: [i16], phase: u32, step: u32, from: Level, to: Level) {
+  require cycle.size == 1 << waves.cycle_bits
+
+  var tone = [i16(0); samples_per_tick], at = phase
+  for i in 0..samples_per_tick {
+    tone[i] = cycle[at >> (32 - waves.cycle_bits)]
+    at = at +% step
+  }
+
+  for i in 0..samples_per_tick {
+    level = (u32(from) * u32(samples_per_tick - i) + u32(to) * u32(i)) / samples_per_tick
+    mix[i] = mix[i] +% i32(tone[i]) * i32(level)
+  }
 }
 
 pub fn to_sample(mixed: i32) -> i16 { i16(mixed >> level_bits) }
