@@ -1,0 +1,119 @@
+// The rules for cutting a note. Every cut goes through Draft.try_cut, so whatever chooses the notes
+// can't break them.
+import ./bits { Bit, Bits }
+import ./books { Row }
+import ./chests { Reading }
+import ./organs { Organ }
+import ./pitches { Pitch }
+
+// A run of holes in one track, from row `start` up to but not including row `end`.
+pub data Note { track: Bit, start: Size, end: Size }
+
+// What has to survive in a row: which of the twelve note names sound, and the lowest pitch.
+pub data Harmony { names: u16, bass: Pitch? }
+
+pub fn harmony(organ: Organ, ranks_on: Bits, holes: Bits) -> Harmony {
+  var names = u16(0), bass: Pitch? = none
+  chests.each_open_pipe(organ, ranks_on, holes, pipe => {
+    names |= u16(1) << (pipe.pitch % 12)
+    bass = min(bass else pipe.pitch, pipe.pitch)
+  })
+
+  Harmony { names, bass }
+}
+
+// A row as it was given, the holes in it that may be cut, and the holes that it has left.
+pub type DraftRow { pub readonly given: Bits, pub readonly loose: Bits, pub readonly holes: Bits }
+  claim every track in 0..bits.width {
+    if @holes.has(track) != @given.has(track) { @given.has(track) and @loose.has(track) }
+  }
+
+pub type Draft { pub readonly rows: List<DraftRow> }
+
+// `readings` are from playing the book as it was given.
+pub fn Draft.new(organ: Organ, book: [Row], readings: [Reading]) -> Draft {
+  require readings.size == book.size
+  claim result.rows.size == book.size
+  claim every i in 0..book.size { result.rows[i].given == book[i].holes }
+  claim every i in 0..book.size {
+    every track in 0..bits.width {
+      if result.rows[i].loose.has(track) {
+        not book[i].melody.has(track) and ran_short(book, readings, book[i].bar)
+      }
+    }
+  }
+
+  short_bars = find_short_bars(book, readings)
+  keys = pipe_only_tracks(organ)
+  rows = book.map(row => {
+    loose = if short_bars.has(row.bar) { keys.difference(row.melody) } else { Bits.empty() }
+    DraftRow { given: row.holes, loose, holes: row.holes }
+  })
+
+  Draft { rows }
+}
+
+pub spec fn ran_short(book: [Row], readings: [Reading], bar: Int) -> Bool {
+  any i in 0..book.size { book[i].bar == bar and readings[i].pressure < 900 }
+}
+
+fn find_short_bars(book: [Row], readings: [Reading]) -> Set<Int> {
+  require readings.size == book.size
+  claim every bar in result { ran_short(book, readings, bar) }
+
+  var bars = Set<Int>()
+  for i, row in book {
+    if readings[i].is_short() { bars.add(row.bar) }
+  }
+
+  bars
+}
+
+// A track that also works a stop, a drum or a figure is left alone.
+fn pipe_only_tracks(organ: Organ) -> Bits {
+  var tracks = Bits.empty()
+  for rank in organ.ranks { rank.keys.each(track => tracks.add(track)) }
+  for stop in organ.ranks.filter_map(rank => rank.stop) {
+    tracks.remove(stop.on)
+    tracks.remove(stop.cancel)
+  }
+
+  for drum in organ.drums { tracks.remove(drum.track) }
+  for figure in organ.figures { tracks.remove(figure.track) }
+  tracks
+}
+
+// Returns the notes that begin in a row, and may be cut as far as that row goes.
+pub fn Draft.loose_notes_from(self, start: Size) -> List<Note> {
+  before = if start == 0 { Bits.empty() } else { @rows[start - 1].given }
+  @rows[start].given.difference(before).intersection(@rows[start].loose).list().map(track => {
+    var end = start + 1
+    while end < @rows.size and @rows[end].given.has(track) { end += 1 }
+    Note { track, start, end }
+  })
+}
+
+// Cuts the note if it's loose and doubled in every row that it lasts. Returns whether it did.
+pub fn Draft.try_cut(edit self, organ: Organ, readings: [Reading], note: Note) -> Bool {
+  claim @is_draft_of(old self)
+
+  for i in note.start..note.end {
+    row = @rows[i]
+    if not row.loose.has(note.track) { return false }
+
+    var thinner = copy row.holes
+    thinner.remove(note.track)
+    ranks_on = readings[i].ranks_on
+    if harmony(organ, ranks_on, thinner) != harmony(organ, ranks_on, row.holes) { return false }
+  }
+
+  for i in note.start..note.end { @rows[i].holes.remove(note.track) }
+  true
+}
+
+// Whether two drafts differ only in what's been cut.
+pub spec fn Draft.is_draft_of(self, other: Draft) -> Bool {
+  @rows.size == other.rows.size and every i in 0..@rows.size {
+    @rows[i].given == other.rows[i].given and @rows[i].loose == other.rows[i].loose
+  }
+}
