@@ -1,0 +1,52 @@
+import ./organ_file
+
+// A row lasts 100 ticks. The bellows deliver 1,500 a tick, and the pipes ask for 801, 400, 318,
+// 200, 159 and 100. The figure asks for more than there is.
+const organ_text = """
+  reader tracks=7 rows_per_turn=10
+  bellows pump=1500 reservoir=600
+  pipes tone=flute track=1 notes=C3,C4,E4,C5,E5,C6 air=400
+  figure name=hog track=7 air=3000
+  """
+
+// Plays passages, each of which is a line and how many times it comes. Returns the tracks that are
+// cut from each one's first row, and whether any row is still short.
+fn thinned(passages: [(Str, Size)]) -> (List<List<bits.Bit>>, Bool) {
+  organ = organ_file.parse(organ_text)
+  crank = Crank.of(organ, 60)
+  book = books.parse(passages.map(((line, count)) => "{line}\n".repeat(count)).join(""), 7)
+  suggested = suggest(organ, crank, book, chests.perform(organ, crank, book).readings)
+
+  var cuts = List<List<bits.Bit>>(), row = 0
+  for (line, count) in passages {
+    if line == "-" { continue }
+    cuts.push(book[row].holes.difference(suggested[row].holes).list())
+    row += count
+  }
+
+  (cuts, chests.perform(organ, crank, suggested).readings.any(reading => reading.is_short()))
+}
+
+test "the greediest double goes first, and the cutting stops when there's enough air" {
+  expect thinned([("11111M.", 20)]) == ([[1]], false)
+}
+
+test "a thick chord that the reservoir can carry is left alone" {
+  expect thinned([("11111M.", 3)]) == ([[]], false)
+}
+
+test "a note just before a shortage is cut to save air for it" {
+  expect thinned([("11111M.", 5), ("......1", 1)]) == ([[1], []], false)
+}
+
+test "a note isn't cut if the reservoir filled up again after it" {
+  expect thinned([("11111M.", 3), (".......", 5), ("......1", 5)]) == ([[], [], []], true)
+}
+
+test "a bar that had enough air isn't cut to help the next one" {
+  expect thinned([("11111M.", 5), ("-", 1), ("......1", 1)]) == ([[], []], true)
+}
+
+test "when nothing is enough, every double goes and the chord stays" {
+  expect thinned([("11111M1", 10)]) == ([[1, 2, 3]], true)
+}
