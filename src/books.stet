@@ -78,3 +78,29 @@ fn parse_row(symbols: [u8], tracks: TrackCount, line: Int) -> (Bits, Bits) fails
   if track != tracks { fail :wrong_width(line, track, tracks) }
   (holes, melody)
 }
+
+// Returns the text that `given` was read from, with an x for each hole that `thinned` lacks. The
+// arranger's spacing and comments are kept, so the two can be compared line by line.
+pub fn tape_over(text: [u8], given: [Row], thinned: [Row]) -> List<u8> {
+  // All that can change is that a 1 becomes an x.
+  claim result.size == text.size
+  claim every at in 0..text.size {
+    result[at] == text[at] or (text[at] == '1' and result[at] == 'x')
+  }
+
+  var taped = copy text
+  for i, row in given {
+    var cuts = row.holes.difference(thinned[i].holes), at = row.offset, track = 0
+    while not cuts.is_empty() {
+      if text[at] == '1' and cuts.has(track) {
+        taped[at] = 'x'
+        cuts.remove(track)
+      }
+
+      if not text[at].is_space() { track += 1 }
+      at += 1
+    }
+  }
+
+  taped
+}

@@ -1,18 +1,18 @@
 // windchest ORGAN BOOK --out FOLDER [--crank TURNS]
 //
-// Plays a punched book on a street organ, and says where the air runs short.
+// Plays a punched book on a street organ, and suggests cuts where the air runs short.
 import cli
 import io
 import system
 import ./books
-import ./chests
 import ./cranks { Crank }
 import ./organ_file
 import ./organs { Organ }
 import ./report
+import ./reviews { Review }
 import ./sound
 
-// Plays a punched book on a street organ, and says where the air runs short.
+// Plays a punched book on a street organ, and suggests cuts where the air runs short.
 data Options {
   organ: cli.File,
   book: cli.File,
@@ -56,12 +56,17 @@ fn run(options: Options) {
     )
   }
 
-  played = chests.perform(organ, crank, rows)
+  review = Review.of(organ, crank, rows)
   {
     io.make_folders(options.out.path())
+
+    // Each name is checked before anything is written.
+    book_path = output_path(options, "suggested.book")
     sound_path = output_path(options, "sound.wav")
-    io.save_with(sound_path, add => sound.record(organ, crank, rows, add))
-    io.write_stdout(report.summary(rows, crank, played))
+
+    io.save(book_path, books.tape_over(text, review.given, review.suggested))
+    io.save_with(sound_path, add => sound.record(organ, crank, review.given, add))
+    io.write_stdout(report.summary(review, crank))
   } catch io.Error(e) {
     fail Failure.write_failed(e.unquoted())
   }

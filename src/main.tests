@@ -19,11 +19,16 @@ test "a book with one greedy bar" with scenarios {
     stdout = """
       Book: 2 bars, 0.700 s at crank speed 60
       Air in microliters: 1852000 pumped = 244316 stored + 1296192 played + 311492 spilled
-      Bar 2 sags to 86%
+      Bar 2 sags to 86%. With 1 note cut, it holds 100%.
 
       """
     expect run_command("organ book -o out") == CommandResult { stdout }
     expect read_file_bytes("out/sound.wav")?.size == 44 + (700 + 500) * 64
+    expect read_file("out/suggested.book") == book_text.replace("11M", "1xM")
+
+    again = run_command("organ out/suggested.book -o again")
+    expect again.stdout.ends_with("Every bar has enough air.\n")
+    expect read_file("again/suggested.book") == read_file("out/suggested.book")
   })
 }
 
@@ -31,6 +36,15 @@ test "a faster crank pumps more air" with scenarios {
   with_tool(() => {
     expect run_command("organ book -o out --crank 90").stdout
       .ends_with("Every bar has enough air.\n")
+  })
+}
+
+test "a bar with no doubled notes is reported, and left as it is" with scenarios {
+  with_tool(() => {
+    write_file("all-melody", "MMM\n".repeat(10))
+    expect run_command("organ all-melody -o out").stdout.lines()[2]
+      == "Bar 1 sags to 67%. With 0 notes cut, it still sags to 67%."
+    expect read_file("out/suggested.book") == read_file("all-melody")
   })
 }
 
@@ -58,7 +72,7 @@ test "a book that's too long for a WAV file is refused" with scenarios {
 }
 
 test "an input is never overwritten" with scenarios {
-  name = "sound.wav"
+  name = each("sound.wav", "suggested.book")
   (text, operands) = each((book_text, "organ {name}"), (organ_text, "{name} book"))
   with_tool(() => {
     write_file(name, text)

@@ -1,0 +1,37 @@
+// A book and its suggested thinning, and how each of them played.
+import ./bits { Bits }
+import ./books { Row }
+import ./chests { Performance }
+import ./cranks { Crank }
+import ./organs { Organ }
+import ./thinning
+
+pub data Review {
+  given: List<Row>,
+  played: Performance,
+  suggested: List<Row>,
+  replayed: Performance,
+}
+
+pub fn Review.of(organ: Organ, crank: Crank, take given: List<Row>) -> Review {
+  played = chests.perform(organ, crank, given)
+  suggested = thinning.suggest(organ, crank, given, played.readings)
+  replayed = chests.perform(organ, crank, suggested)
+  Review { given, played, suggested, replayed }
+}
+
+pub fn Review.cut_holes(self, row: Size) -> Bits {
+  @given[row].holes.difference(@suggested[row].holes)
+}
+
+// Counts the notes that are cut in each bar. One that's tied over a bar line counts in its first.
+pub fn Review.cuts_by_bar(self) -> List<Size> {
+  var counts = List<Size>.filled(books.bar_count(@given), 0), last_cuts = Bits.empty()
+  for i, row in @given {
+    cuts = @cut_holes(i)
+    cuts.difference(last_cuts).each(_ => counts[row.bar] += 1)
+    last_cuts = cuts
+  }
+
+  counts
+}
