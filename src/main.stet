@@ -5,6 +5,7 @@ import cli
 import io
 import system
 import ./books
+import ./chart
 import ./cranks { Crank }
 import ./organ_file
 import ./organs { Organ }
@@ -62,9 +63,11 @@ fn run(options: Options) {
 
     // Each name is checked before anything is written.
     book_path = output_path(options, "suggested.book")
+    chart_path = output_path(options, "pressure.svg")
     sound_path = output_path(options, "sound.wav")
 
     io.save(book_path, books.tape_over(text, review.given, review.suggested))
+    io.save_with(chart_path, add => chart.draw(organ, review, add))
     io.save_with(sound_path, add => sound.record(organ, crank, review.given, add))
     io.write_stdout(report.summary(review, crank))
   } catch io.Error(e) {

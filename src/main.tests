@@ -24,6 +24,7 @@ test "a book with one greedy bar" with scenarios {
       """
     expect run_command("organ book -o out") == CommandResult { stdout }
     expect read_file_bytes("out/sound.wav")?.size == 44 + (700 + 500) * 64
+    expect read_file("out/pressure.svg")?.ends_with("</svg>\n") == true
     expect read_file("out/suggested.book") == book_text.replace("11M", "1xM")
 
     again = run_command("organ out/suggested.book -o again")
@@ -72,7 +73,7 @@ test "a book that's too long for a WAV file is refused" with scenarios {
 }
 
 test "an input is never overwritten" with scenarios {
-  name = each("sound.wav", "suggested.book")
+  name = each("sound.wav", "pressure.svg", "suggested.book")
   (text, operands) = each((book_text, "organ {name}"), (organ_text, "{name} book"))
   with_tool(() => {
     write_file(name, text)
