@@ -53,6 +53,8 @@ pub fn Draft.new(organ: Organ, book: [Row], readings: [Reading]) -> Draft {
   Draft { rows }
 }
 
+// Whether the pressure fell below 90% in a bar. The number is repeated here so that a slip in the
+// code's own test can't change the claims with it.
 pub spec fn ran_short(book: [Row], readings: [Reading], bar: Int) -> Bool {
   any i in 0..book.size { book[i].bar == bar and readings[i].pressure < 900 }
 }

@@ -1,0 +1,29 @@
+#!/bin/sh
+# Runs the built program, $PROGRAM, on a long book and on the largest organ.
+set -eu
+examples=$(dirname "$0")/../examples
+
+# An hour of music has to take less than a minute.
+for _ in $(seq 113); do cat "$examples/daisy.book"; done > hour.book
+timeout 60 "$PROGRAM" "$examples/street.organ" hour.book --out hour > report
+grep -q '^Book: 3,616 bars' report
+test "$(wc -c < hour/sound.wav)" -eq $((44 + 3616500 * 64))
+rm -r hour
+
+# Every limit at once, with all 16,384 pipes sounding.
+notes=$(for _ in $(seq 64); do printf ',C0,B8'; done | cut -c 2-)
+{
+  echo 'reader tracks=128 rows_per_turn=200'
+  echo 'bellows pump=1000000 reservoir=1000000'
+  echo 'drum sound=bass track=128 air=1000000 volume=100'
+  for _ in $(seq 128); do
+    echo "pipes tone=trumpet track=1 air=1000000 volume=100 cents=50 notes=$notes"
+  done
+} > largest.organ
+yes "$(printf '1%.0s' $(seq 128))" | head -n 500 > full.book
+timeout 60 "$PROGRAM" largest.organ full.book --crank 300 --out full > report
+grep -q '^Bar 1 sags to 0%. With 126 notes cut' report
+
+# The account of air balances as it's printed.
+set -- $(grep '^Air' report | tr -cs '0-9' ' ')
+test "$1" -eq $(($2 + $3 + $4))
