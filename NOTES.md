@@ -17,3 +17,21 @@
 5. A suggestion only takes out whole doubled notes. It never leaves the organ with less air.
 6. Greedy chords sag in pitch, and a pipe with full pressure is in tune.
 7. A run never overwrites the book or the organ that it was given.
+
+## Other rules that a user would notice
+- The pressure is full while the reservoir is at least half full, and below that it falls in
+  proportion. Air flow and loudness follow it. A pipe loses an eighth of its frequency by zero.
+- The feeders puff twice in each turn of the crank, starting from rest at the first row.
+- A set of pipes that has a stop starts off. Stop and cancel holes act in their own row.
+- A note is cut whole or not at all. So it stays if any of its holes is marked M, or if it's tied
+  into a bar that had enough air, even when that leaves another bar short.
+- A hole on a track that also works a stop, a drum or a figure is never cut.
+- The greediest doubled note goes first, and cutting stops once the row has enough air. That isn't
+  always the fewest cuts. A note isn't cut for a shortage that comes over two turns after it ends,
+  or after the reservoir has spilled again.
+- A book with no bar lines is one bar. Bar lines with no rows between them count as one. A book with
+  no rows is refused.
+- The sound is mono at 32 kHz, and rings on for half a second after the last row. Each recording is
+  scaled to its own loudest moment.
+- The three files replace any from an earlier run. Each is replaced whole, but a run that's stopped
+  can leave some new and some old.
