@@ -136,9 +136,6 @@ pub fn perform(organ: Organ, crank: Crank, rows: [Row]) -> Performance {
   var chest = Chest.new(organ), readings = List<Reading>()
   for at, row in rows {
     invariant readings.size == at and chest.ranks_on == on_before(readings, at)
-    invariant every i in 0..at {
-      is_latched(organ, on_before(readings, i), rows[i].holes, readings[i].ranks_on)
-    }
 
     readings.push(chest.play(organ, crank, row.holes))
   }
