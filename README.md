@@ -63,8 +63,8 @@ sets of pipes, parts can share tracks, and an amount of air is from 1 to 1,000,0
 ## What's proved
 - After every millisecond, the air pumped equals the air stored, played and spilled, to the
   microliter. Air is spilled only from a full reservoir.
-- A set of pipes is on from its stop hole until its cancel hole arrives, and at no other time. One
-  with no stop is always on.
+- A set of pipes is on from its stop hole until its cancel hole arrives, and at no other time. If
+  both are in one row, the stop wins. A set with no stop is always on.
 - The suggestion adds no hole, cuts no hole of the melody, and leaves a bar alone unless the pressure
   readings that it's given fall below 90% in that bar.
 - suggested.book differs from the given text only where a `1` has become an `x`.
