@@ -1,3 +1,4 @@
+import math { tau }
 import ./organ_file
 
 const second = waves.sample_rate
@@ -11,9 +12,11 @@ fn recording(parts: Str, book: Str) -> List<u8> {
   file
 }
 
-fn samples(parts: Str, book: Str) -> List<Int> {
-  recording(parts, book)[header_size..].chunks(2).map(pair => Int(i16.wrap(pair.load_le16(0))))
+fn samples_in(file: [u8]) -> List<Int> {
+  file[header_size..].chunks(2).map(pair => Int(i16.wrap(pair.load_le16(0))))
 }
+
+fn samples(parts: Str, book: Str) -> List<Int> { samples_in(recording(parts, book)) }
 
 // A flute's wave rises through zero once in each cycle, however loud it is.
 fn cycle_count(sound: [Int]) -> Int {
@@ -87,4 +90,82 @@ test "a note begins and ends without a click" {
 test "many pipes in unison are no louder than one" {
   rank = "pipes tone=trumpet track=1 notes=C4 air=1 volume=100\n"
   expect 32_000 < loudest_sample(samples(rank.repeat(16), "1..")) <= waves.peak
+}
+
+// The amplitude at one frequency, in a row's last 200 ms. By then the valves have finished moving,
+// and a multiple of 5 Hz makes whole cycles, so no other multiple leaks into it.
+fn strength(sound: [Int], row: Int, hertz: Int) -> F64 {
+  var real = 0.0, imaginary = 0.0
+  for i, sample in sound[row * 8000 + 1600..(row + 1) * 8000] {
+    angle = tau * F64(hertz * i) / F64(second)
+    real += F64(sample) * angle.cos()
+    imaginary += F64(sample) * angle.sin()
+  }
+
+  (real * real + imaginary * imaginary).sqrt() / 3200.0
+}
+
+// These are within 3 Hz of A4, E5, B5 and G6, and no harmonic of one is near another.
+const test_hertz: List<Int> = [440, 660, 990, 1570]
+
+fn heard(sound: [Int], row: Int) -> List<Int> {
+  test_hertz.filter(hertz => strength(sound, row, hertz) > 1000.0)
+}
+
+test "each hole sounds its own pipe" {
+  sound = samples("pipes tone=flute track=1 notes=E5,A4,B5 air=9", "1..\n.1.\n..1\n1.1\n111\n...")
+  expect [0, 1, 2, 3, 4, 5].map(row => heard(sound, row))
+    == [[660], [440], [990], [660, 990], [440, 660, 990], []]
+}
+
+test "each set of pipes follows its own stop, while a note is held" {
+  parts = """
+    pipes tone=flute track=1 notes=A4 air=9 stop=2 cancel=3
+    pipes tone=flute track=1 notes=E5 air=9 stop=3 cancel=2
+    pipes tone=flute track=1 notes=G6 air=9
+    """
+  sound = samples(parts, "1..\n11.\n1..\n1.1\n1..\n111\n1..")
+  expect [0, 1, 2, 3, 4, 5, 6].map(row => heard(sound, row)) == [
+    [1570],
+    [440, 1570],
+    [440, 1570],
+    [660, 1570],
+    [660, 1570],
+    [440, 660, 1570],
+    [440, 660, 1570],
+  ]
+}
+
+test "each set of pipes has its own tone" {
+  parts = "pipes tone=bourdon track=1 notes=A4 air=9\npipes tone=trumpet track=2 notes=A4 air=9"
+  sound = samples(parts, "1..\n.1.")
+  expect strength(sound, 0, 880) < strength(sound, 0, 440) / 10.0
+  expect strength(sound, 1, 880) > strength(sound, 1, 440)
+}
+
+// How loud one stretch of sound is beside another, to the nearest percent.
+fn percent_as_loud(one: [Int], other: [Int]) -> Int {
+  (100 * loudest_sample(one) + loudest_sample(other) / 2) / loudest_sample(other)
+}
+
+test "a part is as loud as its volume" {
+  part = each("pipes tone=flute notes=A4", "drum sound=block")
+  parts = "{part} track=1 air=1 volume=80\n{part} track=2 air=1 volume=20"
+  sound = samples(parts, "1..\n...\n.1.\n...")
+  expect percent_as_loud(sound[16_000..], sound[..16_000]) == 25
+}
+
+test "a part is as loud as the pressure" {
+  // The bellows barely move and the reservoir holds 1,000 ml, so a drum that takes three quarters
+  // of that leaves half pressure for the rest of the book.
+  organ = organ_file.parse("""
+    reader tracks=2 rows_per_turn=1
+    bellows pump=1 reservoir=1000
+    {each("pipes tone=flute notes=A4", "drum sound=block")} track=1 air=1
+    drum sound=bass track=2 air=750
+    """)
+  var file = List<u8>()
+  record(organ, Crank.of(organ, 60), books.parse("1.\n.1\n1.", 2), piece => file.extend(piece))
+  sound = samples_in(file)
+  expect percent_as_loud(sound[2 * second..], sound[..second]) == 50
 }
