@@ -33,6 +33,28 @@ test "a book with one greedy bar" with scenarios {
   })
 }
 
+test "the sound and the chart are of the book as it was given, at its speed" with scenarios {
+  speed = each(50, 60)
+  organ = organ_file.parse(organ_text)
+  crank = Crank.of(organ, speed)
+  given = books.parse(book_text, 3)
+  review = Review.of(organ, crank, given)
+  expect review.suggested != given
+
+  var wav = List<u8>(), svg = List<u8>()
+  sound.record(organ, crank, given, piece => wav.extend(piece))
+  chart.draw(organ, review, piece => svg.extend(piece))
+  with_tool(() => {
+    expect run_command("organ book -o out --crank {speed}").exit_code == 0
+    expect read_file_bytes("out/sound.wav") == wav
+    expect read_file_bytes("out/pressure.svg") == svg
+
+    // The cuts can be heard, so a recording of the suggestion wouldn't pass for this one.
+    expect run_command("organ out/suggested.book -o again --crank {speed}").exit_code == 0
+    expect read_file_bytes("again/sound.wav") != wav
+  })
+}
+
 test "a faster crank pumps more air" with scenarios {
   with_tool(() => {
     expect run_command("organ book -o out --crank 90").stdout
