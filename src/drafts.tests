@@ -12,8 +12,8 @@ const organ_text = """
 
 // Tries each loose note in turn, with the given pressure in each row. Returns the tracks and first
 // rows of those that were cut.
-fn cuts(lines: [Str], pressures: [wind.Pressure]) -> List<(Int, Int)> {
-  organ = organ_file.parse(organ_text)
+fn cuts(lines: [Str], pressures: [wind.Pressure], extra_part: Str = "") -> List<(Int, Int)> {
+  organ = organ_file.parse("{organ_text}\n{extra_part}")
   book = books.parse(lines.join("\n"), 8)
   var readings = chests.perform(organ, Crank.of(organ, 60), book).readings
   for i, pressure in pressures { readings[i].pressure = pressure }
@@ -58,3 +58,14 @@ test "a hole stays if another set of pipes makes it the only one of its name" {
 }
 
 test "a hole that also works a drum stays" { expect cuts(["1....1.."], [0]).is_empty() }
+
+test "a doubled note stays if its track also works a stop, a cancel, a drum or a figure" {
+  part = each(
+    "pipes tone=flute track=5 notes=D4 air=1 stop=2 cancel=8",
+    "pipes tone=flute track=5 notes=D4 air=1 stop=7 cancel=2",
+    "drum sound=bass track=2 air=1",
+    "figure name=monkey track=2 air=1",
+  )
+  expect cuts(["11.1...."], [0]) == [(1, 0), (3, 0)]
+  expect cuts(["11.1...."], [0], part) == [(3, 0)]
+}
