@@ -1,5 +1,6 @@
 // A plain model of an organ, and the organs and books to try it on. It works on the book's symbols
 // a tick at a time, and calls none of the program's code.
+import ./organs { Cents, DrumSound, Tone, Volume }
 
 // The tracks in use lie on both sides of the join between the two words of a row. The model counts
 // them from the first that's in use.
@@ -23,10 +24,19 @@ pub table Key | written: Str | pitch: Int | millihertz: Int {
 
 pub data PlainStop { on: Track, cancel: Track } where on != cancel
 
-pub data PlainRank { first: Track, keys: List<Key>, air: Int, stop: PlainStop? = none }
-  where 1 <= keys.size <= used_tracks - first and 50 <= air <= 500
+pub data PlainRank {
+  first: Track,
+  keys: List<Key>,
+  air: Int,
+  stop: PlainStop? = none,
+  tone: Tone = :flute,
+  volume: Volume = 50,
+  cents: Cents = 0,
+} where 1 <= keys.size <= used_tracks - first and 50 <= air <= 500
 
-pub data PlainDrum { track: Track, air: Int } where 1 <= air <= 5
+pub data PlainDrum { track: Track, air: Int, sound: DrumSound = :snare, volume: Volume = 50 }
+  where 1 <= air <= 5
+
 pub data PlainFigure { track: Track, air: Int } where 1 <= air <= 200
 
 // Any of the parts can share a track.
@@ -81,7 +91,8 @@ pub fn Model.organ_text(self) -> Text {
   text.add("bellows pump={@pump} reservoir=20\n")
   for rank in @organ.ranks {
     notes = rank.keys.map(key => key.written).join(",")
-    text.add("pipes tone=flute track={in_file(rank.first)} notes={notes} air={rank.air}")
+    text.add("pipes tone={rank.tone.name} track={in_file(rank.first)} notes={notes} air={rank.air}")
+    text.add(" volume={rank.volume} cents={rank.cents}")
     if rank.stop is some(stop) {
       text.add(" stop={in_file(stop.on)} cancel={in_file(stop.cancel)}")
     }
@@ -90,7 +101,8 @@ pub fn Model.organ_text(self) -> Text {
   }
 
   for drum in @organ.drums {
-    text.add("drum sound=snare track={in_file(drum.track)} air={drum.air}\n")
+    text.add("drum sound={drum.sound.name} track={in_file(drum.track)} air={drum.air}")
+    text.add(" volume={drum.volume}\n")
   }
 
   for figure in @organ.figures {
@@ -117,7 +129,7 @@ pub fn Model.with_book(self, text: Str) -> Model {
 
 pub fn Model.has_hole(self, row: Int, track: Int) -> Bool { @card[row][track] is '1' | 'M' }
 
-fn Model.hole_begins(self, row: Int, track: Int) -> Bool {
+pub fn Model.hole_begins(self, row: Int, track: Int) -> Bool {
   @has_hole(row, track) and (row == 0 or not @has_hole(row - 1, track))
 }
 
@@ -148,19 +160,25 @@ pub fn Model.sounding(self, row: Int) -> List<PlainPipe> {
 
 pub data PlainRun { pressures: List<Int>, stored: Int, pumped: Int, played: Int, spilled: Int }
 
-pub fn Model.run(self) -> PlainRun {
+pub fn Model.run(self) -> PlainRun { @run_with_ticks().0 }
+
+// The row that was in the reader during a tick, and the pressure at the end of it.
+pub data PlainTick { row: Int, begins_row: Bool, pressure: Int }
+
+pub fn Model.run_with_ticks(self) -> (PlainRun, List<PlainTick>) {
   var run = PlainRun { pressures: [], stored: 20_000, pumped: 20_000, played: 0, spilled: 0 }
-  var tick = 0
+  var tick = 0, ticks = List<PlainTick>()
   loop {
     row = tick * @speed * rows_per_turn / 60_000
-    if row == @card.size { return run }
+    if row == @card.size { return (run, ticks) }
 
     var demand = @sounding(row).sum(pipe => pipe.air)
     for figure in @organ.figures {
       if @has_hole(row, figure.track) { demand += figure.air }
     }
 
-    if row == run.pressures.size {
+    begins_row = row == run.pressures.size
+    if begins_row {
       run.pressures.push(1000)
       for drum in @organ.drums {
         if @hole_begins(row, drum.track) { demand += 1000 * drum.air }
@@ -179,5 +197,6 @@ pub fn Model.run(self) -> PlainRun {
     run.spilled += max(run.stored + supply - 20_000, 0)
     run.stored = min(run.stored + supply, 20_000)
     run.pressures[row] = min(run.pressures[row], run.stored / 10)
+    ticks.push(PlainTick { row, begins_row, pressure: min(run.stored / 10, 1000) })
   }
 }

@@ -1,5 +1,6 @@
 import math { tau }
 import ./organ_file
+import ./plain { Key, Model, PlainOrgan, PlainRank, PlainTick, Tune }
 
 const second = waves.sample_rate
 
@@ -168,4 +169,90 @@ test "a part is as loud as the pressure" {
   record(organ, Crank.of(organ, 60), books.parse("1.\n.1\n1.", 2), piece => file.extend(piece))
   sound = samples_in(file)
   expect percent_as_loud(sound[2 * second..], sound[..second]) == 50
+}
+
+// The rest of this file is a plain synthesizer. It has no list of what's sounding: it works out
+// each pipe's whole part, one pipe after another. It shares only the tables in waves.stet.
+
+// What a pipe or a drum plays in one tick, and how loud it is as that tick begins and ends.
+data Snippet { tick: Int, wave: List<i16>, from: Int, to: Int }
+
+fn pipe_part(
+  model: Model,
+  ticks: [PlainTick],
+  rank: PlainRank,
+  key: Key,
+  track: Int,
+) -> List<Snippet> {
+  cycle = waves.cycle(rank.tone, key.pitch)
+  microhertz = key.millihertz * (1_000_000 + 578 * rank.cents) / 1000
+  tuned_step = microhertz * (1 << 21) / 15_625_000  // This is 2^32 for each 32,000 Hz.
+
+  var part = List<Snippet>(), opening = 0, phase = 0, from = 0
+  for at, tick in ticks {
+    if tick.begins_row and opening == 0 { phase = 0 }
+    is_open =
+      tick.row < model.card.size and model.is_on(tick.row, rank) and model.has_hole(tick.row, track)
+    opening = if is_open { min(opening + 1, 16) } else { max(opening - 1, 0) }
+    to = rank.volume * tick.pressure * opening
+    if from == 0 and to == 0 { continue }
+
+    step = tuned_step * (7000 + tick.pressure) / 8000
+    wave = List.filled_by(32, i => cycle[((phase + i * step) >> 21) % 2048])
+    part.push(Snippet { tick: at, wave, from, to })
+    (phase, from) = (phase + 32 * step, to)
+  }
+
+  part
+}
+
+fn plain_samples(model: Model) -> List<Int> {
+  (_, played) = model.run_with_ticks()
+  rest = PlainTick {
+    row: model.card.size,
+    begins_row: false,
+    pressure: played[played.size - 1].pressure,
+  }
+
+  ticks = played + List.filled(500, rest)
+
+  var snippets = List<Snippet>()
+  for rank in model.organ.ranks {
+    for i, key in rank.keys {
+      snippets.append(pipe_part(model, ticks, rank, key, rank.first + i))
+    }
+  }
+
+  for drum in model.organ.drums {
+    for at, tick in played {
+      if not (tick.begins_row and model.hole_begins(tick.row, drum.track)) { continue }
+      loudness = 48 * drum.volume * tick.pressure
+      for age, wave in waves.stroke(drum.sound).chunks(32) {
+        snippets.push(Snippet { tick: at + age, wave, from: loudness, to: loudness })
+      }
+    }
+  }
+
+  var totals = List.filled(ticks.size, 0)
+  for snippet in snippets { totals[snippet.tick] += max(snippet.from, snippet.to) }
+  gain = (1 << 47) / max(totals.max() else 0, 1)
+
+  var sums = List.filled(32 * ticks.size, 0)
+  for snippet in snippets {
+    (from, to) = ((snippet.from * gain) >> 32, (snippet.to * gain) >> 32)
+    for i, sample in snippet.wave {
+      sums[32 * snippet.tick + i] += Int(sample) * (from + ((to - from) * i).floor_div(32))
+    }
+  }
+
+  sums.map(sum => sum >> 15)
+}
+
+test "every sample is the plain synthesizer's" (plain_organ: PlainOrgan, tune: Tune) {
+  model = Model.of(plain_organ, tune)
+  organ = organ_file.parse(model.organ_text())
+  rows = books.parse(model.book_text(), organ.reader.tracks)
+  var file = List<u8>()
+  record(organ, Crank.of(organ, model.speed), rows, piece => file.extend(piece))
+  expect samples_in(file) == plain_samples(model)
 }
