@@ -48,22 +48,40 @@ pub fn Bits.difference(self, other: Bits) -> Bits {
   Bits { low: @low & ~other.low, high: @high & ~other.high }
 }
 
-// Visits the members from the lowest up, at a cost for each member and not for each bit.
-pub inline fn Bits.each(self, visit: fn(Bit)) {
-  for base, word in [@low, @high] {
-    var remaining = word
-    while remaining != 0 {
-      visit(64 * base + remaining.trailing_zeros())
-      remaining &= remaining - 1  // This clears the lowest bit that's set.
+// Returns none if the set is empty.
+fn Bits.remove_lowest(edit self) -> Bit? {
+  claim if result is some(lowest) {
+    (old self).has(lowest) and every bit in 0..width {
+      @has(bit) == ((old self).has(bit) and bit != lowest) and (bit >= lowest or not @has(bit))
     }
+  } else {
+    every bit in 0..width { not @has(bit) and not (old self).has(bit) }
+  } by bits
+
+  // `word & (word - 1)` clears the lowest bit that's set.
+  if @low != 0 {
+    lowest = @low.trailing_zeros()
+    @low &= @low - 1
+    lowest
+  } else if @high != 0 {
+    lowest = 64 + @high.trailing_zeros()
+    @high &= @high - 1
+    lowest
+  } else {
+    none
   }
 }
 
-pub fn Bits.list(self) -> List<Bit> {
-  var members = List<Bit>()
-  @each(bit => members.push(bit))
-  members
+// Visits the members from the lowest up, at a cost for each member and not for each bit.
+pub fn Bits.members(self) -> Members { Members { unvisited: self } }
+
+pub data Members { unvisited: Bits }
+
+pub Members is Iterator {
+  fn next(edit self) -> Bit? { @unvisited.remove_lowest() }
 }
+
+pub fn Bits.list(self) -> List<Bit> { @members().list() }
 
 expect Bits.of([127, 64, 0, 63, 64]).list() == [0, 63, 64, 127]
 

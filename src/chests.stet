@@ -4,7 +4,7 @@
 import ./bits { Bit, Bits }
 import ./books { Row }
 import ./cranks { Crank }
-import ./organs { Organ, Pipe, Rank }
+import ./organs { Organ, Rank }
 import ./wind { Air, Pressure, Reservoir }
 
 pub type Chest {
@@ -105,9 +105,8 @@ pub fn Chest.play(edit self, organ: Organ, crank: Crank, holes: Bits) -> Reading
 }
 
 fn Chest.steady_demand(self, organ: Organ) -> Air {
-  var demand = organ.figures.sum(figure => if @holes.has(figure.track) { figure.air } else { 0 })
-  each_open_pipe(organ, @ranks_on, @holes, pipe => demand += pipe.air)
-  demand
+  figures = organ.figures.sum(figure => if @holes.has(figure.track) { figure.air } else { 0 })
+  figures + pipe_demand(organ, @ranks_on, @holes)
 }
 
 fn Chest.drum_demand(self, organ: Organ) -> Air {
@@ -115,11 +114,14 @@ fn Chest.drum_demand(self, organ: Organ) -> Air {
 }
 
 // A pipe's valve is open when its set is on and its track has a hole.
-pub inline fn each_open_pipe(organ: Organ, ranks_on: Bits, holes: Bits, visit: fn(Pipe)) {
-  ranks_on.each(k => {
+pub fn pipe_demand(organ: Organ, ranks_on: Bits, holes: Bits) -> Air {
+  var demand = 0
+  for k in ranks_on.members() {
     rank = organ.ranks[k]
-    holes.intersection(rank.keys).each(track => visit(rank.pipes[track - rank.first_track]))
-  })
+    for track in holes.intersection(rank.keys).members() { demand += rank.pipe(track).air }
+  }
+
+  demand
 }
 
 // A reading for each row of a book, and the reservoir as it was at the end.

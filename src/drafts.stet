@@ -14,10 +14,14 @@ pub data Harmony { names: u16, bass: Pitch? }
 
 pub fn harmony(organ: Organ, ranks_on: Bits, holes: Bits) -> Harmony {
   var names = u16(0), bass: Pitch? = none
-  chests.each_open_pipe(organ, ranks_on, holes, pipe => {
-    names |= u16(1) << (pipe.pitch % 12)
-    bass = min(bass else pipe.pitch, pipe.pitch)
-  })
+  for k in ranks_on.members() {
+    rank = organ.ranks[k]
+    for track in holes.intersection(rank.keys).members() {
+      pitch = rank.pipe(track).pitch
+      names |= u16(1) << (pitch % 12)
+      bass = min(bass else pitch, pitch)
+    }
+  }
 
   Harmony { names, bass }
 }
@@ -74,7 +78,10 @@ fn find_short_bars(book: [Row], readings: [Reading]) -> Set<Int> {
 // A track that also works a stop, a drum or a figure is left alone.
 fn pipe_only_tracks(organ: Organ) -> Bits {
   var tracks = Bits.empty()
-  for rank in organ.ranks { rank.keys.each(track => tracks.add(track)) }
+  for rank in organ.ranks {
+    for track in rank.keys.members() { tracks.add(track) }
+  }
+
   for stop in organ.ranks.filter_map(rank => rank.stop) {
     tracks.remove(stop.on)
     tracks.remove(stop.cancel)

@@ -29,6 +29,8 @@ pub data Rank {
   cents: Cents,
 }
 
+pub fn Rank.pipe(self, track: Bit) -> Pipe { @pipes[track - @first_track] }
+
 // A drum's beater takes `air` in one gulp, as a hole begins.
 pub data Drum { sound: DrumSound, track: Bit, air: Air, volume: Volume }
 

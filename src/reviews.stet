@@ -29,7 +29,7 @@ pub fn Review.cuts_by_bar(self) -> List<Size> {
   var counts = List<Size>.filled(books.bar_count(@given), 0), last_cuts = Bits.empty()
   for i, row in @given {
     cuts = @cut_holes(i)
-    cuts.difference(last_cuts).each(_ => counts[row.bar] += 1)
+    counts[row.bar] += cuts.difference(last_cuts).members().count()
     last_cuts = cuts
   }
 

@@ -100,10 +100,5 @@ fn could_be_to_blame(note: Note, row: Size, chest_at: [Chest], crank: Crank) -> 
 
 fn note_air(organ: Organ, readings: [Reading], note: Note) -> Air {
   hole = Bits.of([note.track])
-  var air = 0
-  for reading in readings[note.start..note.end] {
-    chests.each_open_pipe(organ, reading.ranks_on, hole, pipe => air += pipe.air)
-  }
-
-  air
+  readings[note.start..note.end].sum(reading => chests.pipe_demand(organ, reading.ranks_on, hole))
 }

@@ -51,11 +51,11 @@ pub fn Voices.follow(edit self, organ: Organ, chest: Chest) {
     has_voice[pipe.rank].add(pipe.track)
   }
 
-  chest.ranks_on.each(k => {
+  for k in chest.ranks_on.members() {
     rank = organ.ranks[k]
     opened = chest.holes.intersection(rank.keys).difference(has_voice[k])
-    opened.each(track => @pipes.push(pipe_voice(rank, k, track)))
-  })
+    for track in opened.members() { @pipes.push(pipe_voice(rank, k, track)) }
+  }
 
   @drums.retain(drum => drum.age < waves.stroke_ticks)
   for drum in organ.drums {
@@ -70,7 +70,7 @@ pub fn Voices.close_valves(edit self) {
 }
 
 fn pipe_voice(rank: Rank, k: Bit, track: Bit) -> PipeVoice {
-  pitch = rank.pipes[track - rank.first_track].pitch
+  pitch = rank.pipe(track).pitch
 
   // A cent is 578 millionths, which is true to within a cent for up to 50 of them.
   microhertz = pitches.millihertz(pitch) * (1_000_000 + 578 * rank.cents) / 1000
