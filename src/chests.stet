@@ -135,6 +135,12 @@ pub fn perform(organ: Organ, crank: Crank, rows: [Row]) -> Performance {
     is_latched(organ, on_before(result.readings, i), rows[i].holes, result.readings[i].ranks_on)
   }
 
+  claim every i in 0..rows.size {
+    every k in 0..organ.ranks.size {
+      result.readings[i].ranks_on.has(k) == is_on_after(organ.ranks[k], rows, i + 1)
+    }
+  }
+
   var chest = Chest.new(organ), readings = List<Reading>()
   for at, row in rows {
     invariant readings.size == at and chest.ranks_on == on_before(readings, at)
@@ -147,6 +153,11 @@ pub fn perform(organ: Organ, crank: Crank, rows: [Row]) -> Performance {
 
 spec fn on_before(readings: [Reading], row: Int) -> Bits {
   if row == 0 { Bits.empty() } else { readings[row - 1].ranks_on }
+}
+
+// Whether a set of pipes is on once the first `count` rows have been read.
+pub spec fn is_on_after(rank: Rank, rows: [Row], count: Int) -> Bool {
+  0 < count <= rows.size and is_on(rank, is_on_after(rank, rows, count - 1), rows[count - 1].holes)
 }
 
 // Returns each bar's lowest pressure.

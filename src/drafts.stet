@@ -5,6 +5,7 @@ import ./books { Row }
 import ./chests { Reading }
 import ./organs { Organ }
 import ./pitches { Pitch }
+import ./rules { ran_short, works_only_pipes }
 
 // A run of holes in one track, from row `start` up to but not including row `end`.
 pub data Note { track: Bit, start: Size, end: Size }
@@ -42,7 +43,9 @@ pub fn Draft.new(organ: Organ, book: [Row], readings: [Reading]) -> Draft {
   claim every i in 0..book.size {
     every track in 0..bits.width {
       if result.rows[i].loose.has(track) {
-        not book[i].melody.has(track) and ran_short(book, readings, book[i].bar)
+        not book[i].melody.has(track)
+          and works_only_pipes(organ, track)
+          and ran_short(book, readings, book[i].bar)
       }
     }
   }
@@ -55,12 +58,6 @@ pub fn Draft.new(organ: Organ, book: [Row], readings: [Reading]) -> Draft {
   })
 
   Draft { rows }
-}
-
-// Whether the pressure fell below 90% in a bar. The number is repeated here so that a slip in the
-// code's own test can't change the claims with it.
-pub spec fn ran_short(book: [Row], readings: [Reading], bar: Int) -> Bool {
-  any i in 0..book.size { book[i].bar == bar and readings[i].pressure < 900 }
 }
 
 fn find_short_bars(book: [Row], readings: [Reading]) -> Set<Int> {
@@ -77,14 +74,20 @@ fn find_short_bars(book: [Row], readings: [Reading]) -> Set<Int> {
 
 // A track that also works a stop, a drum or a figure is left alone.
 fn pipe_only_tracks(organ: Organ) -> Bits {
+  claim every track in 0..bits.width {
+    if result.has(track) { works_only_pipes(organ, track) }
+  }
+
   var tracks = Bits.empty()
   for rank in organ.ranks {
     for track in rank.keys.members() { tracks.add(track) }
   }
 
-  for stop in organ.ranks.filter_map(rank => rank.stop) {
-    tracks.remove(stop.on)
-    tracks.remove(stop.cancel)
+  for rank in organ.ranks {
+    if rank.stop is some(stop) {
+      tracks.remove(stop.on)
+      tracks.remove(stop.cancel)
+    }
   }
 
   for drum in organ.drums { tracks.remove(drum.track) }

@@ -4,6 +4,7 @@ import ./books { Row }
 import ./chests { Performance }
 import ./cranks { Crank }
 import ./organs { Organ }
+import ./rules
 import ./thinning
 
 pub data Review {
@@ -14,9 +15,24 @@ pub data Review {
 }
 
 pub fn Review.of(organ: Organ, crank: Crank, take given: List<Row>) -> Review {
+  // The readings are those of the book as it was given, and of the suggestion.
+  claim result.given == old given
+  claim result.played == chests.perform(organ, crank, result.given)
+  claim result.replayed == chests.perform(organ, crank, result.suggested)
+
+  claim rules.cuts_are_allowed(organ, result.given, result.played.readings, result.suggested)
+
+  // In every row, the cuts leave the same sets of pipes on.
+  claim every i in 0..result.given.size {
+    every k in 0..organ.ranks.size {
+      result.replayed.readings[i].ranks_on.has(k) == result.played.readings[i].ranks_on.has(k)
+    }
+  }
+
   played = chests.perform(organ, crank, given)
   suggested = thinning.suggest(organ, crank, given, played.readings)
   replayed = chests.perform(organ, crank, suggested)
+  proof rules.stops_are_kept(organ, given, played.readings, suggested)
   Review { given, played, suggested, replayed }
 }
 

@@ -10,6 +10,7 @@ import ./chests { Chest, Reading }
 import ./cranks { Crank }
 import ./drafts { Draft, Note }
 import ./organs { Organ }
+import ./rules
 import ./wind { Air }
 
 // A note that ended more turns of the crank ago than this isn't blamed for a shortage. That keeps
@@ -22,23 +23,7 @@ type Suspect { note: Note, air: Air }
 // Returns the book with its cuts made. `readings` are from playing it as it was given.
 pub fn suggest(organ: Organ, crank: Crank, book: [Row], readings: [Reading]) -> List<Row> {
   require readings.size == book.size
-  claim result.size == book.size
-
-  // No hole is added, and no hole of the melody is lost.
-  claim every i in 0..book.size {
-    every track in 0..bits.width {
-      if result[i].holes.has(track) != book[i].holes.has(track) {
-        book[i].holes.has(track) and not book[i].melody.has(track)
-      }
-    }
-  }
-
-  // A bar that had enough air isn't touched.
-  claim every i in 0..book.size {
-    if not drafts.ran_short(book, readings, book[i].bar) {
-      every track in 0..bits.width { result[i].holes.has(track) == book[i].holes.has(track) }
-    }
-  }
+  claim rules.cuts_are_allowed(organ, book, readings, result)
 
   var draft = Draft.new(organ, book, readings)
   thin(edit draft, organ, crank, readings)
