@@ -34,6 +34,14 @@ pub type DraftRow { pub readonly given: Bits, pub readonly loose: Bits, pub read
   }
 
 pub type Draft { pub readonly rows: List<DraftRow> }
+  // Of two holes in line, both are cut or neither is.
+  claim every i in 1..@rows.size {
+    every track in 0..bits.width {
+      if @rows[i - 1].given.has(track) and @rows[i].given.has(track) {
+        @rows[i - 1].holes.has(track) == @rows[i].holes.has(track)
+      }
+    }
+  }
 
 // `readings` are from playing the book as it was given.
 pub fn Draft.new(organ: Organ, book: [Row], readings: [Reading]) -> Draft {
@@ -97,16 +105,35 @@ fn pipe_only_tracks(organ: Organ) -> Bits {
 
 // Returns the notes that begin in a row, and may be cut as far as that row goes.
 pub fn Draft.loose_notes_from(self, start: Size) -> List<Note> {
+  claim every note in result { @is_whole(note) }
+
   before = if start == 0 { Bits.empty() } else { @rows[start - 1].given }
-  @rows[start].given.difference(before).intersection(@rows[start].loose).list().map(track => {
+  var notes = List<Note>()
+  starts = @rows[start].given.difference(before).intersection(@rows[start].loose)
+  for track in starts.members() {
+    invariant every note in notes { @is_whole(note) }
+    invariant every left in 0..bits.width {
+      if _rest.unvisited.has(left) { starts.has(left) }
+    }
+
     var end = start + 1
     while end < @rows.size and @rows[end].given.has(track) { end += 1 }
-    Note { track, start, end }
-  })
+    notes.push(Note { track, start, end })
+  }
+
+  notes
+}
+
+// Whether the given book has no hole just before a note, or just after it.
+pub spec fn Draft.is_whole(self, note: Note) -> Bool {
+  note.start < note.end <= @rows.size
+    and (note.start == 0 or not @rows[note.start - 1].given.has(note.track))
+    and (note.end == @rows.size or not @rows[note.end].given.has(note.track))
 }
 
 // Cuts the note if it's loose and doubled in every row that it lasts. Returns whether it did.
 pub fn Draft.try_cut(edit self, organ: Organ, readings: [Reading], note: Note) -> Bool {
+  proved require @is_whole(note)
   claim @is_draft_of(old self)
 
   for i in note.start..note.end {

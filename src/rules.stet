@@ -40,6 +40,17 @@ pub spec fn cuts_are_allowed(
   }
 }
 
+// Of two holes in line, both are cut or neither is.
+pub spec fn cuts_whole_notes(book: [Row], thinned: [Row]) -> Bool {
+  thinned.size == book.size and every i in 1..book.size {
+    every track in 0..bits.width {
+      if book[i - 1].holes.has(track) and book[i].holes.has(track) {
+        thinned[i - 1].holes.has(track) == thinned[i].holes.has(track)
+      }
+    }
+  }
+}
+
 // Allowed cuts turn no set of pipes on or off.
 pub proof fn stops_are_kept(organ: Organ, book: [Row], readings: [Reading], thinned: [Row]) {
   require cuts_are_allowed(organ, book, readings, thinned)

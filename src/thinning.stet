@@ -24,6 +24,7 @@ type Suspect { note: Note, air: Air }
 pub fn suggest(organ: Organ, crank: Crank, book: [Row], readings: [Reading]) -> List<Row> {
   require readings.size == book.size
   claim rules.cuts_are_allowed(organ, book, readings, result)
+  claim rules.cuts_whole_notes(book, result)
 
   var draft = Draft.new(organ, book, readings)
   thin(edit draft, organ, crank, readings)
@@ -36,6 +37,9 @@ fn thin(edit draft: Draft, organ: Organ, crank: Crank, readings: [Reading]) {
   // chest_at[i] is the chest as row i arrives, with the cuts so far.
   var chest_at = List.filled(draft.rows.size + 1, Chest.new(organ)), suspects = List<Suspect>()
   for row in 0..readings.size {
+    invariant draft.is_draft_of(old draft)
+    invariant every suspect in suspects { (old draft).is_whole(suspect.note) }
+
     for note in draft.loose_notes_from(row) {
       air = note_air(organ, readings, note)
       if air > 0 { suspects.push(Suspect { note, air }) }
