@@ -36,6 +36,18 @@ pub fn Bits.remove(edit self, removed: Bit) {
   if removed < 64 { @low &= ~(u64(1) << removed) } else { @high &= ~(u64(1) << (removed - 64)) }
 }
 
+pub fn Bits.without(self, removed: Bit) -> Bits {
+  var rest = self
+  rest.remove(removed)
+  rest
+}
+
+pub fn Bits.union(self, other: Bits) -> Bits {
+  claim every bit in 0..width { result.has(bit) == (@has(bit) or other.has(bit)) } by bits
+
+  Bits { low: @low | other.low, high: @high | other.high }
+}
+
 pub fn Bits.intersection(self, other: Bits) -> Bits {
   claim every bit in 0..width { result.has(bit) == (@has(bit) and other.has(bit)) } by bits
 

@@ -3,28 +3,92 @@
 import ./bits { Bit, Bits }
 import ./books { Row }
 import ./chests { Reading }
-import ./organs { Organ }
-import ./pitches { Pitch }
+import ./organs { Organ, Rank }
 import ./rules { ran_short, works_only_pipes }
 
 // A run of holes in one track, from row `start` up to but not including row `end`.
 pub data Note { track: Bit, start: Size, end: Size }
 
-// What has to survive in a row: which of the twelve note names sound, and the lowest pitch.
-pub data Harmony { names: u16, bass: Pitch? }
-
-pub fn harmony(organ: Organ, ranks_on: Bits, holes: Bits) -> Harmony {
-  var names = u16(0), bass: Pitch? = none
-  for k in ranks_on.members() {
-    rank = organ.ranks[k]
-    for track in holes.intersection(rank.keys).members() {
-      pitch = rank.pipe(track).pitch
-      names |= u16(1) << (pitch % 12)
-      bass = min(bass else pitch, pitch)
-    }
+fn is_doubled(organ: Organ, ranks_on: Bits, holes: Bits, track: Bit) -> Bool {
+  claim if result {
+    rules.is_same_chord(organ, ranks_on, holes, holes.without(track))
   }
 
-  Harmony { names, bass }
+  harmony(organ, ranks_on, holes.without(track)) == harmony(organ, ranks_on, holes)
+}
+
+// What has to survive in a row: which of the twelve note names sound, and the lowest pitch.
+data Harmony { names: Bits, bass: Bit? }
+
+fn harmony(organ: Organ, ranks_on: Bits, holes: Bits) -> Harmony {
+  claim every name in 0..12 {
+    result.names.has(name) == rules.sounds_name(organ, ranks_on, holes, name)
+  }
+
+  claim every limit in 0..bits.width {
+    (result.bass is some(bass) and bass < limit)
+      == rules.sounds_below(organ, ranks_on, holes, limit)
+  }
+
+  pitches = sounding_pitches(organ, ranks_on, holes)
+  var names = Bits.empty()
+  for pitch in pitches.members() {
+    invariant every left in 0..bits.width {
+      if _rest.unvisited.has(left) { pitches.has(left) }
+    }
+
+    invariant every name in 0..12 {
+      names.has(name) == any done in 0..bits.width {
+        done % 12 == name and pitches.has(done) and not _rest.unvisited.has(done)
+      }
+    }
+
+    names.add(pitch % 12)
+  }
+
+  Harmony { names, bass: pitches.members().first() }
+}
+
+fn sounding_pitches(organ: Organ, ranks_on: Bits, holes: Bits) -> Bits {
+  claim every pitch in 0..bits.width {
+    result.has(pitch) == rules.sounds(organ, ranks_on, holes, pitch)
+  }
+
+  var pitches = Bits.empty()
+  for k, rank in organ.ranks {
+    invariant every pitch in 0..bits.width {
+      pitches.has(pitch) == any j in 0..k {
+        ranks_on.has(j) and rules.rank_sounds(organ.ranks[j], holes, pitch)
+      }
+    }
+
+    if ranks_on.has(k) { pitches = pitches.union(rank_pitches(rank, holes)) }
+  }
+
+  pitches
+}
+
+fn rank_pitches(rank: Rank, holes: Bits) -> Bits {
+  claim every pitch in 0..bits.width { result.has(pitch) == rules.rank_sounds(rank, holes, pitch) }
+
+  var pitches = Bits.empty()
+  for track in holes.intersection(rank.keys).members() {
+    invariant every left in 0..bits.width {
+      if _rest.unvisited.has(left) { rank.is_keyed(holes, left) }
+    }
+
+    invariant every pitch in 0..bits.width {
+      pitches.has(pitch) == any done in 0..bits.width {
+        rank.is_keyed(holes, done)
+          and not _rest.unvisited.has(done)
+          and rank.pipes[done - rank.first_track].pitch == pitch
+      }
+    }
+
+    pitches.add(rank.pipe(track).pitch)
+  }
+
+  pitches
 }
 
 // A row as it was given, the holes in it that may be cut, and the holes that it has left.
@@ -48,6 +112,7 @@ pub fn Draft.new(organ: Organ, book: [Row], readings: [Reading]) -> Draft {
   require readings.size == book.size
   claim result.rows.size == book.size
   claim every i in 0..book.size { result.rows[i].given == book[i].holes }
+  claim result.keeps_chords(organ, readings)
   claim every i in 0..book.size {
     every track in 0..bits.width {
       if result.rows[i].loose.has(track) {
@@ -135,18 +200,34 @@ pub spec fn Draft.is_whole(self, note: Note) -> Bool {
 pub fn Draft.try_cut(edit self, organ: Organ, readings: [Reading], note: Note) -> Bool {
   proved require @is_whole(note)
   claim @is_draft_of(old self)
+  claim if (old self).keeps_chords(organ, readings) { @keeps_chords(organ, readings) }
 
   for i in note.start..note.end {
+    invariant every j in note.start..i {
+      @rows[j].loose.has(note.track)
+        and rules.is_same_chord(
+          organ,
+          readings[j].ranks_on,
+          @rows[j].holes,
+          @rows[j].holes.without(note.track),
+        )
+    }
+
     row = @rows[i]
     if not row.loose.has(note.track) { return false }
-
-    var thinner = copy row.holes
-    thinner.remove(note.track)
-    ranks_on = readings[i].ranks_on
-    if harmony(organ, ranks_on, thinner) != harmony(organ, ranks_on, row.holes) { return false }
+    if not is_doubled(organ, readings[i].ranks_on, row.holes, note.track) { return false }
   }
 
-  for i in note.start..note.end { @rows[i].holes.remove(note.track) }
+  for i in note.start..note.end {
+    invariant @is_draft_of(old self)
+    invariant every j in 0..@rows.size {
+      holes = (old @rows)[j].holes
+      @rows[j].holes == if note.start <= j < i { holes.without(note.track) } else { holes }
+    }
+
+    @rows[i].holes = @rows[i].holes.without(note.track)
+  }
+
   true
 }
 
@@ -154,5 +235,11 @@ pub fn Draft.try_cut(edit self, organ: Organ, readings: [Reading], note: Note) -
 pub spec fn Draft.is_draft_of(self, other: Draft) -> Bool {
   @rows.size == other.rows.size and every i in 0..@rows.size {
     @rows[i].given == other.rows[i].given and @rows[i].loose == other.rows[i].loose
+  }
+}
+
+pub spec fn Draft.keeps_chords(self, organ: Organ, readings: [Reading]) -> Bool {
+  readings.size == @rows.size and every i, row in @rows {
+    rules.is_same_chord(organ, readings[i].ranks_on, row.given, row.holes)
   }
 }

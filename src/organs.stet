@@ -28,8 +28,16 @@ pub data Rank {
   volume: Volume,
   cents: Cents,
 }
+  where every track in 0..bits.width {
+    keys.has(track) == (first_track <= track < first_track + pipes.size)
+  }
 
 pub fn Rank.pipe(self, track: Bit) -> Pipe { @pipes[track - @first_track] }
+
+// Whether a set has a pipe on a track, and there's a hole for it.
+pub spec fn Rank.is_keyed(self, holes: Bits, track: Int) -> Bool {
+  @first_track <= track < min(@first_track + @pipes.size, bits.width) and holes.has(track)
+}
 
 // A drum's beater takes `air` in one gulp, as a hole begins.
 pub data Drum { sound: DrumSound, track: Bit, air: Air, volume: Volume }

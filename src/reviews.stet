@@ -22,6 +22,7 @@ pub fn Review.of(organ: Organ, crank: Crank, take given: List<Row>) -> Review {
 
   claim rules.cuts_are_allowed(organ, result.given, result.played.readings, result.suggested)
   claim rules.cuts_whole_notes(result.given, result.suggested)
+  claim rules.keeps_chords(organ, result.given, result.played.readings, result.suggested)
 
   // In every row, the cuts leave the same sets of pipes on.
   claim every i in 0..result.given.size {

@@ -1,9 +1,9 @@
 // What a suggestion promises the arranger, as terms for claims. None of this is compiled, and the
 // code that chooses the cuts shares none of it.
-import ./bits
+import ./bits { Bits }
 import ./books { Row }
 import ./chests { Reading }
-import ./organs { Organ }
+import ./organs { Organ, Rank }
 
 // Whether the pressure fell below 90% in a bar. The number is repeated here so that a slip in the
 // code's own test can't change the claims with it.
@@ -48,6 +48,61 @@ pub spec fn cuts_whole_notes(book: [Row], thinned: [Row]) -> Bool {
         thinned[i - 1].holes.has(track) == thinned[i].holes.has(track)
       }
     }
+  }
+}
+
+pub spec fn rank_sounds(rank: Rank, holes: Bits, pitch: Int) -> Bool {
+  any track in 0..bits.width {
+    rank.is_keyed(holes, track) and rank.pipes[track - rank.first_track].pitch == pitch
+  }
+}
+
+// Whether a row with these holes sounds a pipe of this pitch.
+pub spec fn sounds(organ: Organ, ranks_on: Bits, holes: Bits, pitch: Int) -> Bool {
+  any k in 0..organ.ranks.size {
+    ranks_on.has(k) and rank_sounds(organ.ranks[k], holes, pitch)
+  }
+}
+
+// `name` is 0 for a C in any octave, 1 for a C#, and so on.
+pub spec fn sounds_name(organ: Organ, ranks_on: Bits, holes: Bits, name: Int) -> Bool {
+  any pitch in 0..bits.width { pitch % 12 == name and sounds(organ, ranks_on, holes, pitch) }
+}
+
+pub spec fn sounds_below(organ: Organ, ranks_on: Bits, holes: Bits, limit: Int) -> Bool {
+  any pitch in 0..bits.width { pitch < limit and sounds(organ, ranks_on, holes, pitch) }
+}
+
+// Whether two rows sound the same note names, and go down to the same lowest pitch.
+pub spec fn is_same_chord(organ: Organ, ranks_on: Bits, one: Bits, other: Bits) -> Bool {
+  opaque
+
+  (every name in 0..12 {
+    sounds_name(organ, ranks_on, one, name) == sounds_name(organ, ranks_on, other, name)
+  })
+    and every limit in 0..bits.width {
+      sounds_below(organ, ranks_on, one, limit) == sounds_below(organ, ranks_on, other, limit)
+    }
+}
+
+pub proof fn same_chords_chain(
+  organ: Organ,
+  ranks_on: Bits,
+  first: Bits,
+  second: Bits,
+  third: Bits,
+) {
+  about is_same_chord(organ, ranks_on, first, second), is_same_chord(organ, ranks_on, second, third)
+  claim if is_same_chord(organ, ranks_on, first, second)
+      and is_same_chord(organ, ranks_on, second, third) {
+    is_same_chord(organ, ranks_on, first, third)
+  }
+}
+
+// Only doubled notes are cut.
+pub spec fn keeps_chords(organ: Organ, book: [Row], readings: [Reading], thinned: [Row]) -> Bool {
+  readings.size == book.size and thinned.size == book.size and every i in 0..book.size {
+    is_same_chord(organ, readings[i].ranks_on, book[i].holes, thinned[i].holes)
   }
 }
 

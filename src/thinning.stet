@@ -25,6 +25,7 @@ pub fn suggest(organ: Organ, crank: Crank, book: [Row], readings: [Reading]) -> 
   require readings.size == book.size
   claim rules.cuts_are_allowed(organ, book, readings, result)
   claim rules.cuts_whole_notes(book, result)
+  claim rules.keeps_chords(organ, book, readings, result)
 
   var draft = Draft.new(organ, book, readings)
   thin(edit draft, organ, crank, readings)
@@ -32,12 +33,13 @@ pub fn suggest(organ: Organ, crank: Crank, book: [Row], readings: [Reading]) -> 
 }
 
 fn thin(edit draft: Draft, organ: Organ, crank: Crank, readings: [Reading]) {
-  claim draft.is_draft_of(old draft)
+  proved require draft.keeps_chords(organ, readings)
+  claim draft.is_draft_of(old draft) and draft.keeps_chords(organ, readings)
 
   // chest_at[i] is the chest as row i arrives, with the cuts so far.
   var chest_at = List.filled(draft.rows.size + 1, Chest.new(organ)), suspects = List<Suspect>()
   for row in 0..readings.size {
-    invariant draft.is_draft_of(old draft)
+    invariant draft.is_draft_of(old draft) and draft.keeps_chords(organ, readings)
     invariant every suspect in suspects { (old draft).is_whole(suspect.note) }
 
     for note in draft.loose_notes_from(row) {
