@@ -7,6 +7,7 @@
 //
 // Spaces between symbols are ignored, a line of dashes is a bar line, and // begins a comment.
 import ./bits { Bits }
+import ./notation
 
 pub type TrackCount = Int where 1 <= it <= bits.width
 
@@ -37,11 +38,21 @@ BadBook is Shown {
 const byte_order_mark: [u8; 3] = [0xef, 0xbb, 0xbf]
 
 pub fn parse(text: [u8], tracks: TrackCount) -> List<Row> fails BadBook {
+  claim if succeeds { notation.has_rows(text, text.size + 1, result) }
+
   var rows = List<Row>(), bar = 0, line_number = 0
   var offset = if text.starts_with(byte_order_mark) { byte_order_mark.size } else { 0 }
-  for line in text[offset..].split('\n') {
+  prove offset == notation.first_line(text)
+  while offset <= text.size {
+    invariant notation.first_line(text) <= offset <= text.size + 1
+    invariant offset > text.size or notation.is_line_start(text, offset)
+    invariant notation.has_rows(text, offset, rows)
+    invariant bar == notation.next_bar(text, rows, offset)
+
     line_number += 1
-    (symbols, _) = line.cut_bytes("//")
+    symbols = symbols_at(text, offset)
+    next = offset + text[offset..].find_or_end('\n') + 1
+    prove every at in offset + 1..next { not notation.is_line_start(text, at) }
     if symbols.any(symbol => symbol != '-' and not symbol.is_space()) {
       (holes, melody) = parse_row(symbols, tracks, line_number)
       rows.push(Row { holes, melody, bar, offset })
@@ -50,11 +61,26 @@ pub fn parse(text: [u8], tracks: TrackCount) -> List<Row> fails BadBook {
       bar = bar_count(rows)
     }
 
-    offset += line.size + 1
+    offset = next
   }
 
   if rows.is_empty() { fail :no_rows }
   rows
+}
+
+// Returns the line that begins at `start`, without its comment.
+fn symbols_at(text: [u8], start: Size) -> [u8] {
+  require start <= text.size
+  claim result == notation.line_at(text, start)
+
+  var end = start
+  while end < text.size and text[end] != '\n' and not text[end..].starts_with("//") {
+    invariant notation.line_end(text, end) == notation.line_end(text, start)
+
+    end += 1
+  }
+
+  text[start..end]
 }
 
 pub fn bar_count(rows: [Row]) -> Size {
@@ -63,8 +89,13 @@ pub fn bar_count(rows: [Row]) -> Size {
 
 // Returns the row's holes, and those of them that are melody.
 fn parse_row(symbols: [u8], tracks: TrackCount, line: Int) -> (Bits, Bits) fails BadBook {
+  claim if succeeds { notation.spells(symbols, result.0, result.1) }
+
   var holes = Bits.empty(), melody = Bits.empty(), track = 0
   for at, symbol in symbols {
+    invariant track == notation.marks(symbols[..at]).size
+    invariant if track <= tracks { notation.spells(symbols[..at], holes, melody) }
+
     if symbol.is_space() { continue }
     if symbol is not '0' | '.' | '1' | 'M' | 'x' { fail :unknown_symbol(line, at + 1) }
     if track < tracks {
