@@ -22,7 +22,13 @@ pub fn Bits.has(self, bit: Bit) -> Bool {
   if bit < 64 { (@low >> bit) & 1 == 1 } else { (@high >> (bit - 64)) & 1 == 1 }
 }
 
-pub fn Bits.is_empty(self) -> Bool { (@low | @high) == 0 }
+pub fn Bits.is_empty(self) -> Bool {
+  claim if result {
+    every bit in 0..width { not @has(bit) }
+  } by bits
+
+  (@low | @high) == 0
+}
 
 pub fn Bits.add(edit self, added: Bit) {
   claim every bit in 0..width { @has(bit) == ((old self).has(bit) or bit == added) } by bits

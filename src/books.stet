@@ -119,17 +119,27 @@ pub fn tape_over(text: [u8], given: [Row], thinned: [Row]) -> List<u8> {
     result[at] == text[at] or (text[at] == '1' and result[at] == 'x')
   }
 
+  // That happens just where a hole is cut.
+  claim notation.is_taped(text, given, thinned, given.size, result)
+
   var taped = copy text
   for i, row in given {
-    var cuts = row.holes.difference(thinned[i].holes), at = row.offset, track = 0
-    while not cuts.is_empty() {
-      if text[at] == '1' and cuts.has(track) {
-        taped[at] = 'x'
-        cuts.remove(track)
+    invariant notation.is_taped(text, given, thinned, i, taped)
+
+    cuts = row.holes.difference(thinned[i].holes)
+    if cuts.is_empty() { continue }
+
+    spec before = taped
+    var track = 0
+    for at in row.offset..row.offset + symbols_at(text, row.offset).size {
+      invariant track == notation.marks(text[row.offset..at]).size and taped.size == text.size
+      invariant every j in 0..text.size {
+        taped[j]
+          == if j < at and notation.is_cut_at(text, row, thinned[i], j) { 'x' } else { before[j] }
       }
 
+      if text[at] == '1' and cuts.has(track) { taped[at] = 'x' }
       if not text[at].is_space() { track += 1 }
-      at += 1
     }
   }
 
