@@ -66,7 +66,7 @@ fn run(options: Options) {
     chart_path = output_path(options, "pressure.svg")
     sound_path = output_path(options, "sound.wav")
 
-    io.save(book_path, books.tape_over(text, review.given, review.suggested))
+    io.save(book_path, review.suggested_text(text))
     io.save_with(chart_path, add => chart.draw(organ, review, add))
     io.save_with(sound_path, add => sound.record(organ, crank, review.given, add))
     io.write_stdout(report.summary(review, crank))

@@ -3,8 +3,10 @@ import ./bits { Bits }
 import ./books { Row }
 import ./chests { Performance }
 import ./cranks { Crank }
+import ./notation
 import ./organs { Organ }
 import ./rules
+import ./taping
 import ./thinning
 
 pub data Review {
@@ -36,6 +38,18 @@ pub fn Review.of(organ: Organ, crank: Crank, take given: List<Row>) -> Review {
   replayed = chests.perform(organ, crank, suggested)
   proof rules.stops_are_kept(organ, given, played.readings, suggested)
   Review { given, played, suggested, replayed }
+}
+
+// Returns suggested.book, from the text that the given rows were read from.
+pub fn Review.suggested_text(self, text: [u8]) -> List<u8> {
+  proved require notation.has_rows(text, text.size + 1, @given),
+    rules.spares_melody(@given, @suggested)
+  claim notation.is_taped(text, @given, @suggested, @given.size, result)
+  claim notation.has_rows(result, result.size + 1, @suggested)
+
+  taped = books.tape_over(text, @given, @suggested)
+  proof taping.reads_back(text, @given, @suggested, taped)
+  taped
 }
 
 pub fn Review.cut_holes(self, row: Size) -> Bits {

@@ -10,8 +10,8 @@ fn outcome(plain_organ: PlainOrgan, tune: Tune) -> Outcome {
   organ = organ_file.parse(given.organ_text())
   text = given.book_text()
   review = Review.of(organ, Crank.of(organ, given.speed), books.parse(text, organ.reader.tracks))
-  taped =
-    books.tape_over(text, review.given, review.suggested).into_text() else panic("it was text")
+  taped = review.suggested_text(text).into_text() else panic("it was text")
+  expect books.parse(taped, organ.reader.tracks) == review.suggested
   Outcome { review, given, thinned: given.with_book(taped) }
 }
 

@@ -20,21 +20,28 @@ pub spec fn works_only_pipes(organ: Organ, track: Int) -> Bool {
     and every figure in organ.figures { figure.track != track }
 }
 
-// Wherever `thinned` differs from `book`, it lacks a hole that isn't melody, that works nothing but
-// pipes, and that's in a bar which ran short.
+// Whether `thinned` is `book` but for some missing holes, none of which is melody.
+pub spec fn spares_melody(book: [Row], thinned: [Row]) -> Bool {
+  thinned.size == book.size and every i, row in book {
+    thinned[i] == Row { ..row, holes: thinned[i].holes } and every track in 0..bits.width {
+      if thinned[i].holes.has(track) != row.holes.has(track) {
+        row.holes.has(track) and not row.melody.has(track)
+      }
+    }
+  }
+}
+
+// Whether the cuts spare the melody, the bars that had enough air, and all that isn't a pipe.
 pub spec fn cuts_are_allowed(
   organ: Organ,
   book: [Row],
   readings: [Reading],
   thinned: [Row],
 ) -> Bool {
-  readings.size == book.size and thinned.size == book.size and every i in 0..book.size {
+  spares_melody(book, thinned) and readings.size == book.size and every i, row in book {
     every track in 0..bits.width {
-      if thinned[i].holes.has(track) != book[i].holes.has(track) {
-        book[i].holes.has(track)
-          and not book[i].melody.has(track)
-          and works_only_pipes(organ, track)
-          and ran_short(book, readings, book[i].bar)
+      if thinned[i].holes.has(track) != row.holes.has(track) {
+        works_only_pipes(organ, track) and ran_short(book, readings, row.bar)
       }
     }
   }

@@ -1,0 +1,112 @@
+// Proves that a taped book reads back as the rows that were suggested. So whatever holds of those
+// rows holds of suggested.book.
+import ./bits { Bits }
+import ./books { Row }
+import ./notation {
+  has_rows, is_cut_at, is_taped, line_at, line_end, marks, spells, starts_bar_line, starts_row,
+}
+import ./rules
+
+pub proof fn reads_back(text: [u8], given: [Row], thinned: [Row], taped: [u8]) {
+  require has_rows(text, text.size + 1, given), is_taped(text, given, thinned, given.size, taped)
+  require rules.spares_melody(given, thinned)
+  claim has_rows(taped, taped.size + 1, thinned)
+
+  prove is_alike(text, taped)
+
+  lines_are_alike(text, taped)
+  prove every i in 0..given.size {
+    spells(line_at(taped, given[i].offset), thinned[i].holes, given[i].melody)
+  } by {
+    only_own_cuts(text, given, thinned, i)
+    row_reads_back(text, given[i], thinned[i], taped)
+  }
+
+  prove every i in 0..given.size {
+    notation.next_bar(taped, thinned[..i], given[i].offset)
+      == notation.next_bar(text, given[..i], given[i].offset)
+  }
+}
+
+// Whether all that differs is that some 1s have become xs.
+spec fn is_alike(text: [u8], taped: [u8]) -> Bool {
+  taped.size == text.size and every at in 0..text.size {
+    taped[at] == text[at] or (text[at] == '1' and taped[at] == 'x')
+  }
+}
+
+proof fn line_ends_alike(text: [u8], taped: [u8], at: Int) {
+  require is_alike(text, taped), 0 <= at <= text.size
+  claim line_end(taped, at) == line_end(text, at)
+  decreases text.size - at
+
+  if at < text.size { line_ends_alike(text, taped, at + 1) }
+}
+
+proof fn lines_are_alike(text: [u8], taped: [u8]) {
+  require is_alike(text, taped)
+  claim every at in 0..text.size + 1 {
+    starts_row(taped, at) == starts_row(text, at)
+      and starts_bar_line(taped, at) == starts_bar_line(text, at)
+  } by {
+    line_ends_alike(text, taped, at)
+    prove is_alike(line_at(text, at), line_at(taped, at))
+    prove notation.is_line_start(taped, at) == notation.is_line_start(text, at)
+  }
+}
+
+// No two rows share a line.
+proof fn only_own_cuts(text: [u8], given: [Row], thinned: [Row], i: Int) {
+  require has_rows(text, text.size + 1, given), thinned.size == given.size, 0 <= i < given.size
+  claim every at in given[i].offset..line_end(text, given[i].offset) {
+    every j in 0..given.size {
+      if is_cut_at(text, given[j], thinned[j], at) { j == i }
+    }
+  }
+
+  prove every j in i + 1..given.size { given[i].offset < given[j].offset }
+  prove every back in 1..i + 1 { given[i - back].offset < given[i].offset }
+  prove every j in 0..i { given[j].offset < given[i].offset } by {
+    prove given[i - (i - j)].offset < given[i].offset
+  }
+}
+
+proof fn row_reads_back(text: [u8], given: Row, thinned: Row, taped: [u8]) {
+  require is_alike(text, taped), given.offset <= text.size
+  require spells(line_at(text, given.offset), given.holes, given.melody)
+  require every track in 0..bits.width {
+    if thinned.holes.has(track) != given.holes.has(track) {
+      given.holes.has(track) and not given.melody.has(track)
+    }
+  }
+
+  require every at in given.offset..line_end(text, given.offset) {
+    taped[at] == if is_cut_at(text, given, thinned, at) { 'x' } else { text[at] }
+  }
+
+  claim spells(line_at(taped, given.offset), thinned.holes, given.melody)
+
+  line_ends_alike(text, taped, given.offset)
+  marks_are_taped(text, given, thinned, taped, line_end(text, given.offset))
+}
+
+proof fn marks_are_taped(text: [u8], given: Row, thinned: Row, taped: [u8], end: Int) {
+  require taped.size == text.size,
+    given.offset <= text.size,
+    given.offset <= end <= line_end(text, given.offset)
+  require every at in given.offset..end {
+    taped[at] == if is_cut_at(text, given, thinned, at) { 'x' } else { text[at] }
+  }
+
+  spec before = marks(text[given.offset..end])
+  spec after = marks(taped[given.offset..end])
+  claim after.size == before.size and every track, mark in before {
+    is_cut =
+      mark == '1' and track < bits.width and given.holes.has(track) and not thinned.holes.has(track)
+    after[track] == if is_cut { 'x' } else { mark }
+  }
+
+  decreases end - given.offset
+
+  if end > given.offset { marks_are_taped(text, given, thinned, taped, end - 1) }
+}
