@@ -7,10 +7,12 @@ import system
 import ./books
 import ./chart
 import ./cranks { Crank }
+import ./notation
 import ./organ_file
 import ./organs { Organ }
 import ./report
 import ./reviews { Review }
+import ./rules
 import ./sound
 
 // Plays a punched book on a street organ, and suggests cuts where the air runs short.
@@ -44,6 +46,32 @@ fn output_path(options: Options, name: Str) -> Path {
 }
 
 fn run(options: Options) {
+  claim before Review.of(organ, crank, rows) {
+    (any read_organ(_) returned built { built == organ })
+      and crank == Crank.of(organ, options.crank)
+      and any io.read(path, _) returned text {
+        path == options.book.path() and notation.has_rows(text, text.size + 1, rows)
+      }
+  }
+
+  // What's saved reads back as the suggestion, and has the given text for each bar that had air.
+  claim before io.save(_, saved, _) {
+    any Review.of(_, _, _) returned review {
+      notation.has_rows(saved, saved.size + 1, review.suggested)
+        and any io.read(path, _) returned text {
+          path == options.book.path()
+            and rules.edits_only_short_bars(text, review.given, review.played.readings, saved)
+        }
+    }
+  }
+
+  // The sound is of the book as it was given.
+  claim before sound.record(organ, crank, rows, _) {
+    any Review.of(played_on, played_at, given) returned _ {
+      organ == played_on and crank == played_at and rows == given
+    }
+  }
+
   organ = read_organ(options)
   text = io.read(options.book.path()) catch e { fail Failure.read_failed(e.unquoted()) }
   rows = books.parse(text, organ.reader.tracks) catch e {

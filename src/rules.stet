@@ -3,6 +3,7 @@
 import ./bits { Bits }
 import ./books { Row }
 import ./chests { Reading }
+import ./notation
 import ./organs { Organ, Rank }
 
 // Whether the pressure fell below 90% in a bar. The number is repeated here so that a slip in the
@@ -110,6 +111,23 @@ pub proof fn same_chords_chain(
 pub spec fn keeps_chords(organ: Organ, book: [Row], readings: [Reading], thinned: [Row]) -> Bool {
   readings.size == book.size and thinned.size == book.size and every i in 0..book.size {
     is_same_chord(organ, readings[i].ranks_on, book[i].holes, thinned[i].holes)
+  }
+}
+
+// Whether each byte that differs is on the line of a row whose bar ran short.
+pub spec fn edits_only_short_bars(
+  text: [u8],
+  book: [Row],
+  readings: [Reading],
+  saved: [u8],
+) -> Bool {
+  readings.size == book.size and saved.size == text.size and every at in 0..text.size {
+    if saved[at] != text[at] {
+      any row in book {
+        row.offset <= at < notation.line_end(text, row.offset)
+          and ran_short(book, readings, row.bar)
+      }
+    }
   }
 }
 
