@@ -45,6 +45,18 @@ fn output_path(options: Options, name: Str) -> Path {
   path
 }
 
+// Nothing is written unless the system has said that it's neither of the inputs.
+claim never uses files except [files.read, io.make_folders, io.save, io.save_with]
+claim before io.save(path, _, _) { is_no_input(path) }
+claim before io.save_with(path, _, _) { is_no_input(path) }
+
+spec fn is_no_input(path: Path) -> Bool {
+  any cli.read<Options>(_, _, _, _, _) returned options {
+    io.is_same_file(path, options.organ.path()) returned false
+      and io.is_same_file(path, options.book.path()) returned false
+  }
+}
+
 fn run(options: Options) {
   claim before Review.of(organ, crank, rows) {
     (any read_organ(_) returned built { built == organ })

@@ -22,3 +22,24 @@ code=0
 "$PROGRAM" "$organ" link --out daisy 2> error || code=$?
 test "$code" -eq 2
 grep -q 'would replace an input' error
+
+# Nor when an output is a link to it, and nothing else is written in that run. A symbolic link that
+# leaves the folder is denied by the program's limits, which counts as a failure to write.
+mkdir linked
+cp "$examples/daisy.book" linked/mine.book
+cp "$examples/daisy.book" outside.book
+refused() {
+  code=0
+  "$PROGRAM" "$organ" "$1" --out linked 2> error || code=$?
+  test "$code" -eq "$2"
+  cmp "$1" "$examples/daisy.book"
+  rm linked/sound.wav
+  test "$(ls -A linked)" = mine.book
+}
+
+ln -s mine.book linked/sound.wav
+refused linked/mine.book 2
+ln outside.book linked/sound.wav
+refused outside.book 2
+ln -s ../outside.book linked/sound.wav
+refused outside.book 3
