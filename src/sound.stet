@@ -1,4 +1,5 @@
 // Records a book as a WAV file, with one channel of 16-bit samples.
+import ./bits { Bits }
 import ./books { Row }
 import ./chests { Chest }
 import ./cranks { Crank }
@@ -44,14 +45,35 @@ pub fn record<E>(organ: Organ, crank: Crank, rows: [Row], add: fn([u8]) fails E)
 fn play<E>(organ: Organ, crank: Crank, rows: [Row], each_tick: fn(edit Voices, Pressure) fails E)
     fails E {
   var chest = Chest.new(organ), sounding = Voices.new()
-  for row in rows {
+  for i, row in rows {
+    invariant sounding.is_from(organ)
+    invariant every k, rank in organ.ranks {
+      chest.ranks_on.has(k) == chests.is_on_after(rank, rows, i)
+    }
+
     chest.read(organ, row.holes)
     sounding.follow(organ, chest)
-    _ = chest.blow(organ, crank, pressure => each_tick(edit sounding, pressure))
+    ranks_on = chest.ranks_on
+    _ = chest.blow(organ, crank, pressure => {
+      invariant sounding.is_from(organ) and sounding.is_playing(organ, ranks_on, row.holes)
+
+      claim_right_pipes(sounding, organ, rows, i, ranks_on)
+      each_tick(edit sounding, pressure)
+    })
   }
 
   sounding.close_valves()
   for _ in 0..ring_out_ticks { each_tick(edit sounding, chest.reservoir.pressure()) }
+}
+
+// Nothing runs here. Its caller has to prove that the open pipes are just those that the book's
+// holes and stops call for in row `i`.
+fn claim_right_pipes(sounding: Voices, organ: Organ, rows: [Row], i: Size, ranks_on: Bits) {
+  proved require i < rows.size, sounding.is_from(organ)
+  proved require sounding.is_playing(organ, ranks_on, rows[i].holes)
+  proved require every k, rank in organ.ranks {
+    ranks_on.has(k) == chests.is_on_after(rank, rows, i + 1)
+  }
 }
 
 fn header(ticks: Size) -> List<u8> {

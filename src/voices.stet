@@ -38,23 +38,109 @@ type DrumVoice { sound: DrumSound, volume: Volume, age: Int = -1, loudness: Size
 
 pub type Voices { pipes: List<PipeVoice>, drums: List<DrumVoice>, pressure: Pressure }
 
+// Whether a voice has the pitch of the pipe that it names, and the tone and volume of its set.
+spec fn PipeVoice.is_from(self, organ: Organ) -> Bool {
+  if @rank >= organ.ranks.size { return false }
+  rank = organ.ranks[@rank]
+  rank.first_track <= @track < rank.first_track + rank.pipes.size
+    and @pitch == rank.pipes[@track - rank.first_track].pitch
+    and is_in_tune(@tuned_step, @pitch, rank.cents)
+    and @tone == rank.tone
+    and @volume == rank.volume
+}
+
+// Whether a step gives a pitch's frequency, detuned by `cents`, to within a ten-thousandth of a
+// hertz. Both sides are in billionths of a hertz, times 2^32.
+spec fn is_in_tune(step: Int, pitch: Pitch, cents: Int) -> Bool {
+  wanted = pitches.millihertz(pitch) * (1_000_000 + 578 * cents) * (1 << 32)
+  (step * 32_000 * 1_000_000_000 - wanted).abs() < 100_000 * (1 << 32)
+}
+
+// Whether every voice is one of the organ's pipes, and no pipe has two.
+pub spec fn Voices.is_from(self, organ: Organ) -> Bool {
+  (every pipe in @pipes { pipe.is_from(organ) }) and every i in 0..@pipes.size {
+    every j in 0..i {
+      @pipes[i].rank != @pipes[j].rank or @pipes[i].track != @pipes[j].track
+    }
+  }
+}
+
+// Whether the open valves are just those of the pipes whose set is on and whose track has a hole.
+pub spec fn Voices.is_playing(self, organ: Organ, ranks_on: Bits, holes: Bits) -> Bool {
+  (every pipe in @pipes {
+    pipe.is_open == (ranks_on.has(pipe.rank) and holes.has(pipe.track))
+  })
+    and every k, rank in organ.ranks {
+      every track in 0..bits.width {
+        if ranks_on.has(k) and rank.is_keyed(holes, track) { has_voice(@pipes, k, track) }
+      }
+    }
+}
+
+spec fn has_voice(pipes: [PipeVoice], k: Int, track: Int) -> Bool {
+  any pipe in pipes { pipe.rank == k and pipe.track == track }
+}
+
+// Whether the same pipes have voices, and the same ones are open.
+pub spec fn Voices.has_valves_of(self, other: Voices) -> Bool {
+  @pipes.size == other.pipes.size and every i, pipe in @pipes {
+    was = other.pipes[i]
+    pipe == PipeVoice {
+      ..was,
+      phase: pipe.phase,
+      opening: pipe.opening,
+      last_loudness: pipe.last_loudness,
+      loudness: pipe.loudness,
+    }
+  }
+}
+
 pub fn Voices.new() -> Voices {
   Voices { pipes: [], drums: [], pressure: wind.full_pressure }
 }
 
 // Opens and closes the valves, and strikes the drums, for the row that the chest has just read.
 pub fn Voices.follow(edit self, organ: Organ, chest: Chest) {
+  proved require @is_from(organ)
+  claim @is_from(organ) and @is_playing(organ, chest.ranks_on, chest.holes)
+
   @pipes.retain(pipe => pipe.opening > 0)
-  var has_voice = [Bits.empty(); bits.width]
-  for edit pipe in @pipes {
+  prove @is_from(organ)
+  spec kept = @pipes
+  var voiced = [Bits.empty(); bits.width]
+  for i, edit pipe in @pipes {
+    invariant @pipes.size == kept.size and every j, was in kept {
+      is_open = chest.ranks_on.has(was.rank) and chest.holes.has(was.track)
+      @pipes[j] == if j < i { PipeVoice { ..was, is_open } } else { was }
+    }
+
+    invariant every k in 0..bits.width {
+      every track in 0..bits.width {
+        voiced[k].has(track) == any j in 0..i { kept[j].rank == k and kept[j].track == track }
+      }
+    }
+
     pipe.is_open = chest.ranks_on.has(pipe.rank) and chest.holes.has(pipe.track)
-    has_voice[pipe.rank].add(pipe.track)
+    voiced[pipe.rank].add(pipe.track)
   }
 
-  for k in chest.ranks_on.members() {
-    rank = organ.ranks[k]
-    opened = chest.holes.intersection(rank.keys).difference(has_voice[k])
-    for track in opened.members() { @pipes.push(pipe_voice(rank, k, track)) }
+  for k, rank in organ.ranks {
+    invariant @is_from(organ)
+    invariant every pipe in @pipes {
+      pipe.is_open == (chest.ranks_on.has(pipe.rank) and chest.holes.has(pipe.track))
+    }
+
+    invariant every j in 0..organ.ranks.size {
+      every track in 0..bits.width {
+        has_voice(@pipes, j, track)
+          == (voiced[j].has(track)
+            or (j < k and chest.ranks_on.has(j) and organ.ranks[j].is_keyed(chest.holes, track)))
+      }
+    }
+
+    if chest.ranks_on.has(k) {
+      @add_voices(organ, k, chest.holes.intersection(rank.keys).difference(voiced[k]))
+    }
   }
 
   @drums.retain(drum => drum.age < waves.stroke_ticks)
@@ -65,11 +151,57 @@ pub fn Voices.follow(edit self, organ: Organ, chest: Chest) {
   }
 }
 
+// Opens the valves of some pipes in one set, which have no voices yet.
+fn Voices.add_voices(edit self, organ: Organ, k: Bit, tracks: Bits) {
+  proved require @is_from(organ), k < organ.ranks.size
+  proved require every track in 0..bits.width {
+    if tracks.has(track) {
+      organ.ranks[k].keys.has(track) and not has_voice(@pipes, k, track)
+    }
+  }
+
+  claim @is_from(organ)
+  claim every pipe in @pipes {
+    (old @pipes).has(pipe) or (pipe.is_open and pipe.rank == k and tracks.has(pipe.track))
+  }
+
+  claim every j in 0..bits.width {
+    every track in 0..bits.width {
+      has_voice(@pipes, j, track)
+        == (has_voice(old @pipes, j, track) or (j == k and tracks.has(track)))
+    }
+  }
+
+  for track in tracks.members() {
+    invariant every left in 0..bits.width {
+      if _rest.unvisited.has(left) { tracks.has(left) }
+    }
+
+    invariant @is_from(organ)
+    invariant every pipe in @pipes {
+      (old @pipes).has(pipe) or (pipe.is_open and pipe.rank == k and tracks.has(pipe.track))
+    }
+
+    invariant every j in 0..bits.width {
+      every done in 0..bits.width {
+        has_voice(@pipes, j, done)
+          == (has_voice(old @pipes, j, done)
+            or (j == k and tracks.has(done) and not _rest.unvisited.has(done)))
+      }
+    }
+
+    @pipes.push(pipe_voice(organ, k, track))
+  }
+}
+
 pub fn Voices.close_valves(edit self) {
   for edit pipe in @pipes { pipe.is_open = false }
 }
 
-fn pipe_voice(rank: Rank, k: Bit, track: Bit) -> PipeVoice {
+fn pipe_voice(organ: Organ, k: Bit, track: Bit) -> PipeVoice {
+  claim result.is_from(organ) and result.rank == k and result.track == track and result.is_open
+
+  rank = organ.ranks[k]
   pitch = rank.pipe(track).pitch
 
   // A cent is 578 millionths, which is true to within a cent for up to 50 of them.
@@ -80,11 +212,26 @@ fn pipe_voice(rank: Rank, k: Bit, track: Bit) -> PipeVoice {
 
 // A pipe loses an eighth of its frequency between full pressure and none.
 fn sagged(tuned_step: Int, pressure: Pressure) -> u32 {
+  claim if pressure == 1000 { result == tuned_step }
+
+  // Any loss of pressure makes a pipe flat, though never by more than an eighth.
+  claim if pressure < 1000 and tuned_step > 0 { tuned_step * 7 / 8 <= result < tuned_step }
+
   u32(tuned_step * (7 * wind.full_pressure + pressure) / (8 * wind.full_pressure))
 }
 
 // Moves on to the next tick, and returns a limit on how loud its voices are together.
 pub fn Voices.advance(edit self, pressure: Pressure) -> Size {
+  claim @has_valves_of(old self) and @pressure == pressure
+
+  // Each valve moves a step toward open or shut, and a pipe is as loud as its volume, the pressure
+  // and its valve make it.
+  claim every i, pipe in @pipes {
+    was = (old @pipes)[i].opening
+    pipe.opening == (if pipe.is_open { was + 1 } else { was - 1 }).clamp(0, valve_travel)
+      and pipe.loudness == pipe.volume * pressure * pipe.opening
+  }
+
   @pressure = pressure
   var total = 0
   for edit pipe in @pipes {
@@ -121,6 +268,8 @@ fn Gain.level(self, loudness: Size) -> Level { (loudness * @factor) >> gain_bits
 
 // Returns the samples of the tick that `advance` moved to.
 pub simd fn Voices.mix(edit self, gain: Gain) -> Mix {
+  claim @has_valves_of(old self)
+
   var mix = [i32(0); samples_per_tick], total = 0
   for edit pipe in @pipes {
     if pipe.last_loudness == 0 and pipe.loudness == 0 { continue }
