@@ -1,6 +1,7 @@
 // The wind chest as it plays: the row in the reader, the latched stops and the reservoir.
 //
 // A Chest is a small plain value, so a copy of it is a point that a run can be resumed from.
+import ./airflow { Load, level_in_row, lowest_in_row }
 import ./bits { Bit, Bits }
 import ./books { Row }
 import ./cranks { Crank }
@@ -71,6 +72,7 @@ pub fn Chest.blow<E>(
 ) -> Reading fails E {
   claim @ranks_on == old @ranks_on
   claim if succeeds { result.ranks_on == @ranks_on }
+  claim if succeeds { @has_blown(old self, crank, (old self).load(organ), result) }
 
   start = crank.row_start(@rows_played)
   steady = @steady_demand(organ)
@@ -81,7 +83,22 @@ pub fn Chest.blow<E>(
     stored: Int.max_value(),
   }
 
+  spec load = @load(organ)
+  spec capacity = @reservoir.capacity()
+  spec stored = @reservoir.stored
   for tick in start..crank.row_start(@rows_played + 1) {
+    invariant @reservoir.capacity() == capacity and pumped == crank.air_before(tick)
+    invariant demand == if tick == start { load.steady + load.gulp } else { load.steady }
+    invariant @reservoir.stored == level_in_row(capacity, crank, load, stored, tick - start)
+    invariant lowest.stored
+      == if tick == start {
+        Int.max_value()
+      } else {
+        lowest_in_row(capacity, crank, load, stored, tick - start)
+      }
+
+    invariant lowest.pressure == wind.pressure_at(capacity, lowest.stored)
+
     pumped_after = crank.pumped_before(tick + 1)
     @reservoir.step(supply: pumped_after - pumped, demand: demand)
     (pumped, demand) = (pumped_after, steady)
@@ -94,6 +111,36 @@ pub fn Chest.blow<E>(
 
   @rows_played += 1
   lowest
+}
+
+// What the row that's in the reader asks for.
+spec fn Chest.load(self, organ: Organ) -> Load {
+  Load {
+    row: @rows_played,
+    steady: airflow.figure_air(organ, @holes)
+      + pipe_air(organ, @ranks_on, @holes, organ.ranks.size),
+    gulp: organ.drums.sum(drum => if @new_holes.has(drum.track) { drum.air } else { 0 }),
+  }
+}
+
+// What the open pipes in the first `count` sets ask for.
+spec fn pipe_air(organ: Organ, ranks_on: Bits, holes: Bits, count: Int) -> Int {
+  require 0 <= count <= organ.ranks.size
+
+  range_list(0, count)
+    .sum(k => if ranks_on.has(k) { airflow.rank_air(organ.ranks[k], holes) } else { 0 })
+}
+
+// Whether this chest and this reading are what `before` comes to, after a row with this load.
+spec fn Chest.has_blown(self, before: Chest, crank: Crank, load: Load, reading: Reading) -> Bool {
+  (capacity, stored) = (before.reservoir.capacity(), before.reservoir.stored)
+  ticks = crank.ticks_in(load.row)
+  @rows_played == load.row + 1
+    and @holes == before.holes
+    and @reservoir.capacity() == capacity
+    and @reservoir.stored == level_in_row(capacity, crank, load, stored, ticks)
+    and reading.stored == lowest_in_row(capacity, crank, load, stored, ticks)
+    and reading.pressure == wind.pressure_at(capacity, reading.stored)
 }
 
 // Plays a row without making its sound.
@@ -115,13 +162,34 @@ fn Chest.drum_demand(self, organ: Organ) -> Air {
 
 // A pipe's valve is open when its set is on and its track has a hole.
 pub fn pipe_demand(organ: Organ, ranks_on: Bits, holes: Bits) -> Air {
+  claim result == pipe_air(organ, ranks_on, holes, organ.ranks.size)
+
   var demand = 0
-  for k in ranks_on.members() {
-    rank = organ.ranks[k]
-    for track in holes.intersection(rank.keys).members() { demand += rank.pipe(track).air }
+  for k, rank in organ.ranks {
+    invariant demand == pipe_air(organ, ranks_on, holes, k)
+
+    if ranks_on.has(k) { demand += rank_demand(rank, holes) }
   }
 
   demand
+}
+
+fn rank_demand(rank: Rank, holes: Bits) -> Air {
+  claim result == airflow.rank_air(rank, holes)
+
+  var demand = 0, tracks = holes.intersection(rank.keys).members()
+  loop {
+    invariant every left in 0..bits.width {
+      if tracks.unvisited.has(left) { rank.is_keyed(holes, left) }
+    }
+
+    invariant demand + airflow.rank_air(rank, tracks.unvisited) == airflow.rank_air(rank, holes)
+
+    spec before = tracks.unvisited
+    track = tracks.next() else return demand
+    proof airflow.one_hole_fewer(rank, before, tracks.unvisited, track)
+    demand += rank.pipe(track).air
+  }
 }
 
 // A reading for each row of a book, and the reservoir as it was at the end.
@@ -141,14 +209,38 @@ pub fn perform(organ: Organ, crank: Crank, rows: [Row]) -> Performance {
     }
   }
 
+  // Each reading has the least air, and so the lowest pressure, of any tick in its row.
+  claim every i in 0..rows.size { is_reading_of(organ, crank, rows, i, result.readings[i]) }
+
   var chest = Chest.new(organ), readings = List<Reading>()
   for at, row in rows {
     invariant readings.size == at and chest.ranks_on == on_before(readings, at)
+    invariant every k, rank in organ.ranks { chest.ranks_on.has(k) == is_on_after(rank, rows, at) }
+    invariant chest.rows_played == at
+      and chest.holes == if at == 0 { Bits.empty() } else { rows[at - 1].holes }
+    invariant chest.reservoir.capacity() == airflow.capacity_of(organ)
+    invariant chest.reservoir.stored == airflow.level_after_rows(organ, crank, rows, at)
+    invariant every i in 0..at { is_reading_of(organ, crank, rows, i, readings[i]) }
 
-    readings.push(chest.play(organ, crank, row.holes))
+    chest.read(organ, row.holes)
+    prove every k, rank in organ.ranks { chest.ranks_on.has(k) == is_on_after(rank, rows, at + 1) }
+    prove chest.load(organ) == airflow.load_of(organ, rows, at)
+    readings.push(chest.blow(organ, crank, _ => {}))
   }
 
   Performance { readings, reservoir: chest.reservoir }
+}
+
+pub spec fn is_reading_of(
+  organ: Organ,
+  crank: Crank,
+  rows: [Row],
+  row: Int,
+  reading: Reading,
+) -> Bool {
+  0 <= row < rows.size
+    and reading.stored == airflow.lowest_level(organ, crank, rows, row)
+    and reading.pressure == wind.pressure_at(airflow.capacity_of(organ), reading.stored)
 }
 
 spec fn on_before(readings: [Reading], row: Int) -> Bits {

@@ -19,13 +19,40 @@ pub fn Crank.of(organ: Organ, speed: Speed) -> Crank {
   Crank { speed, rows_per_turn: organ.reader.rows_per_turn, pump: organ.bellows.pump }
 }
 
+// These say the same as the code below, but for any row or tick, however late.
+pub spec fn Crank.first_tick(self, row: Int) -> Int {
+  (row * 60_000).ceil_div(@speed * @rows_per_turn)
+}
+
+pub spec fn Crank.ticks_in(self, row: Int) -> Int {
+  claim result >= 1
+
+  @first_tick(row + 1) - @first_tick(row)
+}
+
+pub spec fn Crank.air_before(self, tick: Int) -> Int {
+  opaque
+
+  (strokes, x) = (tick * @speed / 30_000, tick * @speed % 30_000)
+  strokes * (500 * @pump) + (500 * @pump) * (x * x * (90_000 - 2 * x) / 27_000_000) / 1_000_000
+}
+
+// The reservoir refuses a supply that's below zero, and the tests show that there never is one.
+pub spec fn Crank.supply(self, tick: Int) -> Int {
+  max(@air_before(tick + 1) - @air_before(tick), 0)
+}
+
 // Returns the tick at which a row reaches the reader.
 pub fn Crank.row_start(self, row: Size) -> Size {
+  claim result == @first_tick(row)
+
   (row * ticks_per_minute).ceil_div(@speed * @rows_per_turn)
 }
 
 // Returns all the air that the feeders have delivered before a tick.
 pub fn Crank.pumped_before(self, tick: Size) -> Air {
+  claim result == @air_before(tick)
+
   angle = tick * @speed
   stroke_air = @pump * wind.units_per_milliliter / 2
   (angle / stroke_angle) * stroke_air + stroke_air * stroke_done(angle % stroke_angle) / million

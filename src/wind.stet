@@ -43,13 +43,30 @@ pub fn Reservoir.capacity(self) -> Level { @size * units_per_milliliter }
 // The springs hold full pressure down to this level. Below it, the pressure falls with the air.
 fn Reservoir.half_full(self) -> Level { @capacity() / 2 }
 
+pub spec fn pressure_at(capacity: Int, stored: Int) -> Int {
+  if stored >= capacity / 2 { 1000 } else { stored * 1000 / max(capacity / 2, 1) }
+}
+
+// What's stored after a tick.
+pub spec fn level_after(capacity: Int, stored: Int, supply: Int, demand: Int) -> Int {
+  opaque
+
+  half = max(capacity / 2, 1)
+  drawn = if stored >= half { min(demand, stored) } else { min(demand, half) * stored / half }
+  min(stored - drawn + supply, capacity)
+}
+
 pub fn Reservoir.pressure(self) -> Pressure {
+  claim result == pressure_at(@capacity(), @stored)
+
   if @stored >= @half_full() { full_pressure } else { @stored * full_pressure / @half_full() }
 }
 
 // Runs for one tick. The open valves would take `demand` at full pressure, and get less in
 // proportion as it falls. Then the feeders add `supply`, and the spill valve lets out the excess.
 pub fn Reservoir.step(edit self, supply: Air, demand: Air) {
+  claim @capacity() == (old self).capacity()
+  claim @stored == level_after(@capacity(), old @stored, supply, demand)
   claim @pumped == old @pumped + supply
   claim old @played <= @played <= old @played + demand
   claim @spilled == old @spilled or (@spilled > old @spilled and @stored == @capacity())
