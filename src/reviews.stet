@@ -6,6 +6,7 @@ import ./cranks { Crank }
 import ./notation
 import ./organs { Organ }
 import ./rules
+import ./savings
 import ./taping
 import ./thinning
 
@@ -33,10 +34,17 @@ pub fn Review.of(organ: Organ, crank: Crank, take given: List<Row>) -> Review {
     }
   }
 
+  // And they leave no less air, and no less pressure.
+  claim every i, before in result.played.readings {
+    after = result.replayed.readings[i]
+    after.stored >= before.stored and after.pressure >= before.pressure
+  }
+
   played = chests.perform(organ, crank, given)
   suggested = thinning.suggest(organ, crank, given, played.readings)
   replayed = chests.perform(organ, crank, suggested)
   proof rules.stops_are_kept(organ, given, played.readings, suggested)
+  proof savings.cuts_never_cost_air(organ, crank, given, played.readings, suggested)
   Review { given, played, suggested, replayed }
 }
 
