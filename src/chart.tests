@@ -9,8 +9,8 @@ const organ_text = """
   figure name=<Punch&Judy> track=4 air=1
   """
 
-fn svg(book: Str) -> Text {
-  organ = organ_file.parse(organ_text)
+fn svg(book: Str, description: Str = organ_text) -> Text {
+  organ = organ_file.parse(description)
   var file = List<u8>()
   draw(
     organ,
@@ -37,6 +37,28 @@ test "a short bar shows its sag, its cut and the pressure afterward" {
 test "a long book wraps into strips" {
   (rows, strips) = each((1, 1), (192, 1), (193, 2))
   expect svg("1...\n".repeat(rows)).count("<g ") == strips
+}
+
+test "a later strip shows its own rows" {
+  // After five strips of rest, the reservoir is full and the crank is where it started.
+  passage = "{"11M.\n".repeat(6)}{"M...\n.M.1\n".repeat(3)}{"MMM.\n".repeat(6)}"
+  chart = svg("{"....\n".repeat(960)}--\n{passage}")
+  expect shapes_of_last_strip(chart) == shapes_of_last_strip(svg(passage))
+}
+
+// This leaves out the strip's position, and the numbers of its bars.
+fn shapes_of_last_strip(chart: Str) -> List<Text> {
+  lines = chart.lines()
+  start = lines.find_last_where(line => line.starts_with("<g ")) else panic("a chart has a strip")
+  lines[start + 1..].filter(line => not line.starts_with("<text")).map(line => "{line}")
+}
+
+test "a bar is shaded only if it falls below 90%" {
+  // The drum leaves 450 ml in the reservoir, which is just 90% pressure, or a milliliter less.
+  (air, is_shaded) = each((550, false), (551, true))
+  organ = "reader tracks=4 rows_per_turn=10\nbellows pump=1 reservoir=1000\ndrum sound=bass track=1 air={air}"
+  expect svg("1...\n....", organ).contains(box(0, 0, 12, plot_height, short_color).xml())
+    == is_shaded
 }
 
 test "a figure's name is escaped" { expect svg("....").contains(">&lt;Punch&amp;Judy&gt;<") }

@@ -50,3 +50,27 @@ test "a bar that had enough air isn't cut to help the next one" {
 test "when nothing is enough, every double goes and the chord stays" {
   expect thinned([("11111M1", 10)]) == ([[1, 2, 3]], true)
 }
+
+test "a note is blamed for a shortage in the two turns after it ends, and no later" {
+  // The melody takes nearly all that's pumped, so the reservoir doesn't fill up in between.
+  expect thinned([("11111M.", 5), ("M.MMM..", 19), ("......1", 1)]) == ([[1], [], []], false)
+  expect thinned([("11111M.", 5), ("M.MMM..", 20), ("......1", 1)]) == ([[], [], []], true)
+}
+
+test "of two doubles that are as greedy, the later one goes" {
+  passages: List<(Str, Size)> = [("M1MMMM.", 2), ("M.MMM..", 1), ("M1MMMM.", 2), ("......1", 1)]
+  expect thinned(passages) == ([[], [], [1], []], false)
+}
+
+test "a hole isn't cut while its set of pipes is off, since that saves no air" {
+  organ = organ_file.parse("""
+    reader tracks=4 rows_per_turn=10
+    bellows pump=1 reservoir=1
+    pipes tone=flute track=1 notes=C3 air=400
+    pipes tone=flute track=2 notes=C4 air=400 stop=3 cancel=4
+    """)
+  crank = Crank.of(organ, 60)
+  book = books.parse("11..\n1.1.\n11..", 4)
+  suggested = suggest(organ, crank, book, chests.perform(organ, crank, book).readings)
+  expect suggested == books.parse("11..\n1.1.\n1x..", 4)
+}

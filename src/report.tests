@@ -1,0 +1,71 @@
+import ./organ_file
+import ./plain { Model, PlainOrgan, Tune }
+
+fn lowest_in_bar(model: Model, pressures: [Int], bar: Int) -> Int {
+  var lowest = 1000
+  for row, pressure in pressures {
+    if model.bars[row] == bar { lowest = min(lowest, pressure) }
+  }
+
+  lowest
+}
+
+// A cut note is a run of xs, and counts in the bar where it begins.
+fn notes_cut(thinned: Model, bar: Int) -> Int {
+  var count = 0
+  for row, line in thinned.card {
+    for track, symbol in line.bytes {
+      is_tied = row > 0 and thinned.card[row - 1][track] == 'x'
+      if thinned.bars[row] == bar and symbol == 'x' and not is_tied { count += 1 }
+    }
+  }
+
+  count
+}
+
+fn plain_summary(given: Model, thinned: Model) -> Text {
+  (run, ticks) = given.run_with_ticks()
+  thinned_pressures = thinned.run().pressures
+  bars = Set.of(given.bars).size
+  seconds = (F64(ticks.size) / 1000.0).to_fixed(3)
+
+  var lines: List<Text> = [
+    "Book: {bars.with_noun("bar", "bars")}, {seconds} s at crank speed {given.speed}",
+    "Air in microliters: {run.stored + run.played + run.spilled} pumped = {run.stored} stored + {run.played} played + {run.spilled} spilled",
+  ]
+  for bar in 0..bars {
+    before = lowest_in_bar(given, run.pressures, bar)
+    if before >= 900 { continue }
+    after = lowest_in_bar(thinned, thinned_pressures, bar)
+    cuts = notes_cut(thinned, bar).with_noun("note", "notes")
+    verdict = if after >= 900 { "holds" } else { "still sags to" }
+    lines.push("Bar {bar + 1} sags to {before / 10}%. With {cuts} cut, it {verdict} {after / 10}%.")
+  }
+
+  if lines.size == 2 { lines.push("Every bar has enough air.") }
+  "{lines.join("\n")}\n"
+}
+
+test "the summary is the plain model's" (plain_organ: PlainOrgan, tune: Tune) {
+  given = Model.of(plain_organ, tune)
+  organ = organ_file.parse(given.organ_text())
+  crank = Crank.of(organ, given.speed)
+  text = given.book_text()
+  review = Review.of(organ, crank, books.parse(text, organ.reader.tracks))
+  thinned = given.with_book(review.suggested_text(text).utf8_lossy())
+  expect summary(review, crank) == plain_summary(given, thinned)
+}
+
+fn verdict_on(before: Pressure, after: Pressure) -> Text {
+  organ = organ_file.parse("reader tracks=1 rows_per_turn=1\nbellows pump=1 reservoir=1")
+  var review = Review.of(organ, Crank.of(organ, 60), books.parse(".", 1))
+  review.played.readings[0].pressure = before
+  review.replayed.readings[0].pressure = after
+  short_bars(review)
+}
+
+test verdict_on {
+  900, 900 => "Every bar has enough air.\n"
+  899, 900 => "Bar 1 sags to 89%. With 0 notes cut, it holds 90%.\n"
+  899, 899 => "Bar 1 sags to 89%. With 0 notes cut, it still sags to 89%.\n"
+}
