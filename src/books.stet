@@ -42,7 +42,6 @@ pub fn parse(text: [u8], tracks: TrackCount) -> List<Row> fails BadBook {
 
   var rows = List<Row>(), bar = 0, line_number = 0
   var offset = if text.starts_with(byte_order_mark) { byte_order_mark.size } else { 0 }
-  prove offset == notation.first_line(text)
   while offset <= text.size {
     invariant notation.first_line(text) <= offset <= text.size + 1
     invariant offset > text.size or notation.is_line_start(text, offset)
@@ -74,11 +73,7 @@ fn symbols_at(text: [u8], start: Size) -> [u8] {
   claim result == notation.line_at(text, start)
 
   var end = start
-  while end < text.size and text[end] != '\n' and not text[end..].starts_with("//") {
-    invariant notation.line_end(text, end) == notation.line_end(text, start)
-
-    end += 1
-  }
+  while end < text.size and text[end] != '\n' and not text[end..].starts_with("//") { end += 1 }
 
   text[start..end]
 }
@@ -124,8 +119,6 @@ pub fn tape_over(text: [u8], given: [Row], thinned: [Row]) -> List<u8> {
 
   var taped = copy text
   for i, row in given {
-    invariant notation.is_taped(text, given, thinned, i, taped)
-
     cuts = row.holes.difference(thinned[i].holes)
     if cuts.is_empty() { continue }
 

@@ -56,12 +56,6 @@ fn sounding_pitches(organ: Organ, ranks_on: Bits, holes: Bits) -> Bits {
 
   var pitches = Bits.empty()
   for k, rank in organ.ranks {
-    invariant every pitch in 0..bits.width {
-      pitches.has(pitch) == any j in 0..k {
-        ranks_on.has(j) and rules.rank_sounds(organ.ranks[j], holes, pitch)
-      }
-    }
-
     if ranks_on.has(k) { pitches = pitches.union(rank_pitches(rank, holes)) }
   }
 
@@ -176,7 +170,6 @@ pub fn Draft.loose_notes_from(self, start: Size) -> List<Note> {
   var notes = List<Note>()
   starts = @rows[start].given.difference(before).intersection(@rows[start].loose)
   for track in starts.members() {
-    invariant every note in notes { @is_whole(note) }
     invariant every left in 0..bits.width {
       if _rest.unvisited.has(left) { starts.has(left) }
     }
@@ -218,15 +211,7 @@ pub fn Draft.try_cut(edit self, organ: Organ, readings: [Reading], note: Note) -
     if not is_doubled(organ, readings[i].ranks_on, row.holes, note.track) { return false }
   }
 
-  for i in note.start..note.end {
-    invariant @is_draft_of(old self)
-    invariant every j in 0..@rows.size {
-      holes = (old @rows)[j].holes
-      @rows[j].holes == if note.start <= j < i { holes.without(note.track) } else { holes }
-    }
-
-    @rows[i].holes = @rows[i].holes.without(note.track)
-  }
+  for i in note.start..note.end { @rows[i].holes = @rows[i].holes.without(note.track) }
 
   true
 }

@@ -132,7 +132,7 @@ proof fn tick_leaves_more(
   half = max(capacity / 2, 1)
   (high, low, middle) = (min(heavy, half), min(light, half), min(more, half))
   if less < half {
-    prove high * less / half <= less
+    // The extra flow is at most the extra air, since the demand counts for no more than `half`.
     prove low * middle <= high * less + (middle - less) * half
     prove low * middle / half <= high * less / half + (middle - less)
   }

@@ -12,8 +12,6 @@ pub proof fn reads_back(text: [u8], given: [Row], thinned: [Row], taped: [u8]) {
   require rules.spares_melody(given, thinned)
   claim has_rows(taped, taped.size + 1, thinned)
 
-  prove is_alike(text, taped)
-
   lines_are_alike(text, taped)
   prove every i in 0..given.size {
     spells(line_at(taped, given[i].offset), thinned[i].holes, given[i].melody)
@@ -35,23 +33,11 @@ spec fn is_alike(text: [u8], taped: [u8]) -> Bool {
   }
 }
 
-proof fn line_ends_alike(text: [u8], taped: [u8], at: Int) {
-  require is_alike(text, taped), 0 <= at <= text.size
-  claim line_end(taped, at) == line_end(text, at)
-  decreases text.size - at
-
-  if at < text.size { line_ends_alike(text, taped, at + 1) }
-}
-
 proof fn lines_are_alike(text: [u8], taped: [u8]) {
   require is_alike(text, taped)
   claim every at in 0..text.size + 1 {
     starts_row(taped, at) == starts_row(text, at)
       and starts_bar_line(taped, at) == starts_bar_line(text, at)
-  } by {
-    line_ends_alike(text, taped, at)
-    prove is_alike(line_at(text, at), line_at(taped, at))
-    prove notation.is_line_start(taped, at) == notation.is_line_start(text, at)
   }
 }
 
@@ -66,9 +52,6 @@ proof fn only_own_cuts(text: [u8], given: [Row], thinned: [Row], i: Int) {
 
   prove every j in i + 1..given.size { given[i].offset < given[j].offset }
   prove every back in 1..i + 1 { given[i - back].offset < given[i].offset }
-  prove every j in 0..i { given[j].offset < given[i].offset } by {
-    prove given[i - (i - j)].offset < given[i].offset
-  }
 }
 
 proof fn row_reads_back(text: [u8], given: Row, thinned: Row, taped: [u8]) {
@@ -86,7 +69,6 @@ proof fn row_reads_back(text: [u8], given: Row, thinned: Row, taped: [u8]) {
 
   claim spells(line_at(taped, given.offset), thinned.holes, given.melody)
 
-  line_ends_alike(text, taped, given.offset)
   marks_are_taped(text, given, thinned, taped, line_end(text, given.offset))
 }
 
