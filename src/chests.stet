@@ -117,17 +117,14 @@ pub fn Chest.blow<E>(
 spec fn Chest.load(self, organ: Organ) -> Load {
   Load {
     row: @rows_played,
-    steady: airflow.figure_air(organ, @holes)
-      + pipe_air(organ, @ranks_on, @holes, organ.ranks.size),
+    steady: airflow.figure_air(organ, @holes) + pipe_air(organ, @ranks_on, @holes),
     gulp: organ.drums.sum(drum => if @new_holes.has(drum.track) { drum.air } else { 0 }),
   }
 }
 
-// What the open pipes in the first `count` sets ask for.
-spec fn pipe_air(organ: Organ, ranks_on: Bits, holes: Bits, count: Int) -> Int {
-  require 0 <= count <= organ.ranks.size
-
-  range_list(0, count)
+// What the open pipes ask for.
+spec fn pipe_air(organ: Organ, ranks_on: Bits, holes: Bits) -> Int {
+  range_list(0, organ.ranks.size)
     .sum(k => if ranks_on.has(k) { airflow.rank_air(organ.ranks[k], holes) } else { 0 })
 }
 
@@ -162,16 +159,31 @@ fn Chest.drum_demand(self, organ: Organ) -> Air {
 
 // A pipe's valve is open when its set is on and its track has a hole.
 pub fn pipe_demand(organ: Organ, ranks_on: Bits, holes: Bits) -> Air {
-  claim result == pipe_air(organ, ranks_on, holes, organ.ranks.size)
+  claim result == pipe_air(organ, ranks_on, holes)
 
-  var demand = 0
-  for k, rank in organ.ranks {
-    invariant demand == pipe_air(organ, ranks_on, holes, k)
+  var demand = 0, ranks = ranks_on.members()
+  loop {
+    invariant demand + pipe_air(organ, ranks.unvisited, holes) == pipe_air(organ, ranks_on, holes)
 
-    if ranks_on.has(k) { demand += rank_demand(rank, holes) }
+    spec before = ranks.unvisited
+    k = ranks.next() else return demand
+    demand += rank_demand(organ.ranks[k], holes)
+    proof one_rank_fewer(organ, holes, before, ranks.unvisited, k)
   }
+}
 
-  demand
+proof fn one_rank_fewer(organ: Organ, holes: Bits, ranks_on: Bits, fewer: Bits, gone: Bit) {
+  require gone < organ.ranks.size, ranks_on.has(gone)
+  require every k in 0..bits.width { fewer.has(k) == (ranks_on.has(k) and k != gone) }
+  claim pipe_air(organ, ranks_on, holes)
+    == pipe_air(organ, fewer, holes) + airflow.rank_air(organ.ranks[gone], holes)
+
+  sum_differs_at(
+    range_list(0, organ.ranks.size),
+    gone,
+    k => if ranks_on.has(k) { airflow.rank_air(organ.ranks[k], holes) } else { 0 },
+    k => if fewer.has(k) { airflow.rank_air(organ.ranks[k], holes) } else { 0 },
+  )
 }
 
 fn rank_demand(rank: Rank, holes: Bits) -> Air {

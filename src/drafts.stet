@@ -55,8 +55,20 @@ fn sounding_pitches(organ: Organ, ranks_on: Bits, holes: Bits) -> Bits {
   }
 
   var pitches = Bits.empty()
-  for k, rank in organ.ranks {
-    if ranks_on.has(k) { pitches = pitches.union(rank_pitches(rank, holes)) }
+  for k in ranks_on.members() {
+    invariant every left in 0..bits.width {
+      if _rest.unvisited.has(left) { ranks_on.has(left) }
+    }
+
+    invariant every pitch in 0..bits.width {
+      pitches.has(pitch) == any done in 0..organ.ranks.size {
+        ranks_on.has(done)
+          and not _rest.unvisited.has(done)
+          and rules.rank_sounds(organ.ranks[done], holes, pitch)
+      }
+    }
+
+    pitches = pitches.union(rank_pitches(organ.ranks[k], holes))
   }
 
   pitches
