@@ -72,6 +72,7 @@ fn run(options: Options) {
       notation.has_rows(saved, saved.size + 1, review.suggested)
         and any io.read(path, _) returned text {
           path == options.book.path()
+            and notation.is_taped(text, review.given, review.suggested, review.given.size, saved)
             and rules.edits_only_short_bars(text, review.given, review.played.readings, saved)
         }
     }
