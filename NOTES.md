@@ -14,9 +14,11 @@
 2. A set of pipes stays on until its cancel hole arrives.
 3. Suggested cuts never touch the marked melody.
 4. Suggested cuts never touch a bar that had enough air.
-5. A suggestion only takes out whole doubled notes. It never leaves the organ with less air.
+5. A suggestion only takes out whole doubled notes. It never leaves the organ with less air, and
+   never cuts a hole that works a stop, a cancel, a drum or a figure.
 6. Greedy chords sag in pitch, and a pipe with full pressure is in tune.
 7. A run never overwrites the book or the organ that it was given.
+8. The sound is of the book as it was given, with just the pipes that its holes and stops call for.
 
 ## Other rules that a user would notice
 - The pressure is full while the reservoir is at least half full, and below that it falls in
@@ -25,7 +27,8 @@
 - A set of pipes that has a stop starts off. Stop and cancel holes act in their own row.
 - A note is cut whole or not at all. So it stays if any of its holes is marked M, or if it's tied
   into a bar that had enough air, even when that leaves another bar short.
-- A hole on a track that also works a stop, a drum or a figure is never cut.
+- A note that takes no air, because its sets of pipes are off throughout, isn't cut. Of two doubled
+  notes that are as greedy, the later one goes first.
 - The greediest doubled note goes first, and cutting stops once the row has enough air. That isn't
   always the fewest cuts. A note isn't cut for a shortage that comes over two turns after it ends,
   or after the reservoir has spilled again.
@@ -35,3 +38,4 @@
   scaled to its own loudest moment.
 - The three files replace any from an earlier run. Each is replaced whole, but a run that's stopped
   can leave some new and some old.
+- An output that's a symbolic link to somewhere outside the folder is a failure to write.

@@ -30,6 +30,7 @@ as well as playing faster. The exit code is 0 even if bars are short, 1 for a mi
 the organ, 2 for a bad command line or a file that can't be read, and 3 if writing fails.
 
 An hour of the example takes about a second. The longest book is 18 hours, which fills a WAV file.
+At every limit at once, with 16,384 pipes and 1,000 dense rows a second, it's slower than the tune.
 
 ## The book
 Each line is a row of the card, with one symbol for each track. Spaces are ignored.
@@ -61,19 +62,51 @@ Pipes and drums can have a `volume` from 1 to 100, which is 50 by default. There
 sets of pipes, parts can share tracks, and an amount of air is from 1 to 1,000,000.
 
 ## What's proved
+These hold for any organ, book and speed, in a run that doesn't stop with a panic.
+
+**The air** (src/wind.stet, and src/airflow.stet for the terms)
 - After every millisecond, the air pumped equals the air stored, played and spilled, to the
   microliter. Air is spilled only from a full reservoir.
+- A row's pressure reading is the lowest of any millisecond in that row, from a reservoir that starts
+  full and feeds just the pipes, drums and figures that the book works. The formulas for the feeders
+  and the flow are restated in the claims, so it's the tests that show that they're sensible.
+
+**The pipes** (src/chests.stet and src/voices.stet)
 - A set of pipes is on from its stop hole until its cancel hole arrives, and at no other time. If
   both are in one row, the stop wins. A set with no stop is always on.
-- The suggestion adds no hole, cuts no hole of the melody, and leaves a bar alone unless the pressure
-  readings that it's given fall below 90% in that bar.
-- suggested.book differs from the given text only where a `1` has become an `x`.
+- In every millisecond of the book, the recording has a pipe's valve open just when its set is on and
+  its track has a hole. Each has its own note, and its set's tone and tuning. Its loudness is its
+  volume, times the pressure, times how far its valve has opened.
+- The formula for the sag leaves a pipe in tune at full pressure, and makes it flat at any less.
+- This stops before the samples. That the pipes are given the reservoir's pressure, and are mixed at
+  that pitch and loudness, is only tested.
+
+**The suggestion** (src/reviews.stet, and src/rules.stet for the terms)
+- It adds no hole. It cuts no hole of the melody, and none that works a stop, a cancel, a drum or a
+  figure, so the same sets of pipes are on in every row.
+- It leaves a bar alone unless the pressure fell below 90% in that bar, as the given book played.
+- A note is cut whole or not at all, and every row keeps its note names and its lowest pitch.
+- No row is left with less air or less pressure.
+- A suggestion that cut nothing would meet all of these. That it does cut is only tested.
+
+**The files** (src/main.stet, and src/notation.stet for the terms)
+- If a book is accepted, its rows, melody marks and bars are those of its text.
+- The suggested text differs from the given one only where a cut `1` has become an `x`, which is
+  always on a row of a bar that ran short. Its rows are exactly those of the suggestion.
+- The book that's recorded is the one that was given.
+- No file is saved unless the system has said that it's neither the book nor the organ. That doesn't
+  cover another program moving files during the run.
 
 ## What's only tested
-Generated books are compared with a plain model of the organ, which shows that:
-- the pressure readings, and the air that's pumped and played, are right to the unit;
-- only whole, doubled notes are cut, the `x`s land on them, and no row is left with less air;
+Generated organs, whose parts can share tracks, and generated books are compared with a plain model
+(src/plain.tests). That tries most of the above again, and also shows that:
+- an organ's file is read as it's written, and a valid book is accepted;
+- the totals of air are right to the unit, and so is the whole printed summary;
+- every sample of the sound is right, drums and all, given the tables of tones and strokes;
 - a row that's still short has no note left that could be cut.
 
-Reading the two files, the sound and its pitch, the chart, the printed summary, and the refusal to
-overwrite an input are tested by examples. That the mix never clips is checked as it runs.
+Examples test those tables and each note's frequency, the pitches and loudness that are heard, which
+double goes first, the chart, the WAV header, which file gets which output, and the refusals.
+
+## What's checked as it runs
+The mix never clips, the feeders never take air back, and each set's tracks match its list of pipes.
