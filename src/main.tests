@@ -108,3 +108,14 @@ test "an input is never overwritten" with scenarios {
 test "a folder that can't be made" with scenarios {
   with_tool(() => { expect run_command("organ book -o book").exit_code == 3 })
 }
+
+test "a comment doesn't swallow the lines after it, if they end in CR alone" with scenarios {
+  problem = "a line ends in CR alone, so save the file with LF or CR LF"
+  with_tool(() => {
+    write_file("old.book", "1.M  // the first of three\r11M\r11M\r")
+    expect run_command("organ old.book -o out") == refusal(1, "old.book: line 1: {problem}")
+
+    write_file("old.organ", organ_text.replace("500\n", "500  // leaky\r"))
+    expect run_command("old.organ book -o out") == refusal(1, "old.organ: line 2: {problem}")
+  })
+}
