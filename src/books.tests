@@ -1,3 +1,5 @@
+import ./line_ends { Ending }
+
 test "each symbol, with spaces and comments" {
   [first, second] = parse("// A title\n1M. 0x1  // a chord\n\n......\n", 6) else panic("two rows")
   expect first == Row { holes: Bits.of([0, 1, 5]), melody: Bits.of([1]), bar: 0, offset: 11 }
@@ -13,6 +15,15 @@ test "only a bar with rows in it is counted" {
 test "a file from a Windows editor" {
   rows = parse(concat([byte_order_mark, "1.\r\n--\r\n.1\r\n"]), 2)
   expect rows.map(row => (row.holes.list(), row.bar, row.offset)) == [([0], 0, 3), ([1], 1, 11)]
+}
+
+test "no row is lost, however the lines end" (endings: List<Ending>) {
+  rows = parse("{line_ends.repeated("1M", endings)}1M", 2) catch _ {
+    expect endings.any(ending => not ending.end.is_allowed)
+    return
+  }
+
+  expect rows.size == endings.size + 1
 }
 
 test "the widest row" {

@@ -1,3 +1,5 @@
+import ./line_ends { Ending }
+
 const frame = "reader tracks=8 rows_per_turn=4\nbellows pump=900 reservoir=700\n"
 
 const every_part = """
@@ -59,6 +61,16 @@ test "a mistake says what's wrong, and where" {
   }
 
   expect refusal("") == "the organ has no reader line"
+}
+
+test "no part is lost, however the lines end" (endings: List<Ending>) {
+  part = "figure name=monkey track=1 air=1"
+  organ = parse("{frame}{line_ends.repeated(part, endings)}{part}") catch _ {
+    expect endings.any(ending => not ending.end.is_allowed)
+    return
+  }
+
+  expect organ.figures.size == endings.size + 1
 }
 
 test "the most sets of pipes" {
