@@ -34,6 +34,7 @@
   or after the reservoir has spilled again.
 - A book with no bar lines is one bar. Bar lines with no rows between them count as one. A book with
   no rows is refused.
+- Lines end in LF or CR LF. A book or an organ with a CR in the middle of a line is refused.
 - The sound is mono at 32 kHz, and rings on for half a second after the last row. Each recording is
   scaled to its own loudest moment.
 - The three files replace any from an earlier run. Each is replaced whole, but a run that's stopped

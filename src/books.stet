@@ -21,6 +21,7 @@ pub data Row {
 pub type BadBook =
   | unknown_symbol(line: Int, column: Int)
   | wrong_width(line: Int, found: Int, expected: Int)
+  | lone_cr(line: Int)
   | no_rows
 
 BadBook is Shown {
@@ -30,6 +31,7 @@ BadBook is Shown {
         "line {line}, column {column}: a row can only have the symbols 0 . 1 M x"
       :wrong_width(line, found, expected) =>
         "line {line}: the row's width is {found}, but the reader's is {expected}"
+      :lone_cr(line) => "line {line}: a line ends in CR alone, so save the file with LF or CR LF"
       :no_rows => "the book has no rows"
     }
   }
@@ -52,6 +54,7 @@ pub fn parse(text: [u8], tracks: TrackCount) -> List<Row> fails BadBook {
     symbols = symbols_at(text, offset)
     next = offset + text[offset..].find_or_end('\n') + 1
     prove every at in offset + 1..next { not notation.is_line_start(text, at) }
+    if has_lone_cr(text[offset..next - 1]) { fail :lone_cr(line_number) }
     if symbols.any(symbol => symbol != '-' and not symbol.is_space()) {
       (holes, melody) = parse_row(symbols, tracks, line_number)
       rows.push(Row { holes, melody, bar, offset })
@@ -66,6 +69,9 @@ pub fn parse(text: [u8], tracks: TrackCount) -> List<Row> fails BadBook {
   if rows.is_empty() { fail :no_rows }
   rows
 }
+
+// An editor shows this as two lines. If it were read as one, a comment would hide the second.
+pub fn has_lone_cr(line: [u8]) -> Bool { line.trim().has('\r') }
 
 // Returns the line that begins at `start`, without its comment.
 fn symbols_at(text: [u8], start: Size) -> [u8] {

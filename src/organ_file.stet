@@ -48,6 +48,10 @@ pub fn parse(text: Str) -> Organ fails BadOrgan {
 fn split_lines(text: Str) -> List<Line> {
   var lines = List<Line>()
   for index, source in text.trim_prefix("\u{feff}").lines() {
+    if books.has_lone_cr(source) {
+      fail BadOrgan.at_line(index + 1, "a line ends in CR alone, so save the file with LF or CR LF")
+    }
+
     words = source.cut_text("//").0.words().list()
     part = words.first() else continue
     var line = Line { number: index + 1, part, settings: Map() }
