@@ -74,3 +74,22 @@ test "a hole isn't cut while its set of pipes is off, since that saves no air" {
   suggested = suggest(organ, crank, book, chests.perform(organ, crank, book).readings)
   expect suggested == books.parse("11..\n1.1.\n1x..", 4)
 }
+
+test "a note isn't cut if the reservoir was full as it ended" {
+  expect thinned([("M..1...", 3), ("......1", 5)]) == ([[], []], true)
+}
+
+test "a held note isn't cut for a shortage that's over before its set of pipes comes on" {
+  organ = organ_file.parse("""
+    reader tracks=5 rows_per_turn=2
+    bellows pump=1000 reservoir=600
+    pipes tone=flute track=1 notes=C3 air=1
+    pipes tone=flute track=2 notes=C4 air=1 stop=3 cancel=4
+    figure name=hog track=5 air=3000
+    """)
+  crank = Crank.of(organ, 60)
+  book = books.parse("M1..1\nM1...\nM1...\nM11..", 5)
+  readings = chests.perform(organ, crank, book).readings
+  expect readings.map(reading => reading.is_short()) == [true, true, false, false]
+  expect suggest(organ, crank, book, readings) == book
+}
