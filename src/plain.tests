@@ -163,7 +163,7 @@ pub data PlainRun { pressures: List<Int>, stored: Int, pumped: Int, played: Int,
 pub fn Model.run(self) -> PlainRun { @run_with_ticks().0 }
 
 // The row that was in the reader during a tick, and the pressure at the end of it.
-pub data PlainTick { row: Int, begins_row: Bool, pressure: Int }
+pub data PlainTick { row: Int, begins_row: Bool, pressure: Int, spills: Bool = false }
 
 pub fn Model.run_with_ticks(self) -> (PlainRun, List<PlainTick>) {
   var run = PlainRun { pressures: [], stored: 20_000, pumped: 20_000, played: 0, spilled: 0 }
@@ -194,9 +194,10 @@ pub fn Model.run_with_ticks(self) -> (PlainRun, List<PlainTick>) {
     millionths = tick * @speed / 30_000 * 1_000_000 + (90_000 * x * x - 2 * x * x * x) / 27_000_000
     supply = 20_000 + @pump * millionths / 2000 - run.pumped
     run.pumped += supply
-    run.spilled += max(run.stored + supply - 20_000, 0)
+    excess = max(run.stored + supply - 20_000, 0)
+    run.spilled += excess
     run.stored = min(run.stored + supply, 20_000)
     run.pressures[row] = min(run.pressures[row], run.stored / 10)
-    ticks.push(PlainTick { row, begins_row, pressure: min(run.stored / 10, 1000) })
+    ticks.push(PlainTick { row, begins_row, pressure: min(run.stored / 10, 1000), spills: excess > 0 })
   }
 }

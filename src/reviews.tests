@@ -1,6 +1,8 @@
 // Compares whole books with the model in plain.tests, on a usual organ and on generated ones.
 import ./organ_file
-import ./plain { Model, PlainOrgan, PlainRun, Tune, used_tracks, usual_organ }
+import ./plain {
+  Model, PlainFigure, PlainOrgan, PlainRank, PlainRun, Tune, used_tracks, usual_organ,
+}
 
 // What the program made of a book. `thinned` is read from the text that it suggested.
 data Outcome { review: Review, given: Model, thinned: Model }
@@ -84,6 +86,10 @@ test "the suggested book lacks only whole doubled notes, in short bars" (
   }
 }
 
+fn without_track(model: Model, track: Int) -> Model {
+  Model { ..model, card: model.card.map(line => "{line[..track]}.{line[track + 1..]}") }
+}
+
 test "a row that's still short has no note left that could be cut" (organ: PlainOrgan, tune: Tune) {
   for got in [outcome(usual_organ, tune), outcome(organ, tune)] {
     Outcome { given, thinned, .. } = got
@@ -91,11 +97,7 @@ test "a row that's still short has no note left that could be cut" (organ: Plain
     for row, pressure in thinned.run().pressures {
       if pressure >= 900 { continue }
       for track in 0..used_tracks {
-        without = Model {
-          ..thinned,
-          card: thinned.card.map(line => "{line[..track]}.{line[track + 1..]}"),
-        }
-
+        without = without_track(thinned, track)
         takes_air = without.sounding(row) != thinned.sounding(row)
         if not (works_only_pipes(given.organ, track) and takes_air) { continue }
         expect note_rows(given, row, track).any(
@@ -103,6 +105,46 @@ test "a row that's still short has no note left that could be cut" (organ: Plain
             or not short.has(given.bars[other])
             or chord(without, other) != chord(given, other)
         )
+      }
+    }
+  }
+}
+
+// Whether a note takes air in a short row, or air that a later shortage would have had. What's
+// saved is lost as soon as the reservoir spills.
+fn adds_to_a_shortage(model: Model, rows: [Int], track: Int) -> Bool {
+  without = without_track(model, track)
+  sounding_rows = rows.filter(row => without.sounding(row) != model.sounding(row))
+  (_, ticks) = model.run_with_ticks()
+  var has_savings = false
+  for tick in ticks {
+    has_savings = (has_savings or sounding_rows.has(tick.row)) and not tick.spills
+    if has_savings and tick.pressure < 900 { return true }
+  }
+
+  false
+}
+
+// At a brisk crank this spills under any chord, until the figure's track brings in the greedy
+// pipes.
+const greedy_rank = PlainRank { first: 0, keys: [:a2], air: 500 }
+const light_rank = PlainRank { first: 1, keys: [:a2, :a6, :a6, :a6, :a6, :a6], air: 50 }
+
+const lopsided_organ = PlainOrgan {
+  ranks: [light_rank, greedy_rank, greedy_rank, greedy_rank],
+  drums: [],
+  figures: [PlainFigure { track: 0, air: 200 }],
+}
+
+test "every note that's cut added to a shortage" (organ: PlainOrgan, tune: Tune) {
+  brisk = Tune { ..tune, speed: tune.speed | 128, pump: tune.pump | 128 }
+  for got in [outcome(lopsided_organ, brisk), outcome(organ, tune)] {
+    Outcome { given, thinned, .. } = got
+    for row, line in thinned.card {
+      for track, symbol in line.bytes {
+        if symbol == 'x' and given.hole_begins(row, track) {
+          expect adds_to_a_shortage(given, note_rows(given, row, track), track)
+        }
       }
     }
   }
