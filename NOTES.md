@@ -30,8 +30,8 @@
 - A note that takes no air, because its sets of pipes are off throughout, isn't cut. Of two doubled
   notes that are as greedy, the later one goes first.
 - The greediest doubled note goes first, and cutting stops once the row has enough air. That isn't
-  always the fewest cuts. A note isn't cut for a shortage that comes over two turns after it ends,
-  or after the reservoir has spilled again.
+  always the fewest cuts. A note is cut for a short row that it sounds in, or for a later one. But
+  that has to be within two turns of when it last sounded, with no spill from then to the shortage.
 - A book with no bar lines is one bar. Bar lines with no rows between them count as one. A book with
   no rows is refused.
 - Lines end in LF or CR LF. A book or an organ with a CR in the middle of a line is refused.

@@ -17,7 +17,8 @@ pub type Chest {
 }
 
 // The sets of pipes that were on in a row, and the lowest that the pressure and the air fell to.
-pub data Reading { ranks_on: Bits, pressure: Pressure, stored: Air }
+// `spilled` is all the air that had been spilled when the row first ran short, or else at its end.
+pub data Reading { ranks_on: Bits, pressure: Pressure, stored: Air, spilled: Air }
 
 pub fn Reading.is_short(self) -> Bool { @pressure < wind.enough_pressure }
 
@@ -81,6 +82,7 @@ pub fn Chest.blow<E>(
     ranks_on: @ranks_on,
     pressure: wind.full_pressure,
     stored: Int.max_value(),
+    spilled: 0,
   }
 
   spec load = @load(organ)
@@ -104,6 +106,7 @@ pub fn Chest.blow<E>(
     (pumped, demand) = (pumped_after, steady)
 
     pressure = @reservoir.pressure()
+    if not lowest.is_short() { lowest.spilled = @reservoir.spilled }
     lowest.pressure = min(lowest.pressure, pressure)
     lowest.stored = min(lowest.stored, @reservoir.stored)
     each_tick(pressure)

@@ -198,6 +198,11 @@ pub fn Model.run_with_ticks(self) -> (PlainRun, List<PlainTick>) {
     run.spilled += excess
     run.stored = min(run.stored + supply, 20_000)
     run.pressures[row] = min(run.pressures[row], run.stored / 10)
-    ticks.push(PlainTick { row, begins_row, pressure: min(run.stored / 10, 1000), spills: excess > 0 })
+    ticks.push(PlainTick {
+      row,
+      begins_row,
+      pressure: min(run.stored / 10, 1000),
+      spills: excess > 0,
+    })
   }
 }

@@ -11,14 +11,17 @@ import ./cranks { Crank }
 import ./drafts { Draft, Note }
 import ./organs { Organ }
 import ./rules
-import ./wind { Air }
+import ./wind { Air, Reservoir }
 
-// A note that ended more turns of the crank ago than this isn't blamed for a shortage. That keeps
-// each cut near the sag that it mends, and the time in proportion to the book's length.
+// A note that last sounded more turns of the crank ago than this isn't blamed for a shortage. That
+// keeps each cut near the sag that it mends, and the time in proportion to the book's length.
 const turns_to_blame = 2
 
-// `air` is what the note asks for in a tick, added up over its rows.
-type Suspect { note: Note, air: Air }
+type Suspect {
+  note: Note,
+  ranks: Bits,  // The sets that have a pipe on its track.
+  air: Air,     // What it asks for in a tick, added up over its rows.
+}
 
 // Returns the book with its cuts made. `readings` are from playing it as it was given.
 pub fn suggest(organ: Organ, crank: Crank, book: [Row], readings: [Reading]) -> List<Row> {
@@ -42,24 +45,30 @@ fn thin(edit draft: Draft, organ: Organ, crank: Crank, readings: [Reading]) {
     invariant draft.is_draft_of(old draft) and draft.keeps_chords(organ, readings)
     invariant every suspect in suspects { (old draft).is_whole(suspect.note) }
 
+    suspects.retain(suspect => suspect.note.end > first_to_blame(row, crank))
     for note in draft.loose_notes_from(row) {
-      air = note_air(organ, readings, note)
-      if air > 0 { suspects.push(Suspect { note, air }) }
+      suspect = Suspect.of(organ, readings, note)
+      if suspect.air > 0 { suspects.push(suspect) }
     }
 
-    var reading = replay(edit chest_at, organ, crank, draft, row, row)
-    loop {
-      suspects.retain(suspect => could_be_to_blame(suspect.note, row, chest_at, crank))
-      if not reading.is_short() { break }
-
+    var reading = replay(edit chest_at, organ, crank, draft, row, row), held_over = List<Suspect>()
+    while reading.is_short() {
       // Of two that are as greedy, the later one is nearer to the shortage. One that can't be cut
       // now never can be, since cuts only take its doubles away.
       at = suspects.find_max_by(suspect => (suspect.air, suspect.note.start)) else break
-      note = suspects.remove(at).note
-      if draft.try_cut(organ, readings, note) {
-        reading = replay(edit chest_at, organ, crank, draft, note.start, row)
+      suspect = suspects.remove(at)
+      last = suspect.last_sounded(readings, first_to_blame(row, crank), row)
+      if last is some(sounded)
+          and (sounded == row or could_save(chest_at[sounded + 1].reservoir, reading)) {
+        if draft.try_cut(organ, readings, suspect.note) {
+          reading = replay(edit chest_at, organ, crank, draft, suspect.note.start, row)
+        }
+      } else if suspect.note.end > row + 1 {
+        held_over.push(suspect)  // A stop may yet bring its pipes on.
       }
     }
+
+    suspects.append(held_over)
   }
 }
 
@@ -81,15 +90,32 @@ fn replay(
   }
 }
 
-// If the reservoir has spilled since a note ended, any air that cutting it saved would be spilled
-// too.
-fn could_be_to_blame(note: Note, row: Size, chest_at: [Chest], crank: Crank) -> Bool {
-  note.end > row
-    or (row - note.end < turns_to_blame * crank.rows_per_turn
-      and chest_at[note.end].reservoir.spilled == chest_at[row].reservoir.spilled)
+fn first_to_blame(row: Size, crank: Crank) -> Int { row - turns_to_blame * crank.rows_per_turn }
+
+// Whether any air that was added to the reservoir would last until a later row ran short, or would
+// all be spilled first.
+fn could_save(reservoir: Reservoir, shortage: Reading) -> Bool {
+  reservoir.stored < reservoir.capacity() and reservoir.spilled == shortage.spilled
 }
 
-fn note_air(organ: Organ, readings: [Reading], note: Note) -> Air {
+fn Suspect.of(organ: Organ, readings: [Reading], note: Note) -> Suspect {
+  var ranks = Bits.empty()
+  for k, rank in organ.ranks {
+    if rank.keys.has(note.track) { ranks.add(k) }
+  }
+
   hole = Bits.of([note.track])
-  readings[note.start..note.end].sum(reading => chests.pipe_demand(organ, reading.ranks_on, hole))
+  air = readings[note.start..note.end].sum(
+    reading => chests.pipe_demand(organ, reading.ranks_on, hole)
+  )
+  Suspect { note, ranks, air }
+}
+
+// Returns the latest of the rows from `first` through `last` in which the note takes air.
+fn Suspect.last_sounded(self, readings: [Reading], first: Int, last: Size) -> Size? {
+  for row in reverse max(first, @note.start)..min(last + 1, @note.end) {
+    if not readings[row].ranks_on.intersection(@ranks).is_empty() { return row }
+  }
+
+  none
 }
