@@ -93,6 +93,22 @@ test "many pipes in unison are no louder than one" {
   expect 32_000 < loudest_sample(samples(rank.repeat(16), "1..")) <= waves.peak
 }
 
+test "a roll on many drums isn't silent" {
+  organ = organ_file.parse("""
+    reader tracks=1 rows_per_turn=200
+    bellows pump=1000000 reservoir=1000000
+    {"drum sound=bass track=1 air=1\n".repeat(200)}
+    """)
+  var file = List<u8>()
+  record(
+    organ,
+    Crank.of(organ, 300),
+    books.parse("1\n.\n".repeat(250), 1),
+    piece => file.extend(piece),
+  )
+  expect loudest_sample(samples_in(file)) > 100
+}
+
 // The amplitude at one frequency, in a row's last 200 ms. By then the valves have finished moving,
 // and a multiple of 5 Hz makes whole cycles, so no other multiple leaks into it.
 fn strength(sound: [Int], row: Int, hertz: Int) -> F64 {
