@@ -1,3 +1,5 @@
+import ./organ_file
+
 // The vector loops have no overflow checks, so this compares them with exact arithmetic.
 test "a pipe's tick matches a plain version" (
   tone: Tone,
@@ -19,4 +21,38 @@ test "a pipe's tick matches a plain version" (
 test "less pressure never makes a pipe sharper" (step: u32, one: Pressure, other: Pressure) {
   expect sagged(step, min(one, other)) <= sagged(step, max(one, other))
   expect sagged(step, wind.full_pressure) == step
+}
+
+type Count = Int where 1 <= it <= bits.width
+
+// Plays an A4 on each pipe of `sets` sets of `width`, and strikes as many drums. The valves open at
+// full pressure, and then there's one more tick.
+fn unison(sets: Count, width: Count, last_pressure: Pressure) -> List<Int> {
+  notes = List.filled(width, "A4").join(",")
+  var organ = organ_file.parse("""
+    reader tracks={width} rows_per_turn=1
+    bellows pump=1 reservoir=1
+    drum sound=snare track=1 air=1 volume=10
+    pipes tone=violin track=1 air=1 notes={notes}
+    """)
+  organ.ranks = List.filled(sets, organ.ranks[0])
+  organ.drums = List.filled(sets * width, organ.drums[0])
+
+  var chest = Chest.new(organ), voices = Voices.new(), loudest = 0
+  chest.read(organ, Bits.of(List.filled_by(width, track => track)))
+  voices.follow(organ, chest)
+  for _ in 0..valve_travel { loudest = max(loudest, voices.advance(wind.full_pressure)) }
+  _ = voices.advance(last_pressure)
+  voices.mix(Gain.for_loudest(loudest)).map(mixed => Int(to_sample(mixed)))
+}
+
+test "any number of parts in unison sound just as one does" (
+  sets: Count,
+  width: Count,
+  pressure: Pressure,
+) {
+  one = unison(1, 1, pressure)
+
+  // Rounding may cost a step in the voices together, and another in the sample.
+  for i, sample in unison(sets, width, pressure) { expect (sample - one[i]).abs() <= 2 }
 }
