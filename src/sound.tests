@@ -251,7 +251,7 @@ fn plain_samples(model: Model) -> List<Int> {
 
   var totals = List.filled(ticks.size, 0)
   for snippet in snippets { totals[snippet.tick] += max(snippet.from, snippet.to) }
-  gain = (1 << 47) / max(totals.max() else 0, 1)
+  gain = (1 << 62) / max(totals.max() else 0, 1)
 
   var sums = List.filled(32 * ticks.size, 0)
   for snippet in snippets {
@@ -261,7 +261,7 @@ fn plain_samples(model: Model) -> List<Int> {
     }
   }
 
-  sums.map(sum => sum >> 15)
+  sums.map(sum => sum >> 30)
 }
 
 test "every sample is the plain synthesizer's" (plain_organ: PlainOrgan, tune: Tune) {

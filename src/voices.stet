@@ -12,12 +12,13 @@ const valve_travel = 16
 // A drum is over quickly, so it needs a higher peak than a pipe to seem as loud.
 const drum_weight = 3
 
-// Levels are scaled so that, at the loudest tick, they add up to 1 << level_bits.
-const level_bits = 15
+// Levels are scaled so that, at the loudest tick, they add up to 1 << level_bits. Each is rounded
+// down, so they need far more bits than a sample has, or thousands of voices would all round to 0.
+const level_bits = 30
 type Level = Int where 0 <= it <= 1 << level_bits
 
 // A tick's samples, each with level_bits more bits than the file has.
-pub type Mix = [i32; samples_per_tick]
+pub type Mix = [Int; samples_per_tick]
 
 type PipeVoice {
   rank: Bit,
@@ -255,7 +256,7 @@ pub fn Voices.advance(edit self, pressure: Pressure) -> Size {
 }
 
 // Turns a loudness into a level, by a multiplication where a division would be slow.
-pub type Gain { factor: Size }
+pub type Gain { factor: Int } where factor >= 0
 
 const gain_bits = 32
 
@@ -270,7 +271,7 @@ fn Gain.level(self, loudness: Size) -> Level { (loudness * @factor) >> gain_bits
 pub simd fn Voices.mix(edit self, gain: Gain) -> Mix {
   claim @has_valves_of(old self)
 
-  var mix = [i32(0); samples_per_tick], total = 0
+  var mix = [0; samples_per_tick], total = 0
   for edit pipe in @pipes {
     if pipe.last_loudness == 0 and pipe.loudness == 0 { continue }
     from = gain.level(pipe.last_loudness)
@@ -289,10 +290,10 @@ pub simd fn Voices.mix(edit self, gain: Gain) -> Mix {
 
     start = drum.age * samples_per_tick
     samples = waves.stroke(drum.sound)[start..start + samples_per_tick]
-    for i in 0..samples_per_tick { mix[i] = mix[i] +% i32(samples[i]) * i32(level) }
+    for i in 0..samples_per_tick { mix[i] = mix[i] +% Int(samples[i]) * level }
   }
 
-  // This keeps every sum within 2^30. It stands in for an overflow check on each sample, which
+  // This keeps every sum within 2^45. It stands in for an overflow check on each sample, which
   // would stop the loops from running as vectors.
   if total > 1 << level_bits { panic("the gain was set for a quieter tick than this") }
   mix
@@ -308,10 +309,13 @@ inline fn add_pipe(edit mix: Mix, cycle: [i16], phase: u32, step: u32, from: Lev
     at = at +% step
   }
 
+  // The slope is split into a whole part and a remainder, so that the level needs only 32 bits.
+  slope = i32((to - from).floor_div(samples_per_tick))
+  remainder = u32((to - from).floor_mod(samples_per_tick))
   for i in 0..samples_per_tick {
-    level = (u32(from) * u32(samples_per_tick - i) + u32(to) * u32(i)) / samples_per_tick
-    mix[i] = mix[i] +% i32(tone[i]) * i32(level)
+    level = i32(from) +% slope *% i32(i) +% i32(remainder * u32(i) / samples_per_tick)
+    mix[i] = mix[i] +% Int(tone[i]) * Int(level)
   }
 }
 
-pub fn to_sample(mixed: i32) -> i16 { i16(mixed >> level_bits) }
+pub fn to_sample(mixed: Int) -> i16 { i16(mixed >> level_bits) }

@@ -9,12 +9,12 @@ test "a pipe's tick matches a plain version" (
   to: Level,
 ) {
   cycle = waves.cycle(tone, pitches.middle_c)
-  var mix = [i32(7); samples_per_tick]
+  var mix = [7; samples_per_tick]
   add_pipe(edit mix, cycle, phase, step, from, to)
   for i, mixed in mix {
     place = (Int(phase) + i * Int(step)) % (1 << 32) * cycle.size / (1 << 32)
     level = from + ((to - from) * i).floor_div(samples_per_tick)
-    expect Int(mixed) == 7 + Int(cycle[place]) * level
+    expect mixed == 7 + Int(cycle[place]) * level
   }
 }
 
