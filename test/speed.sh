@@ -1,28 +1,53 @@
 #!/bin/sh
-# The built program, $PROGRAM, has to finish before the tune would. Each book here lasts 2 s.
+# The built program, $PROGRAM, has to finish before the tune would, whatever the book is like. Each
+# book here lasts 2 s, at 1,000 rows a second.
+#
+# The organs have an eighth of the most pipes, so that a slow or busy machine passes too. To try the
+# largest, set SETS to 128.
 set -eu
+sets=${SETS:-16}
 
-# Makes an organ with 124 pipes in each of $1 sets, and a drum that takes most of the reservoir.
+# Makes an organ whose pipes ask for $1 of air. Each set has 124, and half of the sets have a stop.
+# One track works $2 small drums, and another a drum that takes most of the reservoir.
 organ() {
   echo 'reader tracks=128 rows_per_turn=200'
   echo 'bellows pump=300000 reservoir=1000000'
   echo 'drum sound=bass track=128 air=600000'
+  yes 'drum sound=snare track=127 air=1' | head -n "$2"
   notes=$(for _ in 1 2 3 4; do printf ',%s' $(seq -f 'C%g' 1 8) $(seq -f 'E%g' 1 8) \
     $(seq -f 'G%g' 1 8) $(seq -f 'A%g' 1 7); done | cut -c 2-)
-  for _ in $(seq "$1"); do echo "pipes tone=flute track=1 air=1 notes=$notes"; done
+  for _ in $(seq $((sets / 2))); do
+    echo "pipes tone=flute track=1 air=$1 notes=$notes"
+    echo "pipes tone=violin track=1 air=$1 notes=$notes stop=125 cancel=126"
+  done
 }
 
-# A held melody, and short notes that double it. The drum comes every two turns.
+# Makes a held melody, doubled by notes of $1 rows. The stop goes on and off every $2 rows, the small
+# drums roll, and the large one comes every two turns.
 book() {
-  awk 'BEGIN {
-    for (row = 1; row <= 2000; row++) {
-      for (track = 1; track <= 124; track++) printf (track <= 31 ? "M" : row % 2 ? "1" : ".")
-      print "..." (row % 400 ? "." : "1")
+  awk -v held="$1" -v stopped="$2" 'BEGIN {
+    for (row = 0; row < 2000; row++) {
+      for (track = 1; track <= 124; track++) {
+        printf (track <= 31 ? "M" : (row + track) % (held + 1) ? "1" : ".")
+      }
+
+      print (int(row / stopped) % 2 ? ".1" : "1.") (row % 2 ? "." : "1") (row % 400 < 399 ? "." : "1")
     }
   }'
 }
 
-organ 16 > organ
-book > book
-timeout 2 "$PROGRAM" organ book --crank 300 --out out > report
-grep -q '^Book: 1 bar, 2.000 s' report
+failed=0
+for parts in '1 0' '1 2000' '2000 0' '1000000 0'; do
+  organ $parts > organ
+  for shape in '1 2000' '1 1' '9 1' '2000 2000' '2000 1'; do
+    book $shape > book
+    if ! timeout 2 "$PROGRAM" organ book --crank 300 --out out > report; then
+      echo "organ $parts with book $shape wasn't done in time"
+      failed=1
+    else
+      grep -q '^Book: 1 bar, 2.000 s' report
+    fi
+  done
+done
+
+exit "$failed"
