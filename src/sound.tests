@@ -1,5 +1,6 @@
 import math { tau }
 import ./organ_file
+import ./organs { DrumSound }
 import ./plain { Key, Model, PlainOrgan, PlainRank, PlainTick, Tune }
 
 const second = waves.sample_rate
@@ -239,11 +240,14 @@ fn plain_samples(model: Model) -> List<Int> {
     }
   }
 
-  for drum in model.organ.drums {
+  for sound in DrumSound.all {
     for at, tick in played {
-      if not (tick.begins_row and model.hole_begins(tick.row, drum.track)) { continue }
-      loudness = 48 * drum.volume * tick.pressure
-      for age, wave in waves.stroke(drum.sound).chunks(32) {
+      struck = model.organ.drums.filter(
+        drum => drum.sound == sound and tick.begins_row and model.hole_begins(tick.row, drum.track)
+      )
+      if struck.is_empty() { continue }
+      loudness = 48 * struck.sum(drum => Int(drum.volume)) * tick.pressure
+      for age, wave in waves.stroke(sound).chunks(32) {
         snippets.push(Snippet { tick: at + age, wave, from: loudness, to: loudness })
       }
     }

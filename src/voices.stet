@@ -34,8 +34,10 @@ type PipeVoice {
   loudness: Size = 0,
 }
 
-// A stroke is as loud as the pressure at its first tick made it.
-type DrumVoice { sound: DrumSound, volume: Volume, age: Int = -1, loudness: Size = 0 }
+// All the drums of one sound that were struck in one row, with their volumes added up. So there are
+// only so many voices, however many drums. A stroke is as loud as its first tick's pressure made
+// it.
+type DrumVoice { sound: DrumSound, volume: Size, age: Int = -1, loudness: Size = 0 }
 
 pub type Voices { pipes: List<PipeVoice>, drums: List<DrumVoice>, pressure: Pressure }
 
@@ -145,10 +147,14 @@ pub fn Voices.follow(edit self, organ: Organ, chest: Chest) {
   }
 
   @drums.retain(drum => drum.age < waves.stroke_ticks)
-  for drum in organ.drums {
-    if chest.new_holes.has(drum.track) {
-      @drums.push(DrumVoice { sound: drum.sound, volume: drum.volume })
-    }
+  for sound in DrumSound.all {
+    volume = organ.drums.sum(drum => if drum.sound == sound and chest.new_holes.has(drum.track) {
+      drum.volume
+    } else {
+      0
+    })
+
+    if volume > 0 { @drums.push(DrumVoice { sound, volume }) }
   }
 }
 
