@@ -1,6 +1,4 @@
 // The wind chest as it plays: the row in the reader, the latched stops and the reservoir.
-//
-// A Chest is a small plain value, so a copy of it is a point that a run can be resumed from.
 import ./airflow { Load, level_in_row, lowest_in_row }
 import ./bits { Bit, Bits }
 import ./books { Row }
@@ -17,8 +15,7 @@ pub type Chest {
 }
 
 // The sets of pipes that were on in a row, and the lowest that the pressure and the air fell to.
-// `spilled` is all the air that had been spilled when the row first ran short, or else at its end.
-pub data Reading { ranks_on: Bits, pressure: Pressure, stored: Air, spilled: Air }
+pub data Reading { ranks_on: Bits, pressure: Pressure, stored: Air }
 
 pub fn Reading.is_short(self) -> Bool { @pressure < wind.enough_pressure }
 
@@ -75,45 +72,67 @@ pub fn Chest.blow<E>(
   claim if succeeds { result.ranks_on == @ranks_on }
   claim if succeeds { @has_blown(old self, crank, (old self).load(organ), result) }
 
-  start = crank.row_start(@rows_played)
-  steady = @steady_demand(organ)
-  var demand = steady + @drum_demand(organ), pumped = crank.pumped_before(start)
-  var lowest = Reading {
-    ranks_on: @ranks_on,
-    pressure: wind.full_pressure,
-    stored: Int.max_value(),
-    spilled: 0,
+  ebb = blow_row(edit @reservoir, crank, @rows_played, @demand(organ), each_tick)
+  @rows_played += 1
+  Reading { ranks_on: @ranks_on, pressure: ebb.pressure, stored: ebb.stored }
+}
+
+// What a row asks for: `steady` in each of its ticks, and `gulp` as well in its first.
+pub data Demand { steady: Air, gulp: Air }
+
+// The lowest that the pressure and the air fell to in a row. If it ran short, this also has all the
+// air that had been spilled by the time that it first did.
+pub data Ebb { pressure: Pressure, stored: Air, spilled_when_short: Air? = none }
+
+// Steps a reservoir through the ticks of one row.
+pub fn blow_row<E>(
+  edit reservoir: Reservoir,
+  crank: Crank,
+  row: Size,
+  demand: Demand,
+  each_tick: fn(Pressure) fails E,
+) -> Ebb fails E {
+  spec load = Load { row, steady: demand.steady, gulp: demand.gulp }
+  spec capacity = (old reservoir).capacity()
+  spec stored = (old reservoir).stored
+  claim if succeeds {
+    reservoir.capacity() == capacity
+      and reservoir.stored == level_in_row(capacity, crank, load, stored, crank.ticks_in(row))
+      and result.stored == lowest_in_row(capacity, crank, load, stored, crank.ticks_in(row))
+      and result.pressure == wind.pressure_at(capacity, result.stored)
   }
 
-  spec load = @load(organ)
-  spec capacity = @reservoir.capacity()
-  spec stored = @reservoir.stored
-  for tick in start..crank.row_start(@rows_played + 1) {
-    invariant @reservoir.capacity() == capacity and pumped == crank.air_before(tick)
-    invariant demand == if tick == start { load.steady + load.gulp } else { load.steady }
-    invariant @reservoir.stored == level_in_row(capacity, crank, load, stored, tick - start)
-    invariant lowest.stored
+  start = crank.row_start(row)
+  var asked = demand.steady + demand.gulp, pumped = crank.pumped_before(start)
+  var ebb = Ebb { pressure: wind.full_pressure, stored: Int.max_value() }
+  for tick in start..crank.row_start(row + 1) {
+    invariant reservoir.capacity() == capacity and pumped == crank.air_before(tick)
+    invariant asked == if tick == start { load.steady + load.gulp } else { load.steady }
+    invariant reservoir.stored == level_in_row(capacity, crank, load, stored, tick - start)
+    invariant ebb.stored
       == if tick == start {
         Int.max_value()
       } else {
         lowest_in_row(capacity, crank, load, stored, tick - start)
       }
 
-    invariant lowest.pressure == wind.pressure_at(capacity, lowest.stored)
+    invariant ebb.pressure == wind.pressure_at(capacity, ebb.stored)
 
     pumped_after = crank.pumped_before(tick + 1)
-    @reservoir.step(supply: pumped_after - pumped, demand: demand)
-    (pumped, demand) = (pumped_after, steady)
+    reservoir.step(supply: pumped_after - pumped, demand: asked)
+    (pumped, asked) = (pumped_after, demand.steady)
 
-    pressure = @reservoir.pressure()
-    if not lowest.is_short() { lowest.spilled = @reservoir.spilled }
-    lowest.pressure = min(lowest.pressure, pressure)
-    lowest.stored = min(lowest.stored, @reservoir.stored)
+    pressure = reservoir.pressure()
+    if pressure < wind.enough_pressure <= ebb.pressure {
+      ebb.spilled_when_short = reservoir.spilled
+    }
+
+    ebb.pressure = min(ebb.pressure, pressure)
+    ebb.stored = min(ebb.stored, reservoir.stored)
     each_tick(pressure)
   }
 
-  @rows_played += 1
-  lowest
+  ebb
 }
 
 // What the row that's in the reader asks for.
@@ -143,21 +162,12 @@ spec fn Chest.has_blown(self, before: Chest, crank: Crank, load: Load, reading: 
     and reading.pressure == wind.pressure_at(capacity, reading.stored)
 }
 
-// Plays a row without making its sound.
-pub fn Chest.play(edit self, organ: Organ, crank: Crank, holes: Bits) -> Reading {
-  claim is_latched(organ, old @ranks_on, holes, @ranks_on) and result.ranks_on == @ranks_on
-
-  @read(organ, holes)
-  @blow(organ, crank, _ => {})
-}
-
-fn Chest.steady_demand(self, organ: Organ) -> Air {
+pub fn Chest.demand(self, organ: Organ) -> Demand {
   figures = organ.figures.sum(figure => if @holes.has(figure.track) { figure.air } else { 0 })
-  figures + pipe_demand(organ, @ranks_on, @holes)
-}
-
-fn Chest.drum_demand(self, organ: Organ) -> Air {
-  organ.drums.sum(drum => if @new_holes.has(drum.track) { drum.air } else { 0 })
+  Demand {
+    steady: figures + pipe_demand(organ, @ranks_on, @holes),
+    gulp: organ.drums.sum(drum => if @new_holes.has(drum.track) { drum.air } else { 0 }),
+  }
 }
 
 // A pipe's valve is open when its set is on and its track has a hole.

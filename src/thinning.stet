@@ -6,7 +6,7 @@
 // any row, so the rows that it has passed don't need another look.
 import ./bits { Bits }
 import ./books { Row }
-import ./chests { Chest, Reading }
+import ./chests { Chest, Demand, Reading }
 import ./cranks { Crank }
 import ./drafts { Draft, Note }
 import ./organs { Organ }
@@ -39,63 +39,48 @@ fn thin(edit draft: Draft, organ: Organ, crank: Crank, readings: [Reading]) {
   proved require draft.keeps_chords(organ, readings)
   claim draft.is_draft_of(old draft) and draft.keeps_chords(organ, readings)
 
-  // chest_at[i] is the chest as row i arrives, with the cuts so far.
-  var chest_at = List.filled(draft.rows.size + 1, Chest.new(organ)), suspects = List<Suspect>()
+  var trial = Trial.new(organ, crank, draft), suspects = Heap<Suspect>()
   for row in 0..readings.size {
     invariant draft.is_draft_of(old draft) and draft.keeps_chords(organ, readings)
-    invariant every suspect in suspects { (old draft).is_whole(suspect.note) }
+    invariant every suspect in suspects.items() { (old draft).is_whole(suspect.note) }
 
-    suspects.retain(suspect => suspect.note.end > first_to_blame(row, crank))
-    for note in draft.loose_notes_from(row) {
-      suspect = Suspect.of(organ, readings, note)
-      if suspect.air > 0 { suspects.push(suspect) }
+    // Old suspects are passed over when they come up, so this only has to keep them from piling up.
+    first = row - turns_to_blame * crank.rows_per_turn
+    if row % crank.rows_per_turn == 0 {
+      suspects.retain(suspect => suspect.note.end > first, goes_before)
     }
 
-    var reading = replay(edit chest_at, organ, crank, draft, row, row), held_over = List<Suspect>()
-    while reading.is_short() {
-      // Of two that are as greedy, the later one is nearer to the shortage. One that can't be cut
-      // now never can be, since cuts only take its doubles away.
-      at = suspects.find_max_by(suspect => (suspect.air, suspect.note.start)) else break
-      suspect = suspects.remove(at)
-      last = suspect.last_sounded(readings, first_to_blame(row, crank), row)
-      if last is some(sounded)
-          and (sounded == row or could_save(chest_at[sounded + 1].reservoir, reading)) {
-        if draft.try_cut(organ, readings, suspect.note) {
-          reading = replay(edit chest_at, organ, crank, draft, suspect.note.start, row)
+    for note in draft.loose_notes_from(row) {
+      suspect = Suspect.of(organ, readings, note)
+      if suspect.air > 0 { suspects.push(suspect, goes_before) }
+    }
+
+    var shortage = trial.play(row, row), held_over = List<Suspect>()
+    while shortage is some(spilled) {
+      // One that can't be cut now never can be, since cuts only take its doubles away.
+      suspect = suspects.pop(goes_before) else break
+      note = suspect.note
+      if suspect.last_sounded(readings, first, row) is some(sounded)
+          and (sounded == row or trial.would_keep_air(sounded, spilled)) {
+        if draft.try_cut(organ, readings, note) {
+          for i in note.start..note.end {
+            trial.demands[i].steady -= air_in_row(organ, readings[i], note)
+          }
+
+          shortage = trial.play(note.start, row)
         }
-      } else if suspect.note.end > row + 1 {
+      } else if note.end > row + 1 {
         held_over.push(suspect)  // A stop may yet bring its pipes on.
       }
     }
 
-    suspects.append(held_over)
+    for suspect in held_over { suspects.push(suspect, goes_before) }
   }
 }
 
-// Plays the draft from row `first` through row `last`, and returns the reading for that one.
-fn replay(
-  edit chest_at: [Chest],
-  organ: Organ,
-  crank: Crank,
-  draft: Draft,
-  first: Size,
-  last: Size,
-) -> Reading {
-  var chest = chest_at[first], row = first
-  loop {
-    reading = chest.play(organ, crank, draft.rows[row].holes)
-    chest_at[row + 1] = chest
-    if row == last { return reading }
-    row += 1
-  }
-}
-
-fn first_to_blame(row: Size, crank: Crank) -> Int { row - turns_to_blame * crank.rows_per_turn }
-
-// Whether any air that was added to the reservoir would last until a later row ran short, or would
-// all be spilled first.
-fn could_save(reservoir: Reservoir, shortage: Reading) -> Bool {
-  reservoir.stored < reservoir.capacity() and reservoir.spilled == shortage.spilled
+// Of two that are as greedy, the later one is nearer to the shortage. Then the lower track goes.
+fn goes_before(one: Suspect, other: Suspect) -> Bool {
+  (one.air, one.note.start, other.note.track) > (other.air, other.note.start, one.note.track)
 }
 
 fn Suspect.of(organ: Organ, readings: [Reading], note: Note) -> Suspect {
@@ -104,11 +89,12 @@ fn Suspect.of(organ: Organ, readings: [Reading], note: Note) -> Suspect {
     if rank.keys.has(note.track) { ranks.add(k) }
   }
 
-  hole = Bits.of([note.track])
-  air = readings[note.start..note.end].sum(
-    reading => chests.pipe_demand(organ, reading.ranks_on, hole)
-  )
+  air = readings[note.start..note.end].sum(reading => air_in_row(organ, reading, note))
   Suspect { note, ranks, air }
+}
+
+fn air_in_row(organ: Organ, reading: Reading, note: Note) -> Air {
+  chests.pipe_demand(organ, reading.ranks_on, Bits.of([note.track]))
 }
 
 // Returns the latest of the rows from `first` through `last` in which the note takes air.
@@ -118,4 +104,41 @@ fn Suspect.last_sounded(self, readings: [Reading], first: Int, last: Size) -> Si
   }
 
   none
+}
+
+// The air as the draft plays, with the cuts so far. Each row's demand is kept, so that playing it
+// again takes no longer on a large organ than on a small one.
+type Trial {
+  crank: Crank,
+  demands: List<Demand>,
+  reservoir_at: List<Reservoir>,  // As each row arrives.
+}
+
+fn Trial.new(organ: Organ, crank: Crank, draft: Draft) -> Trial {
+  var chest = Chest.new(organ), demands = List<Demand>()
+  for row in draft.rows {
+    chest.read(organ, row.holes)
+    demands.push(chest.demand(organ))
+  }
+
+  Trial { crank, demands, reservoir_at: List.filled(draft.rows.size + 1, chest.reservoir) }
+}
+
+// Plays from row `first` through row `last`. If that one runs short, this returns all the air that
+// had been spilled by then.
+fn Trial.play(edit self, first: Size, last: Size) -> Air? {
+  var reservoir = @reservoir_at[first], row = first
+  loop {
+    ebb = chests.blow_row(edit reservoir, @crank, row, @demands[row], _ => {})
+    @reservoir_at[row + 1] = reservoir
+    if row == last { return ebb.spilled_when_short }
+    row += 1
+  }
+}
+
+// Whether air that was saved in a row would last until a later shortage, by when `spilled` had been
+// spilled in all.
+fn Trial.would_keep_air(self, row: Size, spilled: Air) -> Bool {
+  after = @reservoir_at[row + 1]
+  after.stored < after.capacity() and after.spilled == spilled
 }
