@@ -3,99 +3,12 @@
 import ./bits { Bit, Bits }
 import ./books { Row }
 import ./chests { Reading }
-import ./organs { Organ, Rank }
+import ./chords { Voicings }
+import ./organs { Organ }
 import ./rules { ran_short, works_only_pipes }
 
 // A run of holes in one track, from row `start` up to but not including row `end`.
 pub data Note { track: Bit, start: Size, end: Size }
-
-fn is_doubled(organ: Organ, ranks_on: Bits, holes: Bits, track: Bit) -> Bool {
-  claim if result {
-    rules.is_same_chord(organ, ranks_on, holes, holes.without(track))
-  }
-
-  harmony(organ, ranks_on, holes.without(track)) == harmony(organ, ranks_on, holes)
-}
-
-// What has to survive in a row: which of the twelve note names sound, and the lowest pitch.
-data Harmony { names: Bits, bass: Bit? }
-
-fn harmony(organ: Organ, ranks_on: Bits, holes: Bits) -> Harmony {
-  claim every name in 0..12 {
-    result.names.has(name) == rules.sounds_name(organ, ranks_on, holes, name)
-  }
-
-  claim every limit in 0..bits.width {
-    (result.bass is some(bass) and bass < limit)
-      == rules.sounds_below(organ, ranks_on, holes, limit)
-  }
-
-  pitches = sounding_pitches(organ, ranks_on, holes)
-  var names = Bits.empty()
-  for pitch in pitches.members() {
-    invariant every left in 0..bits.width {
-      if _rest.unvisited.has(left) { pitches.has(left) }
-    }
-
-    invariant every name in 0..12 {
-      names.has(name) == any done in 0..bits.width {
-        done % 12 == name and pitches.has(done) and not _rest.unvisited.has(done)
-      }
-    }
-
-    names.add(pitch % 12)
-  }
-
-  Harmony { names, bass: pitches.members().first() }
-}
-
-fn sounding_pitches(organ: Organ, ranks_on: Bits, holes: Bits) -> Bits {
-  claim every pitch in 0..bits.width {
-    result.has(pitch) == rules.sounds(organ, ranks_on, holes, pitch)
-  }
-
-  var pitches = Bits.empty()
-  for k in ranks_on.members() {
-    invariant every left in 0..bits.width {
-      if _rest.unvisited.has(left) { ranks_on.has(left) }
-    }
-
-    invariant every pitch in 0..bits.width {
-      pitches.has(pitch) == any done in 0..organ.ranks.size {
-        ranks_on.has(done)
-          and not _rest.unvisited.has(done)
-          and rules.rank_sounds(organ.ranks[done], holes, pitch)
-      }
-    }
-
-    pitches = pitches.union(rank_pitches(organ.ranks[k], holes))
-  }
-
-  pitches
-}
-
-fn rank_pitches(rank: Rank, holes: Bits) -> Bits {
-  claim every pitch in 0..bits.width { result.has(pitch) == rules.rank_sounds(rank, holes, pitch) }
-
-  var pitches = Bits.empty()
-  for track in holes.intersection(rank.keys).members() {
-    invariant every left in 0..bits.width {
-      if _rest.unvisited.has(left) { rank.is_keyed(holes, left) }
-    }
-
-    invariant every pitch in 0..bits.width {
-      pitches.has(pitch) == any done in 0..bits.width {
-        rank.is_keyed(holes, done)
-          and not _rest.unvisited.has(done)
-          and rank.pipes[done - rank.first_track].pitch == pitch
-      }
-    }
-
-    pitches.add(rank.pipe(track).pitch)
-  }
-
-  pitches
-}
 
 // A row as it was given, the holes in it that may be cut, and the holes that it has left.
 pub type DraftRow { pub readonly given: Bits, pub readonly loose: Bits, pub readonly holes: Bits }
@@ -202,8 +115,14 @@ pub spec fn Draft.is_whole(self, note: Note) -> Bool {
 }
 
 // Cuts the note if it's loose and doubled in every row that it lasts. Returns whether it did.
-pub fn Draft.try_cut(edit self, organ: Organ, readings: [Reading], note: Note) -> Bool {
-  proved require @is_whole(note)
+pub fn Draft.try_cut(
+  edit self,
+  organ: Organ,
+  readings: [Reading],
+  voicings: Voicings,
+  note: Note,
+) -> Bool {
+  proved require @is_whole(note), voicings.is_of(organ)
   claim @is_draft_of(old self)
   claim if (old self).keeps_chords(organ, readings) { @keeps_chords(organ, readings) }
 
@@ -220,7 +139,7 @@ pub fn Draft.try_cut(edit self, organ: Organ, readings: [Reading], note: Note) -
 
     row = @rows[i]
     if not row.loose.has(note.track) { return false }
-    if not is_doubled(organ, readings[i].ranks_on, row.holes, note.track) { return false }
+    if not voicings.is_doubled(organ, readings[i].ranks_on, row.holes, note.track) { return false }
   }
 
   for i in note.start..note.end { @rows[i].holes = @rows[i].holes.without(note.track) }

@@ -18,10 +18,11 @@ fn cuts(lines: [Str], pressures: [wind.Pressure], extra_part: Str = "") -> List<
   var readings = chests.perform(organ, Crank.of(organ, 60), book).readings
   for i, pressure in pressures { readings[i].pressure = pressure }
 
+  voicings = Voicings.of(organ, readings)
   var draft = Draft.new(organ, book, readings), made = List<(Int, Int)>()
   for row in 0..book.size {
     for note in draft.loose_notes_from(row) {
-      if draft.try_cut(organ, readings, note) { made.push((note.track, note.start)) }
+      if draft.try_cut(organ, readings, voicings, note) { made.push((note.track, note.start)) }
     }
   }
 

@@ -7,6 +7,7 @@
 import ./bits { Bits }
 import ./books { Row }
 import ./chests { Chest, Demand, Reading }
+import ./chords { Voicings }
 import ./cranks { Crank }
 import ./drafts { Draft, Note }
 import ./organs { Organ }
@@ -39,6 +40,7 @@ fn thin(edit draft: Draft, organ: Organ, crank: Crank, readings: [Reading]) {
   proved require draft.keeps_chords(organ, readings)
   claim draft.is_draft_of(old draft) and draft.keeps_chords(organ, readings)
 
+  voicings = Voicings.of(organ, readings)
   var trial = Trial.new(organ, crank, draft), suspects = Heap<Suspect>()
   for row in 0..readings.size {
     invariant draft.is_draft_of(old draft) and draft.keeps_chords(organ, readings)
@@ -51,18 +53,23 @@ fn thin(edit draft: Draft, organ: Organ, crank: Crank, readings: [Reading]) {
     }
 
     for note in draft.loose_notes_from(row) {
+      invariant every suspect in suspects.items() { (old draft).is_whole(suspect.note) }
+
       suspect = Suspect.of(organ, readings, note)
       if suspect.air > 0 { suspects.push(suspect, goes_before) }
     }
 
     var shortage = trial.play(row, row), held_over = List<Suspect>()
     while shortage is some(spilled) {
+      invariant every suspect in suspects.items() { (old draft).is_whole(suspect.note) }
+      invariant every suspect in held_over { (old draft).is_whole(suspect.note) }
+
       // One that can't be cut now never can be, since cuts only take its doubles away.
       suspect = suspects.pop(goes_before) else break
       note = suspect.note
       if suspect.last_sounded(readings, first, row) is some(sounded)
           and (sounded == row or trial.would_keep_air(sounded, spilled)) {
-        if draft.try_cut(organ, readings, note) {
+        if draft.try_cut(organ, readings, voicings, note) {
           for i in note.start..note.end {
             trial.demands[i].steady -= air_in_row(organ, readings[i], note)
           }
@@ -74,7 +81,11 @@ fn thin(edit draft: Draft, organ: Organ, crank: Crank, readings: [Reading]) {
       }
     }
 
-    for suspect in held_over { suspects.push(suspect, goes_before) }
+    for held in held_over {
+      invariant every suspect in suspects.items() { (old draft).is_whole(suspect.note) }
+
+      suspects.push(held, goes_before)
+    }
   }
 }
 
@@ -84,6 +95,8 @@ fn goes_before(one: Suspect, other: Suspect) -> Bool {
 }
 
 fn Suspect.of(organ: Organ, readings: [Reading], note: Note) -> Suspect {
+  claim result.note == note
+
   var ranks = Bits.empty()
   for k, rank in organ.ranks {
     if rank.keys.has(note.track) { ranks.add(k) }
