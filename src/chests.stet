@@ -97,6 +97,7 @@ pub fn blow_row<E>(
   spec stored = (old reservoir).stored
   claim if succeeds {
     reservoir.capacity() == capacity
+      and reservoir.pumped == (old reservoir).pumped + crank.air_in(row)
       and reservoir.stored == level_in_row(capacity, crank, load, stored, crank.ticks_in(row))
       and result.stored == lowest_in_row(capacity, crank, load, stored, crank.ticks_in(row))
       and result.pressure == wind.pressure_at(capacity, result.stored)
@@ -107,6 +108,7 @@ pub fn blow_row<E>(
   var ebb = Ebb { pressure: wind.full_pressure, stored: Int.max_value() }
   for tick in start..crank.row_start(row + 1) {
     invariant reservoir.capacity() == capacity and pumped == crank.air_before(tick)
+    invariant reservoir.pumped == (old reservoir).pumped + pumped - crank.air_before(start)
     invariant asked == if tick == start { load.steady + load.gulp } else { load.steady }
     invariant reservoir.stored == level_in_row(capacity, crank, load, stored, tick - start)
     invariant ebb.stored
@@ -157,6 +159,7 @@ spec fn Chest.has_blown(self, before: Chest, crank: Crank, load: Load, reading: 
   @rows_played == load.row + 1
     and @holes == before.holes
     and @reservoir.capacity() == capacity
+    and @reservoir.pumped == before.reservoir.pumped + crank.air_in(load.row)
     and @reservoir.stored == level_in_row(capacity, crank, load, stored, ticks)
     and reading.stored == lowest_in_row(capacity, crank, load, stored, ticks)
     and reading.pressure == wind.pressure_at(capacity, reading.stored)
@@ -237,6 +240,11 @@ pub fn perform(organ: Organ, crank: Crank, rows: [Row]) -> Performance {
   // Each reading has the least air, and so the lowest pressure, of any tick in its row.
   claim every i in 0..rows.size { is_reading_of(organ, crank, rows, i, result.readings[i]) }
 
+  // The account of air is this book's: all that the feeders gave as it played, and what was left.
+  claim result.reservoir.pumped
+    == airflow.capacity_of(organ) + crank.air_before(crank.first_tick(rows.size))
+  claim result.reservoir.stored == airflow.level_after_rows(organ, crank, rows, rows.size)
+
   var chest = Chest.new(organ), readings = List<Reading>()
   for at, row in rows {
     invariant readings.size == at and chest.ranks_on == on_before(readings, at)
@@ -245,6 +253,8 @@ pub fn perform(organ: Organ, crank: Crank, rows: [Row]) -> Performance {
       and chest.holes == if at == 0 { Bits.empty() } else { rows[at - 1].holes }
     invariant chest.reservoir.capacity() == airflow.capacity_of(organ)
     invariant chest.reservoir.stored == airflow.level_after_rows(organ, crank, rows, at)
+    invariant chest.reservoir.pumped
+      == airflow.capacity_of(organ) + crank.air_before(crank.first_tick(at))
     invariant every i in 0..at { is_reading_of(organ, crank, rows, i, readings[i]) }
 
     chest.read(organ, row.holes)

@@ -37,6 +37,10 @@ pub spec fn Crank.air_before(self, tick: Int) -> Int {
   strokes * (500 * @pump) + (500 * @pump) * (x * x * (90_000 - 2 * x) / 27_000_000) / 1_000_000
 }
 
+pub spec fn Crank.air_in(self, row: Int) -> Int {
+  @air_before(@first_tick(row + 1)) - @air_before(@first_tick(row))
+}
+
 // The reservoir refuses a supply that's below zero, and the tests show that there never is one.
 pub spec fn Crank.supply(self, tick: Int) -> Int {
   max(@air_before(tick + 1) - @air_before(tick), 0)
