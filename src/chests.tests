@@ -46,3 +46,22 @@ test "a greedy chord lives on the reservoir, sags, and recovers in a rest" {
   expect readings[29].is_short() and 440 < readings[29].pressure < 1000 * 1000 / 2100
   expect readings[49].pressure == wind.full_pressure
 }
+
+test "a row's shortage begins when it first falls below 90%" {
+  // A row is a whole turn, so a steady demand sags at each end of a stroke and spills in between.
+  crank = Crank { speed: 60, rows_per_turn: 1, pump: 1000 }
+  var reservoir = Reservoir.primed(10)
+  ebb = blow_row(edit reservoir, crank, 0, Demand { steady: 500, gulp: 0 }, _ => {})
+  expect ebb.spilled_when_short == 0 and reservoir.spilled > 0
+
+  // This leaves just 90% pressure, or a microliter less.
+  (gulp, spilled_when_short) = each((550_000, none), (550_001, some(0)))
+  reservoir = Reservoir.primed(1000)
+  expect blow_row(
+    edit reservoir,
+    Crank { ..crank, pump: 1 },
+    0,
+    Demand { steady: 0, gulp },
+    _ => {},
+  ).spilled_when_short == spilled_when_short
+}

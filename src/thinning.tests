@@ -93,3 +93,30 @@ test "a held note isn't cut for a shortage that's over before its set of pipes c
   expect readings.map(reading => reading.is_short()) == [true, true, false, false]
   expect suggest(organ, crank, book, readings) == book
 }
+
+// Returns the suggested text. There's next to no pump, so each C4 hole takes 100 ml for good, and
+// the drum leaves the reservoir short if more than 50 ml has gone.
+fn thinned_without_wind(text: Str) -> Text {
+  organ = organ_file.parse("""
+    reader tracks=4 rows_per_turn=10
+    bellows pump=1 reservoir=1000
+    pipes tone=flute track=1 notes=C4,C4 air=1000
+    pipes tone=flute track=3 notes=C3 air=1
+    drum sound=bass track=4 air=500
+    """)
+  crank = Crank.of(organ, 60)
+  book = books.parse(text, 4)
+  suggested = suggest(organ, crank, book, chests.perform(organ, crank, book).readings)
+  books.tape_over(text, book, suggested).utf8_lossy()
+}
+
+test "the two turns are the same wherever the crank is" {
+  rest = "....\n".repeat(each(0..10))
+  (gap, symbol) = each((19, "x"), (20, "1"))
+  ending = "{"....\n".repeat(gap)}...1"
+  expect thinned_without_wind("{rest}1.M.\n{ending}") == "{rest}{symbol}.M.\n{ending}"
+}
+
+test "of two doubles that begin together and are as greedy, the lower track goes" {
+  expect thinned_without_wind("11..\n...1") == "x1..\n...1"
+}
