@@ -251,6 +251,8 @@ pub fn perform(organ: Organ, crank: Crank, rows: [Row]) -> Performance {
     invariant every k, rank in organ.ranks { chest.ranks_on.has(k) == is_on_after(rank, rows, at) }
     invariant chest.rows_played == at
       and chest.holes == if at == 0 { Bits.empty() } else { rows[at - 1].holes }
+
+    // The prover can find some of these by itself. Together they say what's true after `at` rows.
     invariant chest.reservoir.capacity() == airflow.capacity_of(organ)
     invariant chest.reservoir.stored == airflow.level_after_rows(organ, crank, rows, at)
     invariant chest.reservoir.pumped

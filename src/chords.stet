@@ -33,8 +33,6 @@ pub fn Voicings.of(organ: Organ, readings: [Reading]) -> Voicings {
 
   var by_ranks_on = Map<Bits, List<Bits>>()
   for reading in readings {
-    invariant every ranks_on, voicing in by_ranks_on { is_voicing(organ, ranks_on, voicing) }
-
     if by_ranks_on.has(reading.ranks_on) { continue }
     by_ranks_on[reading.ranks_on] =
       List.filled_by(organ.reader.tracks, track => track_pitches(organ, reading.ranks_on, track))
@@ -50,12 +48,6 @@ fn track_pitches(organ: Organ, ranks_on: Bits, track: Bit) -> Bits {
 
   var pitches = Bits.empty()
   for k, rank in organ.ranks {
-    invariant every pitch in 0..bits.width {
-      pitches.has(pitch) == any done in 0..k {
-        ranks_on.has(done) and has_pipe(organ.ranks[done], track, pitch)
-      }
-    }
-
     if ranks_on.has(k) and rank.keys.has(track) { pitches.add(rank.pipe(track).pitch) }
   }
 

@@ -53,8 +53,6 @@ fn thin(edit draft: Draft, organ: Organ, crank: Crank, readings: [Reading]) {
     }
 
     for note in draft.loose_notes_from(row) {
-      invariant every suspect in suspects.items() { (old draft).is_whole(suspect.note) }
-
       suspect = Suspect.of(organ, readings, note)
       if suspect.air > 0 { suspects.push(suspect, goes_before) }
     }
@@ -81,11 +79,7 @@ fn thin(edit draft: Draft, organ: Organ, crank: Crank, readings: [Reading]) {
       }
     }
 
-    for held in held_over {
-      invariant every suspect in suspects.items() { (old draft).is_whole(suspect.note) }
-
-      suspects.push(held, goes_before)
-    }
+    for held in held_over { suspects.push(held, goes_before) }
   }
 }
 
