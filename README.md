@@ -30,7 +30,8 @@ as well as playing faster. The exit code is 0 even if bars are short, 1 for a mi
 the organ, 2 for a bad command line or a file that can't be read, and 3 if writing fails.
 
 An hour of the example takes about a second. The longest book is 18 hours, which fills a WAV file.
-At every limit at once, with 16,384 pipes and 1,000 dense rows a second, it's slower than the tune.
+At every limit at once, with 16,384 pipes and 1,000 dense rows a second, 2 s of book takes up to
+1.8 s, so a slower machine would fall behind the tune. Each row takes about 200 bytes of memory.
 
 ## The book
 Each line is a row of the card, with one symbol for each track. Spaces are ignored.
@@ -66,14 +67,16 @@ These hold for any organ, book and speed, in a run that doesn't stop with a pani
 
 **The air** (src/wind.stet, and src/airflow.stet for the terms)
 - After every millisecond, the air pumped equals the air stored, played and spilled, to the
-  microliter. Air is spilled only from a full reservoir.
+  microliter. Air is spilled only from a full reservoir. At the end, the air pumped and the air
+  stored are those of the given book. How the rest divides into played and spilled is only tested.
 - A row's pressure reading is the lowest of any millisecond in that row, from a reservoir that starts
   full and feeds just the pipes, drums and figures that the book works. The formulas for the feeders
   and the flow are restated in the claims, so it's the tests that show that they're sensible.
 
 **The pipes** (src/chests.stet and src/voices.stet)
 - A set of pipes is on from its stop hole until its cancel hole arrives, and at no other time. If
-  both are in one row, the stop wins. A set with no stop is always on.
+  both are in one row, the stop wins, and a long hole counts in each of its rows. A set with no stop
+  is always on.
 - In every millisecond of the book, the recording has a pipe's valve open just when its set is on and
   its track has a hole. Each has its own note, and its set's tone and tuning. Its loudness is its
   volume, times the pressure, times how far its valve has opened.
@@ -87,7 +90,8 @@ These hold for any organ, book and speed, in a run that doesn't stop with a pani
 - It leaves a bar alone unless the pressure fell below 90% in that bar, as the given book played.
 - A note is cut whole or not at all, and every row keeps its note names and its lowest pitch.
 - No row is left with less air or less pressure.
-- A suggestion that cut nothing would meet all of these. That it does cut is only tested.
+- A suggestion that cut nothing would meet all of these, and so would one that cut all that they
+  allow. That it cuts where that helps, and not elsewhere, is only tested.
 
 **The files** (src/main.stet, and src/notation.stet for the terms)
 - If a book is accepted, its rows, melody marks and bars are those of its text.
@@ -103,10 +107,16 @@ Generated organs, whose parts can share tracks, and generated books are compared
 - an organ's file is read as it's written, and a valid book is accepted;
 - the totals of air are right to the unit, and so is the whole printed summary;
 - every sample of the sound is right, drums and all, given the tables of tones and strokes;
-- a row that's still short has no note left that could be cut.
+- a row that's still short has no note sounding in it that could be cut;
+- every note that's cut took air that a shortage would have had.
 
-Examples test those tables and each note's frequency, the pitches and loudness that are heard, which
-double goes first, the chart, the WAV header, which file gets which output, and the refusals.
+Other generated tests show that no line is lost, however the lines end, and that up to 16,384 pipes
+and drums in unison sound as one does. test/speed.sh times 20 hard books against their tunes, on
+organs of about 2,000 pipes.
+
+Examples test the tables of tones and strokes, each note's frequency, the pitches and loudness that
+are heard, which double goes first, the chart, the WAV header, which file gets which output, and the
+refusals.
 
 ## What's checked as it runs
 The mix never clips, the feeders never take air back, and each set's tracks match its list of pipes.

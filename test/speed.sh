@@ -22,8 +22,8 @@ organ() {
   done
 }
 
-# Makes a held melody, doubled by notes of $1 rows. The stop goes on and off every $2 rows, the small
-# drums roll, and the large one comes every two turns.
+# Makes a held melody, doubled by notes of $1 rows. The stop goes on and off every $2 rows, the
+# small drums roll, and the large one comes every two turns.
 book() {
   awk -v held="$1" -v stopped="$2" 'BEGIN {
     for (row = 0; row < 2000; row++) {
@@ -31,7 +31,8 @@ book() {
         printf (track <= 31 ? "M" : (row + track) % (held + 1) ? "1" : ".")
       }
 
-      print (int(row / stopped) % 2 ? ".1" : "1.") (row % 2 ? "." : "1") (row % 400 < 399 ? "." : "1")
+      printf (int(row / stopped) % 2 ? ".1" : "1.")
+      print (row % 2 ? "." : "1") (row % 400 < 399 ? "." : "1")
     }
   }'
 }
