@@ -1,44 +1,59 @@
 # Notes
 
 ## Open questions about the spec
-- **When has a bar "had enough air"?** Here, when the pressure never fell below 90% in that bar, as
-  the book was given. At 90% the pipes are 22 cents flat.
-- **What is a "doubled" note?** Here, one that can go without the chord losing a note name or its
-  lowest pitch, in any row that it lasts. So octaves and unisons count, and the bass line stays.
-- **What if a stop hole and its cancel hole are in the same row?** Here the stop wins, so that one
-  row can cancel everything and choose the next sets of pipes.
-- **Does a long cancel hole "arrive" once, or in each of its rows?** Here, in each. So a stop that's
-  punched partway along one lasts only as long as its own hole. If it arrived once, the set would
-  stay on.
-- **Should a reservoir that's tiny beside its pump be refused?** Here it isn't. The pipes can't take
-  more than the reservoir holds in a millisecond, so if the feeders can refill 45% of it in that
-  time, starved pipes can show full pressure. That takes a `pump` of over 60 times the `reservoir`.
-- **Should the cuts be the fewest?** Here they're greedy, as below, and may be more than that.
-- **Does the reservoir start full?** Here it does. The air that fills it counts as pumped.
+- **Does a row's number in `--list` get a comma?** Here it doesn't, as a bar's doesn't. Only counts
+  do, as in "Row 1001, track 2: shorten from 2,000 holes to 1,000".
 
 ## Rules that must always hold
 1. Air pumped equals air stored, played and spilled, to the unit.
 2. A set of pipes stays on until its cancel hole arrives.
-3. Suggested cuts never touch the marked melody.
-4. Suggested cuts never touch a bar that had enough air.
-5. A suggestion only takes out whole doubled notes. It never leaves the organ with less air, and
-   never cuts a hole that works a stop, a cancel, a drum or a figure.
+3. Suggested cuts and shortening never touch the marked melody.
+4. Suggested cuts and shortening never touch a bar that had enough air.
+5. A cut only takes out a whole doubled note, and without `--shorten` a suggestion has only cuts.
+   Neither a cut nor shortening leaves any row with less air, or tapes a hole that works a stop, a
+   cancel, a drum or a figure.
 6. Greedy chords sag in pitch, and a pipe with full pressure is in tune.
 7. A run never overwrites the book or the organ that it was given.
 8. The sound is of the book as it was given, with just the pipes that its holes and stops call for.
+9. A shortened note begins where it did, stays in one piece and keeps at least half its length.
+10. A run is faster than the tune plays, with or without `--shorten` and `--list`.
 
 ## Other rules that a user would notice
+- A bar had enough air if the pressure never fell below 90% in it, as the book was given. At 90% the
+  pipes are 22 cents flat.
+- A note is doubled if it can go without the chord losing a note name or its lowest pitch, in any
+  row that it lasts. So octaves and unisons count, and the bass line is never cut.
+- The reservoir starts full, and the air that fills it counts as pumped.
 - The pressure is full while the reservoir is at least half full, and below that it falls in
   proportion. Air flow and loudness follow it. A pipe loses an eighth of its frequency by zero.
 - The feeders puff twice in each turn of the crank, starting from rest at the first row.
 - A set of pipes that has a stop starts off. Stop and cancel holes act in their own row.
-- A note is cut whole or not at all. So it stays if any of its holes is marked M, or if it's tied
-  into a bar that had enough air, even when that leaves another bar short.
+- If a stop hole and its cancel hole are in the same row, the stop wins. A long cancel hole arrives
+  in each of its rows, so a stop that's punched partway along one lasts only as long as its own hole.
+- A note is cut whole or not at all. So it isn't cut if any of its holes is marked M, or if it's
+  tied into a bar that had enough air, even when that leaves another bar short.
 - The greediest doubled note goes first, and cutting stops once the row has enough air. Of two that
-  are as greedy the later one goes first, and then the one on the lower track.
+  are as greedy the later one goes first, and then the one on the lower track. So the cuts may
+  not be the fewest.
 - A note is cut for a short row that it sounds in, or for a later one. But that has to be within two
   turns of when it last sounded, with no spill from then to the shortage.
-- The summary counts a cut note in the bar where it begins.
+- `--shorten` makes all the cuts first. It spares a note if any of its holes is M, or if its track
+  works a stop, a cancel, a drum or a figure. Any other note can be shortened, even the bass.
+- Every taped hole is in a bar that ran short as given. So a note that begins in a bar with enough
+  air can be shortened, but one that ends in such a bar can't.
+- Shortening takes the rows in order. While a row is below 90%, it shortens one note and judges the
+  row again, until the row has enough air or no note qualifies.
+- A note's last breath is its latest remaining hole, at or before the short row, that takes air. The
+  note qualifies if it may be taped from there to its end, and that hole is to blame as for a cut.
+- The note whose last breath asks for the most air a second is taped from there to its end. On a tie
+  it's the later last breath, and then the lower track. A note can be chosen again.
+- The half that a note keeps is rounded up, and is of the holes that it has in this run's book. So
+  a second run, on the suggested book, can shorten it further.
+- The summary counts a cut or shortened note once, in the bar of its first taped hole. `--list`
+  gives that hole's row, from 1 within its bar, and orders the notes by row and then by track.
+- With `--shorten`, if a bar is still short, the summary ends with the slowest faster speed, up to
+  300, at which the suggested book has enough air, or says that there's none. A speed above that one
+  may still run short.
 - A book with no bar lines is one bar. Bar lines with no rows between them count as one. A book with
   no rows is refused.
 - Lines end in LF or CR LF. A book or an organ with a CR in the middle of a line is refused.

@@ -62,6 +62,10 @@ Each line is a part. Tracks are numbered from 1, at the left of the book.
 Pipes and drums can have a `volume` from 1 to 100, which is 50 by default. There can be up to 128
 sets of pipes, parts can share tracks, and an amount of air is from 1 to 1,000,000.
 
+A reservoir that's tiny beside its pump isn't refused, but its pressure can't be trusted. The pipes
+can't take more than the reservoir holds in a millisecond, so if the feeders can refill 45% of it in
+that time, starved pipes can show full pressure. That takes a `pump` of over 60 times the `reservoir`.
+
 ## What's proved
 These hold for any organ, book and speed, in a run that doesn't stop with a panic.
 
