@@ -6,7 +6,7 @@
 //   x        a hole that has been taped over, which plays as solid card
 //
 // Spaces between symbols are ignored, a line of dashes is a bar line, and // begins a comment.
-import ./bits { Bits }
+import ./bits { Bit, Bits }
 import ./notation
 
 pub type TrackCount = Int where 1 <= it <= bits.width
@@ -86,6 +86,13 @@ fn symbols_at(text: [u8], start: Size) -> [u8] {
 
 pub fn bar_count(rows: [Row]) -> Size {
   if rows.last() is some(last) { last.bar + 1 } else { 0 }
+}
+
+// Returns the first row, from `row` on, that has no hole in a track, or else the number of rows.
+pub fn note_end(rows: [Row], row: Size, track: Bit) -> Size {
+  var end = row
+  while end < rows.size and rows[end].holes.has(track) { end += 1 }
+  end
 }
 
 // Returns the row's holes, and those of them that are melody.

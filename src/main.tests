@@ -119,3 +119,32 @@ test "a comment doesn't swallow the lines after it, if they end in CR alone" wit
     expect run_command("old.organ book -o out") == refusal(1, "old.organ: line 2: {problem}")
   })
 }
+
+// Plays a book on an organ, and returns what's printed.
+fn printed(organ: Str, book: Str, flags: Str) -> Text {
+  write_file("a.organ", organ)
+  write_file("a.book", book)
+  ran = run_command("a.organ a.book --out out {flags}")
+  expect ran.exit_code == 0 and ran.stderr == ""
+  ran.stdout
+}
+
+const five_flutes = """
+  reader tracks=5 rows_per_turn=8
+  bellows pump=1000 reservoir=1000
+  pipes tone=flute track=1 notes=C3,E4,G4,E5,C5 air=500
+  """
+
+const held_chord = "{"1111M\n".repeat(6)}....M\n.....\n---\n....M\n....M\n"
+
+test "--list says which holes to tape" with scenarios {
+  with_tool(() => {
+    expect printed(five_flutes, held_chord, "--list") == """
+      Book: 2 bars, 1.250 s at crank speed 60
+      Air in microliters: 2250000 pumped = 725369 stored + 1524631 played + 0 spilled
+      Bar 1 sags to 60%. With 1 note cut, it still sags to 87%.
+        Row 1, track 2: cut 6 holes
+
+      """
+  })
+}

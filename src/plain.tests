@@ -84,7 +84,7 @@ pub fn Model.of(organ: PlainOrgan, tune: Tune) -> Model {
   Model { organ, pump: 100 + Int(tune.pump), speed: 45 + Int(tune.speed), card, bars }
 }
 
-fn in_file(track: Track) -> Int { unused_tracks + track + 1 }
+pub fn in_file(track: Track) -> Int { unused_tracks + track + 1 }
 
 pub fn Model.organ_text(self) -> Text {
   var text = "reader tracks={unused_tracks + used_tracks} rows_per_turn={rows_per_turn}\n"

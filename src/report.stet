@@ -1,36 +1,60 @@
 // The summary that the command prints.
 import ./books
 import ./cranks { Crank }
-import ./reviews { Review }
+import ./reviews { Review, Tape }
 import ./wind { Pressure }
 
-pub fn summary(review: Review, crank: Crank) -> Text {
+// What the command line asks the summary to add.
+pub data Detail { list: Bool = false }
+
+pub fn summary(review: Review, crank: Crank, detail: Detail = Detail {}) -> Text {
   bars = books.bar_count(review.given).with_noun("bar", "bars")
   air = review.played.reservoir
   """
     Book: {bars}, {seconds(crank.row_start(review.given.size))} at crank speed {crank.speed}
     Air in microliters: {air.pumped} pumped = {air.stored} stored + {air.played} played + {air.spilled} spilled
-    {short_bars(review)}
+    {short_bars(review, detail)}
     """
 }
 
-fn short_bars(review: Review) -> Text {
+fn short_bars(review: Review, detail: Detail) -> Text {
   before = review.played.bar_pressures(review.given)
   after = review.replayed.bar_pressures(review.suggested)
-  cuts = review.cuts_by_bar()
+  tallies = tally_bars(review, detail)
 
   var lines = ""
   for bar, pressure in before {
     if pressure >= wind.enough_pressure { continue }
     verdict = if after[bar] < wind.enough_pressure { "still sags to" } else { "holds" }
     lines.add("Bar {bar + 1} sags to {percent(pressure)}. ")
-    lines.add(
-      "With {cuts[bar].with_noun("note", "notes")} cut, it {verdict} {percent(after[bar])}.\n"
-    )
+    cuts = tallies[bar].cut.with_noun("note", "notes")
+    lines.add("With {cuts} cut, it {verdict} {percent(after[bar])}.\n")
+    lines.add(tallies[bar].list)
   }
 
   if lines.is_empty() { "Every bar has enough air.\n" } else { lines }
 }
+
+// The notes whose first taped hole is in a bar, and a line for each if they're to be listed.
+data Tally { cut: Size = 0, list: Text = "" }
+
+fn tally_bars(review: Review, detail: Detail) -> List<Tally> {
+  var tallies = List.filled(books.bar_count(review.given), Tally {}), bar_start = 0
+  for i, row in review.given {
+    if row.bar != review.given[bar_start].bar { bar_start = i }
+    edit tally = tallies[row.bar]
+    for tape in review.tapes_from(i) {
+      tally.cut += 1
+      if detail.list {
+        tally.list.add("  Row {i - bar_start + 1}, track {tape.track + 1}: {instruction(tape)}\n")
+      }
+    }
+  }
+
+  tallies
+}
+
+fn instruction(tape: Tape) -> Text { "cut {tape.holes.with_noun("hole", "holes")}" }
 
 // This rounds down, so a bar that's short never shows as 90%.
 fn percent(pressure: Pressure) -> Text { "{pressure * 100 / wind.full_pressure}%" }

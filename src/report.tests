@@ -10,20 +10,25 @@ fn lowest_in_bar(model: Model, pressures: [Int], bar: Int) -> Int {
   lowest
 }
 
-// A cut note is a run of xs, and counts in the bar where it begins.
-fn notes_cut(thinned: Model, bar: Int) -> Int {
-  var count = 0
+// A cut note is a run of xs, and is listed in the bar where it begins.
+fn notes_listed(thinned: Model, bar: Int) -> List<Text> {
+  var lines = List<Text>()
   for row, line in thinned.card {
     for track, symbol in line.bytes {
       is_tied = row > 0 and thinned.card[row - 1][track] == 'x'
-      if thinned.bars[row] == bar and symbol == 'x' and not is_tied { count += 1 }
+      if thinned.bars[row] != bar or symbol != 'x' or is_tied { continue }
+      column = thinned.card[row..].map(later => later[track])
+      taped = column.find_where(mark => mark != 'x') else column.size
+      row_in_bar = thinned.bars[..row + 1].count(other => other == bar)
+      action = if taped == 1 { "cut 1 hole" } else { "cut {taped} holes" }
+      lines.push("  Row {row_in_bar}, track {plain.in_file(track)}: {action}")
     }
   }
 
-  count
+  lines
 }
 
-fn plain_summary(given: Model, thinned: Model) -> Text {
+fn plain_summary(given: Model, thinned: Model, detail: Detail) -> Text {
   (run, ticks) = given.run_with_ticks()
   thinned_pressures = thinned.run().pressures
   bars = Set.of(given.bars).size
@@ -37,9 +42,11 @@ fn plain_summary(given: Model, thinned: Model) -> Text {
     before = lowest_in_bar(given, run.pressures, bar)
     if before >= 900 { continue }
     after = lowest_in_bar(thinned, thinned_pressures, bar)
-    cuts = notes_cut(thinned, bar).with_noun("note", "notes")
+    listed = notes_listed(thinned, bar)
+    cuts = listed.size.with_noun("note", "notes")
     verdict = if after >= 900 { "holds" } else { "still sags to" }
     lines.push("Bar {bar + 1} sags to {before / 10}%. With {cuts} cut, it {verdict} {after / 10}%.")
+    if detail.list { lines.append(listed) }
   }
 
   if lines.size == 2 { lines.push("Every bar has enough air.") }
@@ -53,7 +60,9 @@ test "the summary is the plain model's" (plain_organ: PlainOrgan, tune: Tune) {
   text = given.book_text()
   review = Review.of(organ, crank, books.parse(text, organ.reader.tracks))
   thinned = given.with_book(review.suggested_text(text).utf8_lossy())
-  expect summary(review, crank) == plain_summary(given, thinned)
+  for detail in [Detail {}, Detail { list: true }] {
+    expect summary(review, crank, detail) == plain_summary(given, thinned, detail)
+  }
 }
 
 fn verdict_on(before: Pressure, after: Pressure) -> Text {
@@ -61,7 +70,7 @@ fn verdict_on(before: Pressure, after: Pressure) -> Text {
   var review = Review.of(organ, Crank.of(organ, 60), books.parse(".", 1))
   review.played.readings[0].pressure = before
   review.replayed.readings[0].pressure = after
-  short_bars(review)
+  short_bars(review, Detail {})
 }
 
 test verdict_on {

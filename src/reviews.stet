@@ -1,5 +1,5 @@
 // A book and its suggested thinning, and how each of them played.
-import ./bits { Bits }
+import ./bits { Bit, Bits }
 import ./books { Row }
 import ./chests { Performance }
 import ./cranks { Crank }
@@ -64,14 +64,13 @@ pub fn Review.cut_holes(self, row: Size) -> Bits {
   @given[row].holes.difference(@suggested[row].holes)
 }
 
-// Counts the notes that are cut in each bar. One that's tied over a bar line counts in its first.
-pub fn Review.cuts_by_bar(self) -> List<Size> {
-  var counts = List<Size>.filled(books.bar_count(@given), 0), last_cuts = Bits.empty()
-  for i, row in @given {
-    cuts = @cut_holes(i)
-    counts[row.bar] += cuts.difference(last_cuts).members().count()
-    last_cuts = cuts
-  }
+// The tape over one note, which was given with this many holes.
+pub data Tape { track: Bit, holes: Size }
 
-  counts
+// Returns the tapes that begin in a row, from the lowest track up.
+pub fn Review.tapes_from(self, row: Size) -> List<Tape> {
+  before = if row == 0 { Bits.empty() } else { @cut_holes(row - 1) }
+  @cut_holes(row).difference(before).members().map(track => {
+    Tape { track, holes: books.note_end(@given, row, track) - row }
+  })
 }
