@@ -14,8 +14,9 @@ pub type Chest {
   pub readonly reservoir: Reservoir,
 }
 
-// The sets of pipes that were on in a row, and the lowest that the pressure and the air fell to.
-pub data Reading { ranks_on: Bits, pressure: Pressure, stored: Air }
+// The sets of pipes that were on in a row, what it asked for, and the lowest that the pressure and
+// the air fell to.
+pub data Reading { ranks_on: Bits, demand: Demand, pressure: Pressure, stored: Air }
 
 pub fn Reading.is_short(self) -> Bool { @pressure < wind.enough_pressure }
 
@@ -72,9 +73,10 @@ pub fn Chest.blow<E>(
   claim if succeeds { result.ranks_on == @ranks_on }
   claim if succeeds { @has_blown(old self, crank, (old self).load(organ), result) }
 
-  ebb = blow_row(edit @reservoir, crank, @rows_played, @demand(organ), each_tick)
+  demand = @demand(organ)
+  ebb = blow_row(edit @reservoir, crank, @rows_played, demand, each_tick)
   @rows_played += 1
-  Reading { ranks_on: @ranks_on, pressure: ebb.pressure, stored: ebb.stored }
+  Reading { ranks_on: @ranks_on, demand, pressure: ebb.pressure, stored: ebb.stored }
 }
 
 // What a row asks for: `steady` in each of its ticks, and `gulp` as well in its first.
@@ -165,7 +167,7 @@ spec fn Chest.has_blown(self, before: Chest, crank: Crank, load: Load, reading: 
     and reading.pressure == wind.pressure_at(capacity, reading.stored)
 }
 
-pub fn Chest.demand(self, organ: Organ) -> Demand {
+fn Chest.demand(self, organ: Organ) -> Demand {
   figures = organ.figures.sum(figure => if @holes.has(figure.track) { figure.air } else { 0 })
   Demand {
     steady: figures + pipe_demand(organ, @ranks_on, @holes),

@@ -6,17 +6,14 @@
 // any row, so the rows that it has passed don't need another look.
 import ./bits { Bits }
 import ./books { Row }
-import ./chests { Chest, Demand, Reading }
+import ./chests { Reading }
 import ./chords { Voicings }
 import ./cranks { Crank }
 import ./drafts { Draft, Note }
 import ./organs { Organ }
 import ./rules
-import ./wind { Air, Reservoir }
-
-// A note that last sounded more turns of the crank ago than this isn't blamed for a shortage. That
-// keeps each cut near the sag that it mends, and the time in proportion to the book's length.
-const turns_to_blame = 2
+import ./trials { Trial, turns_to_blame }
+import ./wind { Air }
 
 type Suspect {
   note: Note,
@@ -41,7 +38,7 @@ fn thin(edit draft: Draft, organ: Organ, crank: Crank, readings: [Reading]) {
   claim draft.is_draft_of(old draft) and draft.keeps_chords(organ, readings)
 
   voicings = Voicings.of(organ, readings)
-  var trial = Trial.new(organ, crank, draft), suspects = Heap<Suspect>()
+  var trial = Trial.new(organ, crank, readings), suspects = Heap<Suspect>()
   for row in 0..readings.size {
     invariant draft.is_draft_of(old draft) and draft.keeps_chords(organ, readings)
     invariant every suspect in suspects.items() { (old draft).is_whole(suspect.note) }
@@ -66,11 +63,9 @@ fn thin(edit draft: Draft, organ: Organ, crank: Crank, readings: [Reading]) {
       suspect = suspects.pop(goes_before) else break
       note = suspect.note
       if suspect.last_sounded(readings, first, row) is some(sounded)
-          and (sounded == row or trial.would_keep_air(sounded, spilled)) {
+          and trial.would_help(sounded, row, spilled) {
         if draft.try_cut(organ, readings, voicings, note) {
-          for i in note.start..note.end {
-            trial.demands[i].steady -= air_in_row(organ, readings[i], note)
-          }
+          for i in note.start..note.end { trial.save_air(i, air_in_row(organ, readings[i], note)) }
 
           shortage = trial.play(note.start, row)
         }
@@ -111,41 +106,4 @@ fn Suspect.last_sounded(self, readings: [Reading], first: Int, last: Size) -> Si
   }
 
   none
-}
-
-// The air as the draft plays, with the cuts so far. Each row's demand is kept, so that playing it
-// again takes no longer on a large organ than on a small one.
-type Trial {
-  crank: Crank,
-  demands: List<Demand>,
-  reservoir_at: List<Reservoir>,  // As each row arrives.
-}
-
-fn Trial.new(organ: Organ, crank: Crank, draft: Draft) -> Trial {
-  var chest = Chest.new(organ), demands = List<Demand>()
-  for row in draft.rows {
-    chest.read(organ, row.holes)
-    demands.push(chest.demand(organ))
-  }
-
-  Trial { crank, demands, reservoir_at: List.filled(draft.rows.size + 1, chest.reservoir) }
-}
-
-// Plays from row `first` through row `last`. If that one runs short, this returns all the air that
-// had been spilled by then.
-fn Trial.play(edit self, first: Size, last: Size) -> Air? {
-  var reservoir = @reservoir_at[first], row = first
-  loop {
-    ebb = chests.blow_row(edit reservoir, @crank, row, @demands[row], _ => {})
-    @reservoir_at[row + 1] = reservoir
-    if row == last { return ebb.spilled_when_short }
-    row += 1
-  }
-}
-
-// Whether air that was saved in a row would last until a later shortage, by when `spilled` had been
-// spilled in all.
-fn Trial.would_keep_air(self, row: Size, spilled: Air) -> Bool {
-  after = @reservoir_at[row + 1]
-  after.stored < after.capacity() and after.spilled == spilled
 }
