@@ -52,7 +52,7 @@ pub fn Draft.new(organ: Organ, book: [Row], readings: [Reading]) -> Draft {
   Draft { rows }
 }
 
-fn find_short_bars(book: [Row], readings: [Reading]) -> Set<Int> {
+pub fn find_short_bars(book: [Row], readings: [Reading]) -> Set<Int> {
   require readings.size == book.size
   claim every bar in result { ran_short(book, readings, bar) }
 
@@ -65,7 +65,7 @@ fn find_short_bars(book: [Row], readings: [Reading]) -> Set<Int> {
 }
 
 // A track that also works a stop, a drum or a figure is left alone.
-fn pipe_only_tracks(organ: Organ) -> Bits {
+pub fn pipe_only_tracks(organ: Organ) -> Bits {
   claim every track in 0..bits.width {
     if result.has(track) { works_only_pipes(organ, track) }
   }

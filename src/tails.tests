@@ -1,0 +1,64 @@
+import ./cranks { Crank }
+import ./organ_file
+
+const organ_text = """
+  reader tracks=3 rows_per_turn=4
+  bellows pump=1000 reservoir=1000
+  pipes tone=flute track=1 notes=C3 air=1
+  """
+
+// `column` is the first track, from the top down, with a - for a bar line. The bars in `good_bars`
+// had enough air, and the rest ran short.
+fn tails_of(column: Str, good_bars: [Int] = [], extra_part: Str = "") -> Tails {
+  organ = organ_file.parse("{organ_text}\n{extra_part}")
+  lines = column.bytes.map(mark => if mark == '-' { "-\n" } else { "{Char(mark)}..\n" })
+  book = books.parse(lines.join(""), 3)
+  var readings = chests.perform(organ, Crank.of(organ, 60), book).readings
+  for i, row in book {
+    readings[i].pressure = if good_bars.has(row.bar) { 900 } else { 899 }
+  }
+
+  Tails.of(organ, book, readings)
+}
+
+fn Tails.loose_rows(self) -> List<Int> {
+  List.filled_by(@rows.size, i => i).filter(i => @rows[i].loose.has(0))
+}
+
+test "a note keeps half of its holes, rounded up" {
+  expect tails_of("1.11.111.1111").loose_rows() == [3, 7, 11, 12]
+}
+
+test "holes that were taped before don't count toward the half" {
+  expect tails_of("1111xxxx").loose_rows() == [2, 3]
+}
+
+test "a note that's melody in any of its rows has no tail" {
+  expect tails_of(each("M111", "1M11", "11M1", "111M")).loose_rows().is_empty()
+  expect tails_of("M.11.M").loose_rows() == [3]
+}
+
+test "a tail stops short of a bar that had enough air" {
+  expect tails_of("11111-1", good_bars: [0]).loose_rows() == [5]
+  expect tails_of("11111-1", good_bars: [1]).loose_rows().is_empty()
+  expect tails_of("111111-1-1", good_bars: [1]).loose_rows() == [7]
+}
+
+test "a note has no tail if its track also works a stop, a cancel, a drum or a figure" {
+  part = each(
+    "pipes tone=flute track=2 notes=D4 air=1 stop=1 cancel=3",
+    "pipes tone=flute track=2 notes=D4 air=1 stop=3 cancel=1",
+    "drum sound=bass track=1 air=1",
+    "figure name=monkey track=1 air=1",
+  )
+  expect tails_of("11", extra_part: part).loose_rows().is_empty()
+}
+
+test "tape runs to the end of its own note, and can be made longer as far as the half" {
+  var tails = tails_of("111111.11")
+  for (row, expected) in [(5, "5"), (2, "5"), (3, "345")] {
+    tails.tape_from(row, 0)
+    taped = tails.loose_rows().filter(i => tails.rows[i].taped.has(0))
+    expect taped.map(i => "{i}").join("") == expected
+  }
+}
