@@ -6,7 +6,6 @@ import ./organs { Cents, DrumSound, Tone, Volume }
 // them from the first that's in use.
 const unused_tracks = 60
 pub const used_tracks = 10
-const rows_per_turn = 50
 
 pub type Track = Int where 0 <= it < used_tracks
 
@@ -58,7 +57,14 @@ pub data Passage { holes: u16, melody: u8, length: u8, ends_bar: Bool }
 pub data Tune { passages: List<Passage>, speed: u8, pump: u8 } where 1 <= passages.size <= 12
 
 // An organ with a book in it. `card` has just the tracks in use, and `bars` has each row's bar.
-pub data Model { organ: PlainOrgan, pump: Int, speed: Int, card: List<Text>, bars: List<Int> }
+pub data Model {
+  organ: PlainOrgan,
+  pump: Int,
+  speed: Int,
+  card: List<Text>,
+  bars: List<Int>,
+  rows_per_turn: Int = 50,
+}
 
 pub fn Model.of(organ: PlainOrgan, tune: Tune) -> Model {
   var card = List<Text>(), bars = List<Int>(), bar = 0
@@ -87,7 +93,7 @@ pub fn Model.of(organ: PlainOrgan, tune: Tune) -> Model {
 pub fn in_file(track: Track) -> Int { unused_tracks + track + 1 }
 
 pub fn Model.organ_text(self) -> Text {
-  var text = "reader tracks={unused_tracks + used_tracks} rows_per_turn={rows_per_turn}\n"
+  var text = "reader tracks={unused_tracks + used_tracks} rows_per_turn={@rows_per_turn}\n"
   text.add("bellows pump={@pump} reservoir=20\n")
   for rank in @organ.ranks {
     notes = rank.keys.map(key => key.written).join(",")
@@ -133,6 +139,30 @@ pub fn Model.hole_begins(self, row: Int, track: Int) -> Bool {
   @has_hole(row, track) and (row == 0 or not @has_hole(row - 1, track))
 }
 
+// The rows of the note that has a hole at this place.
+pub fn Model.note_rows(self, row: Int, track: Int) -> List<Int> {
+  var start = row, end = row
+  while start > 0 and @has_hole(start - 1, track) { start -= 1 }
+  while end < @card.size and @has_hole(end, track) { end += 1 }
+  List.filled_by(end - start, i => start + i)
+}
+
+pub fn Model.short_bars(self) -> Set<Int> {
+  var short = Set<Int>()
+  for row, pressure in @run().pressures {
+    if pressure < 900 { short.add(@bars[row]) }
+  }
+
+  short
+}
+
+pub fn PlainOrgan.works_only_pipes(self, track: Int) -> Bool {
+  @ranks.any(rank => rank.first <= track < rank.first + rank.keys.size)
+    and @ranks.all(rank => rank.stop?.on != track and rank.stop?.cancel != track)
+    and @drums.all(drum => drum.track != track)
+    and @figures.all(figure => figure.track != track)
+}
+
 // A stop is on if the latest row with its stop hole or its cancel hole has the stop hole.
 pub fn Model.is_on(self, row: Int, rank: PlainRank) -> Bool {
   stop = rank.stop else return true
@@ -163,13 +193,19 @@ pub data PlainRun { pressures: List<Int>, stored: Int, pumped: Int, played: Int,
 pub fn Model.run(self) -> PlainRun { @run_with_ticks().0 }
 
 // The row that was in the reader during a tick, and the pressure at the end of it.
-pub data PlainTick { row: Int, begins_row: Bool, pressure: Int, spills: Bool = false }
+pub data PlainTick {
+  row: Int,
+  begins_row: Bool,
+  pressure: Int,
+  spills: Bool = false,
+  is_full: Bool = false,
+}
 
 pub fn Model.run_with_ticks(self) -> (PlainRun, List<PlainTick>) {
   var run = PlainRun { pressures: [], stored: 20_000, pumped: 20_000, played: 0, spilled: 0 }
   var tick = 0, ticks = List<PlainTick>()
   loop {
-    row = tick * @speed * rows_per_turn / 60_000
+    row = tick * @speed * @rows_per_turn / 60_000
     if row == @card.size { return (run, ticks) }
 
     var demand = @sounding(row).sum(pipe => pipe.air)
@@ -203,6 +239,7 @@ pub fn Model.run_with_ticks(self) -> (PlainRun, List<PlainTick>) {
       begins_row,
       pressure: min(run.stored / 10, 1000),
       spills: excess > 0,
+      is_full: run.stored == 20_000,
     })
   }
 }

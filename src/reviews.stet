@@ -7,6 +7,7 @@ import ./notation
 import ./organs { Organ }
 import ./rules
 import ./savings
+import ./shortening
 import ./taping
 import ./thinning
 
@@ -46,6 +47,13 @@ pub fn Review.of(organ: Organ, crank: Crank, take given: List<Row>) -> Review {
   proof rules.stops_are_kept(organ, given, played.readings, suggested)
   proof savings.cuts_never_cost_air(organ, crank, given, played.readings, suggested)
   Review { given, played, suggested, replayed }
+}
+
+// Returns the review with notes shortened, in the rows that its cuts left short.
+pub fn Review.shortened(take self, organ: Organ, crank: Crank) -> Review {
+  suggested = shortening.suggest(organ, crank, @suggested, @replayed.readings, @played.readings)
+  replayed = chests.perform(organ, crank, suggested)
+  Review { ..self, suggested, replayed }
 }
 
 // Returns suggested.book, from the text that the given rows were read from.

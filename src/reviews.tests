@@ -41,46 +41,22 @@ fn chord(model: Model, row: Int) -> (Set<Int>, Int?) {
   (Set.of(heard.map(pitch => pitch % 12)), heard.min())
 }
 
-// The rows of the note that has a hole at this place.
-fn note_rows(model: Model, row: Int, track: Int) -> List<Int> {
-  var start = row, end = row
-  while start > 0 and model.has_hole(start - 1, track) { start -= 1 }
-  while end < model.card.size and model.has_hole(end, track) { end += 1 }
-  List.filled_by(end - start, i => start + i)
-}
-
-fn short_bars(model: Model) -> Set<Int> {
-  var short = Set<Int>()
-  for row, pressure in model.run().pressures {
-    if pressure < 900 { short.add(model.bars[row]) }
-  }
-
-  short
-}
-
-fn works_only_pipes(organ: PlainOrgan, track: Int) -> Bool {
-  organ.ranks.any(rank => rank.first <= track < rank.first + rank.keys.size)
-    and organ.ranks.all(rank => rank.stop?.on != track and rank.stop?.cancel != track)
-    and organ.drums.all(drum => drum.track != track)
-    and organ.figures.all(figure => figure.track != track)
-}
-
 test "the suggested book lacks only whole doubled notes, in short bars" (
   organ: PlainOrgan,
   tune: Tune,
 ) {
   for got in [outcome(usual_organ, tune), outcome(organ, tune)] {
     Outcome { review, given, thinned } = got
-    short = short_bars(given)
+    short = given.short_bars()
     for row, line in given.card {
       expect chord(thinned, row) == chord(given, row)
       expect review.replayed.readings[row].ranks_on == review.played.readings[row].ranks_on
       expect review.replayed.readings[row].stored >= review.played.readings[row].stored
       for track in 0..used_tracks {
         if thinned.card[row][track] == line[track] { continue }
-        expect works_only_pipes(given.organ, track)
+        expect given.organ.works_only_pipes(track)
         expect line[track] == '1' and short.has(given.bars[row])
-        expect note_rows(given, row, track).all(other => thinned.card[other][track] == 'x')
+        expect given.note_rows(row, track).all(other => thinned.card[other][track] == 'x')
       }
     }
   }
@@ -93,14 +69,14 @@ fn without_track(model: Model, track: Int) -> Model {
 test "a row that's still short has no note left that could be cut" (organ: PlainOrgan, tune: Tune) {
   for got in [outcome(usual_organ, tune), outcome(organ, tune)] {
     Outcome { given, thinned, .. } = got
-    short = short_bars(given)
+    short = given.short_bars()
     for row, pressure in thinned.run().pressures {
       if pressure >= 900 { continue }
       for track in 0..used_tracks {
         without = without_track(thinned, track)
         takes_air = without.sounding(row) != thinned.sounding(row)
-        if not (works_only_pipes(given.organ, track) and takes_air) { continue }
-        expect note_rows(given, row, track).any(
+        if not (given.organ.works_only_pipes(track) and takes_air) { continue }
+        expect given.note_rows(row, track).any(
           other => given.card[other][track] == 'M'
             or not short.has(given.bars[other])
             or chord(without, other) != chord(given, other)
@@ -143,7 +119,7 @@ test "every note that's cut added to a shortage" (organ: PlainOrgan, tune: Tune)
     for row, line in thinned.card {
       for track, symbol in line.bytes {
         if symbol == 'x' and given.hole_begins(row, track) {
-          expect adds_to_a_shortage(given, note_rows(given, row, track), track)
+          expect adds_to_a_shortage(given, given.note_rows(row, track), track)
         }
       }
     }

@@ -1,0 +1,168 @@
+// Compares the shortening with the rules as they're written, tried one hole at a time on the model.
+import random
+import ./organ_file
+import ./plain {
+  Model, PlainDrum, PlainFigure, PlainOrgan, PlainRank, PlainStop, Tune, used_tracks, usual_organ,
+}
+import ./reviews { Review }
+
+// Returns the book as the program cuts it, and as it then shortens it.
+fn suggestions(given: Model) -> (Model, Model) {
+  organ = organ_file.parse(given.organ_text())
+  crank = Crank.of(organ, given.speed)
+  text = given.book_text()
+  cut = Review.of(organ, crank, books.parse(text, organ.reader.tracks))
+  (
+    given.with_book(cut.suggested_text(text).utf8_lossy()),
+    given.with_book(cut.shortened(organ, crank).suggested_text(text).utf8_lossy()),
+  )
+}
+
+fn taped_over(model: Model, rows: [Int], track: Int) -> Model {
+  var card = model.card
+  for row in rows { card[row] = "{card[row][..track]}x{card[row][track + 1..]}" }
+  Model { ..model, card }
+}
+
+fn air_of(model: Model, row: Int, track: Int) -> Int {
+  model.sounding(row).sum(pipe => pipe.air)
+    - taped_over(model, [row], track).sounding(row).sum(pipe => pipe.air)
+}
+
+data Choice { air: Int, breath: Int, track: Int, tape: List<Int> }
+
+// Returns the notes that qualify for a row, or none if it has enough air.
+fn choices(given: Model, short_bars: Set<Int>, model: Model, row: Int) -> List<Choice> {
+  ticks = model.run_with_ticks().1
+  shortage = ticks.find_where(tick => tick.row == row and tick.pressure < 900) else return []
+  var found = List<Choice>()
+  for track in 0..used_tracks {
+    for start in 0..=row {
+      if not (given.hole_begins(start, track) and given.organ.works_only_pipes(track)) { continue }
+      note = given.note_rows(start, track)
+      if note.any(i => given.card[i][track] == 'M') { continue }
+
+      breath = note.last_where(i => i <= row and air_of(model, i, track) > 0) else continue
+      tape = note.filter(i => i >= breath)
+      if 2 * tape.size > note.size or tape.any(i => not short_bars.has(given.bars[i])) { continue }
+
+      is_near = row - breath <= 2 * model.rows_per_turn
+      ending = ticks.find_last_where(tick => tick.row == breath) else panic("a row has a tick")
+      if breath == row
+          or (is_near
+            and not ticks[ending].is_full
+            and not ticks[ending + 1..shortage + 1].any(tick => tick.spills)) {
+        found.push(Choice { air: air_of(model, breath, track), breath, track, tape })
+      }
+    }
+  }
+
+  found
+}
+
+fn plainly_shortened(given: Model, cut: Model) -> Model {
+  short_bars = given.short_bars()
+  var model = cut
+  for row in 0..given.card.size {
+    loop {
+      best = choices(given, short_bars, model, row)
+          .max_by(choice => (choice.air, choice.breath, -choice.track))
+        else break
+      model = taped_over(model, best.tape, best.track)
+    }
+  }
+
+  model
+}
+
+test "the notes are shortened just as the rules say" (organ: PlainOrgan, tune: Tune) {
+  for given in [Model.of(usual_organ, tune), Model.of(organ, tune)] {
+    (cut, shortened) = suggestions(given)
+    expect shortened.card == plainly_shortened(given, cut).card
+  }
+}
+
+// Its pipes take little air, and some are often off. So it's mostly the drum and the figure that
+// make a row short, and the notes to blame are in the rows before.
+const light_organ = PlainOrgan {
+  ranks: [
+    PlainRank { first: 0, keys: [:a4, :b5, :b5, :b5], air: 50 },
+    PlainRank { first: 3, keys: [:a6, :e4, :a5], air: 50, stop: PlainStop { on: 6, cancel: 7 } },
+    PlainRank { first: 4, keys: [:b5, :a6], air: 50, stop: PlainStop { on: 8, cancel: 7 } },
+  ],
+  drums: [PlainDrum { track: 8, air: 5 }],
+  figures: [PlainFigure { track: 9, air: 200 }],
+}
+
+// Each track goes its own way, and a turn has few rows, so that a note can be too old to blame.
+fn wandering_book(seed: Int) -> Model {
+  var rng = random.new(seed), card = List<Text>(), bars = List<Int>(), bar = 0
+  var is_open = [false; used_tracks]
+  for _ in 0..30 {
+    var line = ""
+    for track in 0..used_tracks {
+      is_pipe = track < 6
+      is_open[track] =
+        rng.chance(if is_pipe and is_open[track] { 0.85 } else if is_pipe { 0.5 } else { 0.3 })
+      line.add(if not is_open[track] { "." } else if rng.chance(0.02) { "M" } else { "1" })
+    }
+
+    card.push(line)
+    bars.push(bar)
+    if rng.chance(0.1) { bar += 1 }
+  }
+
+  pump = 12 + rng.below(20)
+  Model { organ: light_organ, pump, speed: 300, card, bars, rows_per_turn: 2 + rng.below(6) }
+}
+
+test "so are the notes before a shortage, with spills and stops in between" (seed: u32) {
+  given = wandering_book(seed)
+  (cut, shortened) = suggestions(given)
+  expect shortened.card == plainly_shortened(given, cut).card
+}
+
+fn suggested_text(organ_text: Str, book: Str) -> Text {
+  organ = organ_file.parse(organ_text)
+  crank = Crank.of(organ, 60)
+  review = Review.of(organ, crank, books.parse(book, organ.reader.tracks))
+  review.shortened(organ, crank).suggested_text(book).utf8_lossy()
+}
+
+// There's next to no pump, so each hole of track 1 or 2 takes 100 ml for good, and the drum leaves
+// the reservoir short if more than `spare` ml has gone. The two don't double each other.
+fn shortened_without_wind(book: Str, spare: Int) -> Text {
+  organ = """
+    reader tracks=5 rows_per_turn=10
+    bellows pump=1 reservoir=2000
+    pipes tone=flute track=1 notes=C4 air=1000
+    pipes tone=flute track=2 notes=G4 air=1498 stop=3 cancel=4
+    drum sound=bass track=5 air={1100 - spare}
+    """
+  suggested_text(organ, book)
+}
+
+test "of two last breaths in a row that are as greedy, the lower track's goes" {
+  expect shortened_without_wind("111..\n11...\n....1", spare: 350) == "111..\nx1...\n....1"
+}
+
+test "a note is chosen again, from the breath before the rows in which it was silent" {
+  (opening, ending) = (".1...\n.1...\n.1...\n.11..\n", "\n....1")
+  expect shortened_without_wind("{opening}.1...\n.1.1.\n.1...\n.11..{ending}", spare: 150)
+    == "{opening}.x...\n.x.1.\n.x...\n.x1..{ending}"
+}
+
+test "a greedy breath has to wait while its note has a later one" {
+  organ = """
+    reader tracks=6 rows_per_turn=10
+    bellows pump=1 reservoir=2000
+    pipes tone=flute track=1 notes=G4 air=300
+    pipes tone=flute track=2 notes=C4 air=1000 stop=3 cancel=5
+    pipes tone=flute track=2 notes=C4 air=100 stop=4 cancel=5
+    drum sound=bass track=6 air=960
+    """
+
+  // Track 2 takes 100 ml, rests and takes 10 ml. Track 1 takes 20 ml a row, and 10 ml has to go.
+  book = "{".1....\n".repeat(3)}.11...\n11..1.\n11.1..\n.....1"
+  expect suggested_text(organ, book) == book.replace("11.1..", "x1.1..")
+}
