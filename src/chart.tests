@@ -65,3 +65,18 @@ test "a figure's name is escaped" { expect svg("....").contains(">&lt;Punch&amp;
 
 expect Span { start: 2, end: 8 }.runs(row => row % 4 != 0)
   == [Span { start: 2, end: 4 }, Span { start: 5, end: 8 }]
+
+test "the end of a shortened note is drawn as tape, and the second line follows it" {
+  organ = organ_file.parse(organ_text)
+  crank = Crank.of(organ, 60)
+  book = books.parse("1.M.\n1.M.\n....\n--\n{"1MM.\n".repeat(4)}", 4)
+  review = Review.of(organ, crank, book).shortened(organ, crank)
+  var file = List<u8>()
+  draw(organ, review, piece => file.extend(piece))
+  chart = file.utf8_lossy()
+  expect chart.contains(box(18, card_top + 9, 12, track_height, ink).xml())
+  expect chart.contains(box(30, card_top + 9, 12, track_height, given_color).xml())
+
+  lines = chart.lines().filter(line => line.starts_with("<polyline"))
+  expect lines[0].contains(" 42,18 ") and lines[1].contains(" 42,0 ")
+}

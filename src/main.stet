@@ -1,4 +1,4 @@
-// windchest ORGAN BOOK --out FOLDER [--crank TURNS] [--list]
+// windchest ORGAN BOOK --out FOLDER [--crank TURNS] [--shorten] [--list]
 //
 // Plays a punched book on a street organ, and suggests cuts where the air runs short.
 import cli
@@ -21,6 +21,7 @@ data Options {
   book: cli.File,
   out: cli.File,             // the folder to write the results in
   crank: cranks.Speed = 60,  // turns of the crank in a minute
+  shorten: Bool,             // tape over the ends of notes too, where cuts aren't enough
   list: Bool,                // list the holes to tape, under each short bar
 }
 
@@ -99,7 +100,9 @@ fn run(options: Options) {
     )
   }
 
-  review = Review.of(organ, crank, rows)
+  var review = Review.of(organ, crank, rows)
+  if options.shorten { review = review.shortened(organ, crank) }
+  detail = report.Detail { shorten: options.shorten, list: options.list }
   {
     io.make_folders(options.out.path())
 
@@ -111,7 +114,7 @@ fn run(options: Options) {
     io.save(book_path, review.suggested_text(text))
     io.save_with(chart_path, add => chart.draw(organ, review, add))
     io.save_with(sound_path, add => sound.record(organ, crank, review.given, add))
-    io.write_stdout(report.summary(review, crank, report.Detail { list: options.list }))
+    io.write_stdout(report.summary(review, crank, detail))
   } catch io.Error(e) {
     fail Failure.write_failed(e.unquoted())
   }

@@ -148,3 +148,64 @@ test "--list says which holes to tape" with scenarios {
       """
   })
 }
+
+test "--shorten makes the cuts, and then tapes over the end of a note" with scenarios {
+  with_tool(() => {
+    _ = printed(five_flutes, held_chord, "")
+    (sound_before, chart_before) = (read_file_bytes("out/sound.wav"), read_file("out/pressure.svg"))
+
+    expect printed(five_flutes, held_chord, "--shorten --list") == """
+      Book: 2 bars, 1.250 s at crank speed 60
+      Air in microliters: 2250000 pumped = 725369 stored + 1524631 played + 0 spilled
+      Bar 1 sags to 60%. With 1 note cut and 1 shortened, it holds 93%.
+        Row 1, track 2: cut 6 holes
+        Row 6, track 1: shorten from 6 holes to 5
+
+      """
+    expect read_file("out/suggested.book")
+      == held_chord.replace("1111M\n.", "xx11M\n.").replace("1111M", "1x11M")
+    expect read_file_bytes("out/sound.wav") == sound_before
+    expect read_file("out/pressure.svg") != chart_before
+  })
+}
+
+test "a note that begins in a good bar can be shortened, but not one that ends in one"
+    with scenarios {
+  organ = """
+    reader tracks=3 rows_per_turn=4
+    bellows pump=1000 reservoir=1000
+    pipes tone=flute track=1 notes=C4,E4 air=500
+    figure name=dancer track=3 air=1150
+    """
+  book = "{"11.\n".repeat(8)}---\n111\n111\n{"1..\n".repeat(4)}---\n1..\n...\n"
+  with_tool(() => {
+    expect printed(organ, book, "--shorten --list") == """
+      Book: 3 bars, 4.000 s at crank speed 60
+      Air in microliters: 5000000 pumped = 1000000 stored + 3430586 played + 569414 spilled
+      Bar 2 sags to 86%. With 0 notes cut and 1 shortened, it holds 100%.
+        Row 2, track 2: shorten from 10 holes to 9
+
+      """
+  })
+}
+
+test "a note is shortened to save air for a later row" with scenarios {
+  organ = """
+    reader tracks=4 rows_per_turn=8
+    bellows pump=1000 reservoir=1000
+    pipes tone=flute track=1 notes=C4 air=440
+    pipes tone=flute track=2 notes=A4 air=739
+    pipes tone=flute track=3 notes=E4 air=554
+    figure name=dancer track=4 air=2950
+    """
+  book = "111.\n111.\n111.\n.11.\n...1\n...1\n....\n....\n"
+  with_tool(() => {
+    expect printed(organ, book, "--shorten --list") == """
+      Book: 1 bar, 1.000 s at crank speed 60
+      Air in microliters: 2000000 pumped = 672613 stored + 1327387 played + 0 spilled
+      Bar 1 sags to 84%. With 0 notes cut and 1 shortened, it holds 93%.
+        Row 4, track 2: shorten from 4 holes to 3
+
+      """
+  })
+}

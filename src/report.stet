@@ -5,7 +5,7 @@ import ./reviews { Review, Tape }
 import ./wind { Pressure }
 
 // What the command line asks the summary to add.
-pub data Detail { list: Bool = false }
+pub data Detail { shorten: Bool = false, list: Bool = false }
 
 pub fn summary(review: Review, crank: Crank, detail: Detail = Detail {}) -> Text {
   bars = books.bar_count(review.given).with_noun("bar", "bars")
@@ -27,16 +27,18 @@ fn short_bars(review: Review, detail: Detail) -> Text {
     if pressure >= wind.enough_pressure { continue }
     verdict = if after[bar] < wind.enough_pressure { "still sags to" } else { "holds" }
     lines.add("Bar {bar + 1} sags to {percent(pressure)}. ")
-    cuts = tallies[bar].cut.with_noun("note", "notes")
-    lines.add("With {cuts} cut, it {verdict} {percent(after[bar])}.\n")
-    lines.add(tallies[bar].list)
+    tally = tallies[bar]
+    lines.add("With {tally.cut.with_noun("note", "notes")} cut")
+    if detail.shorten { lines.add(" and {tally.shortened.with_commas()} shortened") }
+    lines.add(", it {verdict} {percent(after[bar])}.\n")
+    lines.add(tally.list)
   }
 
   if lines.is_empty() { "Every bar has enough air.\n" } else { lines }
 }
 
 // The notes whose first taped hole is in a bar, and a line for each if they're to be listed.
-data Tally { cut: Size = 0, list: Text = "" }
+data Tally { cut: Size = 0, shortened: Size = 0, list: Text = "" }
 
 fn tally_bars(review: Review, detail: Detail) -> List<Tally> {
   var tallies = List.filled(books.bar_count(review.given), Tally {}), bar_start = 0
@@ -44,7 +46,7 @@ fn tally_bars(review: Review, detail: Detail) -> List<Tally> {
     if row.bar != review.given[bar_start].bar { bar_start = i }
     edit tally = tallies[row.bar]
     for tape in review.tapes_from(i) {
-      tally.cut += 1
+      if tape.kept == 0 { tally.cut += 1 } else { tally.shortened += 1 }
       if detail.list {
         tally.list.add("  Row {i - bar_start + 1}, track {tape.track + 1}: {instruction(tape)}\n")
       }
@@ -54,7 +56,10 @@ fn tally_bars(review: Review, detail: Detail) -> List<Tally> {
   tallies
 }
 
-fn instruction(tape: Tape) -> Text { "cut {tape.holes.with_noun("hole", "holes")}" }
+fn instruction(tape: Tape) -> Text {
+  holes = tape.holes.with_noun("hole", "holes")
+  if tape.kept == 0 { "cut {holes}" } else { "shorten from {holes} to {tape.kept.with_commas()}" }
+}
 
 // This rounds down, so a bar that's short never shows as 90%.
 fn percent(pressure: Pressure) -> Text { "{pressure * 100 / wind.full_pressure}%" }

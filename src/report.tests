@@ -10,17 +10,22 @@ fn lowest_in_bar(model: Model, pressures: [Int], bar: Int) -> Int {
   lowest
 }
 
-// A cut note is a run of xs, and is listed in the bar where it begins.
-fn notes_listed(thinned: Model, bar: Int) -> List<Text> {
+// A run of xs is listed in the bar where it begins. Its note is shortened if it has holes left.
+fn notes_listed(given: Model, thinned: Model, bar: Int) -> List<Text> {
   var lines = List<Text>()
   for row, line in thinned.card {
     for track, symbol in line.bytes {
       is_tied = row > 0 and thinned.card[row - 1][track] == 'x'
       if thinned.bars[row] != bar or symbol != 'x' or is_tied { continue }
-      column = thinned.card[row..].map(later => later[track])
-      taped = column.find_where(mark => mark != 'x') else column.size
+      note = given.note_rows(row, track)
+      kept = note.count(other => thinned.has_hole(other, track))
       row_in_bar = thinned.bars[..row + 1].count(other => other == bar)
-      action = if taped == 1 { "cut 1 hole" } else { "cut {taped} holes" }
+      action = match (note.size, kept) {
+        (1, 0) => "cut 1 hole"
+        (_, 0) => "cut {note.size} holes"
+        else => "shorten from {note.size} holes to {kept}"
+      }
+
       lines.push("  Row {row_in_bar}, track {plain.in_file(track)}: {action}")
     }
   }
@@ -42,10 +47,12 @@ fn plain_summary(given: Model, thinned: Model, detail: Detail) -> Text {
     before = lowest_in_bar(given, run.pressures, bar)
     if before >= 900 { continue }
     after = lowest_in_bar(thinned, thinned_pressures, bar)
-    listed = notes_listed(thinned, bar)
-    cuts = listed.size.with_noun("note", "notes")
+    listed = notes_listed(given, thinned, bar)
+    shortened = listed.count(line => line.contains("shorten"))
+    cuts = (listed.size - shortened).with_noun("note", "notes")
+    tape = if detail.shorten { "{cuts} cut and {shortened} shortened" } else { "{cuts} cut" }
     verdict = if after >= 900 { "holds" } else { "still sags to" }
-    lines.push("Bar {bar + 1} sags to {before / 10}%. With {cuts} cut, it {verdict} {after / 10}%.")
+    lines.push("Bar {bar + 1} sags to {before / 10}%. With {tape}, it {verdict} {after / 10}%.")
     if detail.list { lines.append(listed) }
   }
 
@@ -58,10 +65,13 @@ test "the summary is the plain model's" (plain_organ: PlainOrgan, tune: Tune) {
   organ = organ_file.parse(given.organ_text())
   crank = Crank.of(organ, given.speed)
   text = given.book_text()
-  review = Review.of(organ, crank, books.parse(text, organ.reader.tracks))
-  thinned = given.with_book(review.suggested_text(text).utf8_lossy())
-  for detail in [Detail {}, Detail { list: true }] {
-    expect summary(review, crank, detail) == plain_summary(given, thinned, detail)
+  var review = Review.of(organ, crank, books.parse(text, organ.reader.tracks))
+  for shorten in [false, true] {
+    if shorten { review = review.shortened(organ, crank) }
+    thinned = given.with_book(review.suggested_text(text).utf8_lossy())
+    for detail in [Detail { shorten }, Detail { shorten, list: true }] {
+      expect summary(review, crank, detail) == plain_summary(given, thinned, detail)
+    }
   }
 }
 
@@ -77,4 +87,19 @@ test verdict_on {
   900, 900 => "Every bar has enough air.\n"
   899, 900 => "Bar 1 sags to 89%. With 0 notes cut, it holds 90%.\n"
   899, 899 => "Bar 1 sags to 89%. With 0 notes cut, it still sags to 89%.\n"
+}
+
+test "counts of 1,000 or more have commas, and a row's number doesn't" {
+  organ = organ_file.parse("""
+    reader tracks=3 rows_per_turn=200
+    bellows pump=1 reservoir=1
+    pipes tone=flute track=1 notes=C3,C4,E4 air=100000
+    """)
+  crank = Crank.of(organ, 300)
+  book = books.parse("111\n111\n11.\n".repeat(1000), 3)
+  review = Review.of(organ, crank, book).shortened(organ, crank)
+  lines = short_bars(review, Detail { shorten: true, list: true }).lines().map(line => "{line}")
+  expect lines[0].contains("With 1 note cut and 1,001 shortened")
+  expect lines[1] == "  Row 1, track 2: cut 3,000 holes"
+  expect lines.has("  Row 1501, track 1: shorten from 3,000 holes to 1,500")
 }

@@ -72,13 +72,15 @@ pub fn Review.cut_holes(self, row: Size) -> Bits {
   @given[row].holes.difference(@suggested[row].holes)
 }
 
-// The tape over one note, which was given with this many holes.
-pub data Tape { track: Bit, holes: Size }
+// The tape over one note. It was given with `holes`, and has `kept` of them, or 0 if it's cut.
+pub data Tape { track: Bit, holes: Size, kept: Size }
 
 // Returns the tapes that begin in a row, from the lowest track up.
 pub fn Review.tapes_from(self, row: Size) -> List<Tape> {
   before = if row == 0 { Bits.empty() } else { @cut_holes(row - 1) }
   @cut_holes(row).difference(before).members().map(track => {
-    Tape { track, holes: books.note_end(@given, row, track) - row }
+    var start = row
+    while start > 0 and @given[start - 1].holes.has(track) { start -= 1 }
+    Tape { track, holes: books.note_end(@given, row, track) - start, kept: row - start }
   })
 }
