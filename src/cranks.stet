@@ -5,7 +5,8 @@ import ./organs { Organ, RowsPerTurn }
 import ./wind { Air, Milliliters }
 
 // Turns a minute. At the most, and with the finest book, a row still lasts a whole tick.
-pub type Speed = Int where 1 <= it <= 300
+pub const max_speed = 300
+pub type Speed = Int where 1 <= it <= max_speed
 
 const ticks_per_minute = 60 * wind.ticks_per_second
 

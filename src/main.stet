@@ -114,7 +114,7 @@ fn run(options: Options) {
     io.save(book_path, review.suggested_text(text))
     io.save_with(chart_path, add => chart.draw(organ, review, add))
     io.save_with(sound_path, add => sound.record(organ, crank, review.given, add))
-    io.write_stdout(report.summary(review, crank, detail))
+    io.write_stdout(report.summary(organ, review, crank, detail))
   } catch io.Error(e) {
     fail Failure.write_failed(e.unquoted())
   }

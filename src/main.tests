@@ -209,3 +209,71 @@ test "a note is shortened to save air for a later row" with scenarios {
       """
   })
 }
+
+test "the suggested book has enough air at the speed that the summary gives" with scenarios {
+  organ = """
+    reader tracks=4 rows_per_turn=8
+    bellows pump=1000 reservoir=1000
+    pipes tone=flute track=1 notes=C3,E4,G4,C5 air=600
+    """
+  book = "{"111M\n".repeat(7)}.1.M\n"
+  with_tool(() => {
+    expect printed(organ, book, "--shorten --list") == """
+      Book: 1 bar, 1.000 s at crank speed 60
+      Air in microliters: 2000000 pumped = 297883 stored + 1702117 played + 0 spilled
+      Bar 1 sags to 50%. With 0 notes cut and 3 shortened, it still sags to 68%.
+        Row 5, track 1: shorten from 7 holes to 4
+        Row 5, track 2: shorten from 8 holes to 4
+        Row 5, track 3: shorten from 7 holes to 4
+      The suggested book has enough air at crank speed 69.
+
+      """
+    expect run_command("a.organ out/suggested.book --out again --crank 69 --shorten --list").stdout
+      == """
+        Book: 1 bar, 0.870 s at crank speed 69
+        Air in microliters: 2000001 pumped = 837312 stored + 1162689 played + 0 spilled
+        Every bar has enough air.
+
+        """
+  })
+}
+
+test "a book may have nothing to shorten, and no speed that's enough" with scenarios {
+  organ = """
+    reader tracks=5 rows_per_turn=4
+    bellows pump=500 reservoir=500
+    pipes tone=flute track=1 notes=C4,D4,E4,F4 air=2000
+    figure name=dancer track=2 air=100
+    drum sound=bass track=3 air=50
+    pipes tone=violin track=1 notes=C4 air=100 stop=4 cancel=5
+    """
+  book = "M111.\n1111.\n1111.\n1111.\n"
+  with_tool(() => {
+    expect printed(organ, book, "--shorten --list") == """
+      Book: 1 bar, 1.000 s at crank speed 60
+      Air in microliters: 1000000 pumped = 6385 stored + 993615 played + 0 spilled
+      Bar 1 sags to 1%. With 0 notes cut and 0 shortened, it still sags to 1%.
+      No faster crank gives the suggested book enough air.
+
+      """
+  })
+}
+
+test "a note isn't shortened if the reservoir spilled after it" with scenarios {
+  organ = """
+    reader tracks=2 rows_per_turn=4
+    bellows pump=1000 reservoir=400
+    pipes tone=flute track=1 notes=C4 air=300
+    figure name=dancer track=2 air=1600
+    """
+  book = "1.\n1.\n1.\n1.\n..\n..\n.1\n.1\n"
+  with_tool(() => {
+    expect printed(organ, book, "--shorten") == """
+      Book: 1 bar, 2.000 s at crank speed 60
+      Air in microliters: 2400000 pumped = 124859 stored + 1075141 played + 1200000 spilled
+      Bar 1 sags to 62%. With 0 notes cut and 0 shortened, it still sags to 62%.
+      The suggested book has enough air at crank speed 67.
+
+      """
+  })
+}

@@ -1,19 +1,22 @@
 // The summary that the command prints.
 import ./books
 import ./cranks { Crank }
+import ./faster
+import ./organs { Organ }
 import ./reviews { Review, Tape }
 import ./wind { Pressure }
 
 // What the command line asks the summary to add.
 pub data Detail { shorten: Bool = false, list: Bool = false }
 
-pub fn summary(review: Review, crank: Crank, detail: Detail = Detail {}) -> Text {
+pub fn summary(organ: Organ, review: Review, crank: Crank, detail: Detail = Detail {}) -> Text {
   bars = books.bar_count(review.given).with_noun("bar", "bars")
   air = review.played.reservoir
+  advice = if detail.shorten { crank_advice(organ, review, crank) } else { "" }
   """
     Book: {bars}, {seconds(crank.row_start(review.given.size))} at crank speed {crank.speed}
     Air in microliters: {air.pumped} pumped = {air.stored} stored + {air.played} played + {air.spilled} spilled
-    {short_bars(review, detail)}
+    {short_bars(review, detail)}{advice}
     """
 }
 
@@ -59,6 +62,16 @@ fn tally_bars(review: Review, detail: Detail) -> List<Tally> {
 fn instruction(tape: Tape) -> Text {
   holes = tape.holes.with_noun("hole", "holes")
   if tape.kept == 0 { "cut {holes}" } else { "shorten from {holes} to {tape.kept.with_commas()}" }
+}
+
+// Returns no line if the suggested book has enough air already.
+fn crank_advice(organ: Organ, review: Review, crank: Crank) -> Text {
+  readings = review.replayed.readings
+  if not readings.any(reading => reading.is_short()) { return "" }
+  match faster.slowest_enough(organ, crank.speed, readings) {
+    some(speed) => "The suggested book has enough air at crank speed {speed}.\n"
+    none => "No faster crank gives the suggested book enough air.\n"
+  }
 }
 
 // This rounds down, so a bar that's short never shows as 90%.

@@ -33,6 +33,16 @@ fn notes_listed(given: Model, thinned: Model, bar: Int) -> List<Text> {
   lines
 }
 
+fn plain_advice(thinned: Model) -> Text {
+  for speed in thinned.speed + 1..=300 {
+    if (Model { ..thinned, speed }).short_bars().is_empty() {
+      return "The suggested book has enough air at crank speed {speed}."
+    }
+  }
+
+  "No faster crank gives the suggested book enough air."
+}
+
 fn plain_summary(given: Model, thinned: Model, detail: Detail) -> Text {
   (run, ticks) = given.run_with_ticks()
   thinned_pressures = thinned.run().pressures
@@ -57,6 +67,7 @@ fn plain_summary(given: Model, thinned: Model, detail: Detail) -> Text {
   }
 
   if lines.size == 2 { lines.push("Every bar has enough air.") }
+  if detail.shorten and not thinned.short_bars().is_empty() { lines.push(plain_advice(thinned)) }
   "{lines.join("\n")}\n"
 }
 
@@ -70,7 +81,7 @@ test "the summary is the plain model's" (plain_organ: PlainOrgan, tune: Tune) {
     if shorten { review = review.shortened(organ, crank) }
     thinned = given.with_book(review.suggested_text(text).utf8_lossy())
     for detail in [Detail { shorten }, Detail { shorten, list: true }] {
-      expect summary(review, crank, detail) == plain_summary(given, thinned, detail)
+      expect summary(organ, review, crank, detail) == plain_summary(given, thinned, detail)
     }
   }
 }
