@@ -8,10 +8,11 @@ set -eu
 sets=${SETS:-16}
 
 # Makes an organ whose pipes ask for $1 of air. Each set has 124, and half of the sets have a stop.
-# One track works $2 small drums, and another a drum that takes most of the reservoir.
+# One track works $2 small drums, and another a drum that takes most of the reservoir. The
+# bellows pump $3 in a turn.
 organ() {
   echo 'reader tracks=128 rows_per_turn=200'
-  echo 'bellows pump=300000 reservoir=1000000'
+  echo "bellows pump=$3 reservoir=1000000"
   echo 'drum sound=bass track=128 air=600000'
   yes 'drum sound=snare track=127 air=1' | head -n "$2"
   notes=$(for _ in 1 2 3 4; do printf ',%s' $(seq -f 'C%g' 1 8) $(seq -f 'E%g' 1 8) \
@@ -37,18 +38,43 @@ book() {
   }'
 }
 
+# Makes chords that begin in a bar with enough air, so that they can't be cut, and that end at the
+# large drum. Nothing spills before it, so every hole of the last two turns is taped, one at a time.
+tied_book() {
+  awk 'BEGIN {
+    for (row = 0; row < 2000; row++) {
+      at = row % 1000
+      if (at == 199 || at == 200) print "--"
+      for (track = 1; track <= 124; track++) printf (at >= 199 ? "1" : ".")
+      print "1.." (row == 0 || at == 999 ? "1" : ".")
+    }
+  }'
+}
+
+# Plays the book with the options in $2, and says so if that's late. $1 describes it, and $3 is its length.
 failed=0
+play() {
+  if ! timeout 2 "$PROGRAM" organ book --crank 300 --out out $2 > report; then
+    echo "$1 wasn't done in time, with options '$2'"
+    failed=1
+  else
+    grep -q "^Book: $3, 2.000 s" report
+  fi
+}
+
 for parts in '1 0' '1 2000' '2000 0' '1000000 0'; do
-  organ $parts > organ
+  organ $parts 300000 > organ
   for shape in '1 2000' '1 1' '9 1' '2000 2000' '2000 1'; do
     book $shape > book
-    if ! timeout 2 "$PROGRAM" organ book --crank 300 --out out > report; then
-      echo "organ $parts with book $shape wasn't done in time"
-      failed=1
-    else
-      grep -q '^Book: 1 bar, 2.000 s' report
-    fi
+    for options in '' '--shorten --list'; do
+      play "organ $parts with book $shape" "$options" '1 bar'
+    done
   done
 done
+
+organ 1 0 120000 > organ
+tied_book > book
+play 'the book that is shortened a hole at a time' '--shorten --list' '5 bars'
+test "$(grep -c 'shorten from 801 holes to 401$' report)" -eq 248
 
 exit "$failed"
