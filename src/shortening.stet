@@ -4,12 +4,13 @@
 // that could be to blame, and the rest of that note. Then it winds back to that hole and plays the
 // row again. It moves on once the row has enough air, or no note qualifies.
 import ./books { Row }
-import ./breaths { Breaths }
+import ./breaths { Breath, Breaths }
 import ./chests { Reading }
 import ./cranks { Crank }
 import ./organs { Organ }
 import ./tails { Tails }
 import ./trials { Trial, turns_to_blame }
+import ./wind { Air }
 
 // Returns `book`, which has its cuts, with notes shortened too. `readings` are from playing it, and
 // `as_given` from playing it before the cuts.
@@ -39,17 +40,63 @@ fn shorten(edit tails: Tails, organ: Organ, crank: Crank, readings: [Reading]) {
     // Tape that reaches ahead of a short row is counted here, as each later row arrives.
     for track in tails.rows[row].taped.members() { trial.save_air(row, breaths.air(row, track)) }
     for track in tails.rows[row].untaped().members() { breaths.add(row, track) }
-
-    var shortage = trial.play(row, row)
-    while shortage is some(spilled) {
-      // One that wouldn't help now never will, since more tape only makes for more spills.
-      breath = breaths.pop(row) else break
-      if not trial.would_help(breath.row, row, spilled) { continue }
-
+    for breath in breaths_to_tape(edit breaths, edit trial, row) {
       tails.tape_from(breath.row, breath.track)
-      breaths.remove(breath)
-      trial.save_air(breath.row, breath.air)
-      shortage = trial.play(breath.row, row)
     }
   }
+}
+
+// Plays a row, and takes breaths away until it has enough air or none qualifies. Returns them.
+//
+// Winding back for each of thousands of breaths would be slower than the tune, so it tries them in
+// batches. Tape only ever adds air and spills. So if each breath of a batch would still help once
+// they're all gone, then one at a time would have chosen the same. If not, they're put back.
+fn breaths_to_tape(edit breaths: Breaths, edit trial: Trial, row: Size) -> List<Breath> {
+  var chosen = List<Breath>(), shortage = trial.play(row, row), count = 1, is_narrowing = false
+  while shortage is some(spilled) {
+    batch = take_batch(edit breaths, edit trial, row, spilled, count)
+    first = batch.map(breath => breath.row).min() else break
+    shortage = trial.play(first, row)
+    if batch.size == 1 {
+      chosen.extend(batch)
+      is_narrowing = false
+    } else if shortage is some(after)
+        and batch.all(breath => trial.would_help(breath.row, row, after)) {
+      chosen.extend(batch)
+    } else {
+      for breath in reverse batch {
+        breaths.add(breath.row, breath.track)
+        trial.spend_air(breath.row, breath.air)
+      }
+
+      shortage = trial.play(first, row)
+      is_narrowing = true
+    }
+
+    count = if is_narrowing { batch.size / 2 } else { batch.size * 2 }
+  }
+
+  chosen
+}
+
+// Takes up to `count` breaths that would help a row, as it was last played.
+fn take_batch(
+  edit breaths: Breaths,
+  edit trial: Trial,
+  row: Size,
+  spilled: Air,
+  count: Size,
+) -> List<Breath> {
+  var batch = List<Breath>()
+  while batch.size < count {
+    // One that wouldn't help now never will.
+    breath = breaths.pop(row) else break
+    if not trial.would_help(breath.row, row, spilled) { continue }
+
+    breaths.remove(breath)
+    trial.save_air(breath.row, breath.air)
+    batch.push(breath)
+  }
+
+  batch
 }

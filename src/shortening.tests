@@ -153,16 +153,17 @@ test "a note is chosen again, from the breath before the rows in which it was si
 }
 
 test "a greedy breath has to wait while its note has a later one" {
+  (excess, last_chord) = each((10, "x1.1.."), (25, "xx.1.."))
   organ = """
     reader tracks=6 rows_per_turn=10
     bellows pump=1 reservoir=2000
     pipes tone=flute track=1 notes=G4 air=300
     pipes tone=flute track=2 notes=C4 air=1000 stop=3 cancel=5
     pipes tone=flute track=2 notes=C4 air=100 stop=4 cancel=5
-    drum sound=bass track=6 air=960
+    drum sound=bass track=6 air={950 + excess}
     """
 
-  // Track 2 takes 100 ml, rests and takes 10 ml. Track 1 takes 20 ml a row, and 10 ml has to go.
+  // Track 2 takes 100 ml, rests and takes 10 ml. Track 1 takes 20 ml a row, and `excess` has to go.
   book = "{".1....\n".repeat(3)}.11...\n11..1.\n11.1..\n.....1"
-  expect suggested_text(organ, book) == book.replace("11.1..", "x1.1..")
+  expect suggested_text(organ, book) == book.replace("11.1..", last_chord)
 }

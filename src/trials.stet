@@ -28,6 +28,9 @@ pub fn Trial.new(organ: Organ, crank: Crank, readings: [Reading]) -> Trial {
 // Has a row ask for less air in each tick, from when it's next played.
 pub fn Trial.save_air(edit self, row: Size, air: Air) { @demands[row].steady -= air }
 
+// Undoes `save_air`.
+pub fn Trial.spend_air(edit self, row: Size, air: Air) { @demands[row].steady += air }
+
 // Plays from row `first` through row `last`. If that one runs short, this returns all the air that
 // had been spilled by then.
 pub fn Trial.play(edit self, first: Size, last: Size) -> Air? {
