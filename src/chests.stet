@@ -282,6 +282,15 @@ pub spec fn is_reading_of(
     and reading.pressure == wind.pressure_at(airflow.capacity_of(organ), reading.stored)
 }
 
+// Whether these are the readings that a book gives.
+pub spec fn are_readings_of(organ: Organ, crank: Crank, rows: [Row], readings: [Reading]) -> Bool {
+  readings.size == rows.size and every i in 0..rows.size {
+    is_reading_of(organ, crank, rows, i, readings[i]) and every k in 0..organ.ranks.size {
+      readings[i].ranks_on.has(k) == is_on_after(organ.ranks[k], rows, i + 1)
+    }
+  }
+}
+
 spec fn on_before(readings: [Reading], row: Int) -> Bits {
   if row == 0 { Bits.empty() } else { readings[row - 1].ranks_on }
 }

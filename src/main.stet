@@ -59,6 +59,16 @@ spec fn is_no_input(path: Path) -> Bool {
   }
 }
 
+// What's saved reads back as the suggestion, and has the given text for each bar that had air.
+spec fn is_text_of(options: Options, review: Review, saved: [u8]) -> Bool {
+  notation.has_rows(saved, saved.size + 1, review.suggested)
+    and any io.read(path, _) returned text {
+      path == options.book.path()
+        and notation.is_taped(text, review.given, review.suggested, review.given.size, saved)
+        and rules.edits_only_short_bars(text, review.given, review.played.readings, saved)
+    }
+}
+
 fn run(options: Options) {
   claim before Review.of(organ, crank, rows) {
     (any read_organ(_) returned built { built == organ })
@@ -68,15 +78,18 @@ fn run(options: Options) {
       }
   }
 
-  // What's saved reads back as the suggestion, and has the given text for each bar that had air.
+  // What's shortened is the review of the cuts, and that's the suggestion if it was asked for.
+  claim before Review.shortened(review, organ, crank) {
+    any Review.of(played_on, played_at, _) returned cut {
+      review == cut and organ == played_on and crank == played_at
+    }
+  }
+
   claim before io.save(_, saved, _) {
-    any Review.of(_, _, _) returned review {
-      notation.has_rows(saved, saved.size + 1, review.suggested)
-        and any io.read(path, _) returned text {
-          path == options.book.path()
-            and notation.is_taped(text, review.given, review.suggested, review.given.size, saved)
-            and rules.edits_only_short_bars(text, review.given, review.played.readings, saved)
-        }
+    if options.shorten {
+      any Review.shortened(_, _, _) returned review { is_text_of(options, review, saved) }
+    } else {
+      any Review.of(_, _, _) returned review { is_text_of(options, review, saved) }
     }
   }
 

@@ -51,8 +51,28 @@ pub fn Review.of(organ: Organ, crank: Crank, take given: List<Row>) -> Review {
 
 // Returns the review with notes shortened, in the rows that its cuts left short.
 pub fn Review.shortened(take self, organ: Organ, crank: Crank) -> Review {
+  // No note has been shortened yet, so each one that's left has all the holes that it was given.
+  proved require rules.cuts_whole_notes(@given, @suggested)
+  proved require rules.cuts_are_allowed(organ, @given, @played.readings, @suggested)
+  proved require chests.are_readings_of(organ, crank, @suggested, @replayed.readings)
+  claim result.given == old @given and result.played == old @played
+  claim result.replayed == chests.perform(organ, crank, result.suggested)
+
+  claim rules.cuts_are_allowed(organ, result.given, result.played.readings, result.suggested)
+  claim rules.only_shortens(old @suggested, result.suggested)
+
+  // Every row has the same sets of pipes on as with the cuts alone, and no less air or pressure.
+  claim every i, before in old @replayed.readings {
+    after = result.replayed.readings[i]
+    after.stored >= before.stored
+      and after.pressure >= before.pressure
+      and every k in 0..organ.ranks.size { after.ranks_on.has(k) == before.ranks_on.has(k) }
+  }
+
   suggested = shortening.suggest(organ, crank, @suggested, @replayed.readings, @played.readings)
   replayed = chests.perform(organ, crank, suggested)
+  proof rules.stops_are_kept(organ, @suggested, @played.readings, suggested)
+  proof savings.cuts_never_cost_air(organ, crank, @suggested, @played.readings, suggested)
   Review { ..self, suggested, replayed }
 }
 

@@ -1,6 +1,6 @@
 // What a suggestion promises the arranger, as terms for claims. None of this is compiled, and the
 // code that chooses the cuts shares none of it.
-import ./bits { Bits }
+import ./bits { Bit, Bits }
 import ./books { Row }
 import ./chests { Reading }
 import ./notation
@@ -54,6 +54,37 @@ pub spec fn cuts_whole_notes(book: [Row], thinned: [Row]) -> Bool {
     every track in 0..bits.width {
       if book[i - 1].holes.has(track) and book[i].holes.has(track) {
         thinned[i - 1].holes.has(track) == thinned[i].holes.has(track)
+      }
+    }
+  }
+}
+
+// Whether a track has one whole note from row `start` up to but not including row `end`.
+pub spec fn is_note(book: [Row], track: Bit, start: Int, end: Int) -> Bool {
+  0 <= start < end <= book.size
+    and (every i in start..end { book[i].holes.has(track) })
+    and (start == 0 or not book[start - 1].holes.has(track))
+    and (end == book.size or not book[end].holes.has(track))
+}
+
+// Whether a hole has at least half of its note before it, and none of that note is melody.
+pub spec fn is_in_tail(book: [Row], row: Int, track: Bit) -> Bool {
+  any start in 0..row + 1 {
+    any end in row + 1..book.size + 1 {
+      is_note(book, track, start, end)
+        and 2 * (row - start) >= end - start
+        and every i in start..end { not book[i].melody.has(track) }
+    }
+  }
+}
+
+// Each hole that's missing is in its note's tail, and the rest of that note is missing too. So the
+// note begins where it did, stays in one piece and keeps at least half its length.
+pub spec fn only_shortens(book: [Row], shortened: [Row]) -> Bool {
+  shortened.size == book.size and every i in 0..book.size {
+    every track in 0..bits.width {
+      if shortened[i].holes.has(track) != book[i].holes.has(track) {
+        is_in_tail(book, i, track) and not (i + 1 < book.size and shortened[i + 1].holes.has(track))
       }
     }
   }

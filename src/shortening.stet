@@ -8,6 +8,7 @@ import ./breaths { Breath, Breaths }
 import ./chests { Reading }
 import ./cranks { Crank }
 import ./organs { Organ }
+import ./rules
 import ./tails { Tails }
 import ./trials { Trial, turns_to_blame }
 import ./wind { Air }
@@ -22,6 +23,8 @@ pub fn suggest(
   as_given: [Reading],
 ) -> List<Row> {
   require readings.size == book.size, as_given.size == book.size
+  claim rules.cuts_are_allowed(organ, book, as_given, result)
+  claim rules.only_shortens(book, result)
 
   var tails = Tails.of(organ, book, as_given)
   shorten(edit tails, organ, crank, readings)
@@ -32,6 +35,8 @@ pub fn suggest(
 }
 
 fn shorten(edit tails: Tails, organ: Organ, crank: Crank, readings: [Reading]) {
+  claim tails.has_tails_of(old tails)
+
   var trial = Trial.new(organ, crank, readings)
   var breaths = Breaths.new(organ, readings, tails, reach: turns_to_blame * crank.rows_per_turn)
   for row in 0..readings.size {

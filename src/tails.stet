@@ -5,25 +5,74 @@ import ./books { Row }
 import ./chests { Reading }
 import ./drafts { Note }
 import ./organs { Organ }
+import ./rules { ran_short, works_only_pipes }
 
 // A note's tail is the holes at its end that may be taped over. This has a row's holes that are in
 // a tail, and those of them that have been taped.
 pub data TailRow { loose: Bits, taped: Bits }
 
 pub type Tails { pub readonly rows: List<TailRow> }
+  claim every row in @rows {
+    every track in 0..bits.width {
+      if row.taped.has(track) { row.loose.has(track) }
+    }
+  }
+
+  // Tape runs to the end of its tail.
+  claim every i in 1..@rows.size {
+    every track in 0..bits.width {
+      if @rows[i - 1].taped.has(track) and @rows[i].loose.has(track) { @rows[i].taped.has(track) }
+    }
+  }
+
+// Whether each loose hole may be taped over, and so may the rest of its note.
+pub spec fn are_tails(rows: [TailRow], organ: Organ, book: [Row], readings: [Reading]) -> Bool {
+  rows.size == book.size and readings.size == book.size and every i in 0..book.size {
+    every track in 0..bits.width {
+      if rows[i].loose.has(track) {
+        may_tape(organ, book, readings, i, track)
+          and (i + 1 == book.size
+            or rows[i + 1].loose.has(track)
+            or not book[i + 1].holes.has(track))
+      }
+    }
+  }
+}
+
+spec fn may_tape(organ: Organ, book: [Row], readings: [Reading], row: Int, track: Bit) -> Bool {
+  require 0 <= row < book.size, readings.size == book.size
+
+  rules.is_in_tail(book, row, track)
+    and works_only_pipes(organ, track)
+    and ran_short(book, readings, book[row].bar)
+}
 
 // `readings` are from playing the book as it was given, before any cuts.
 pub fn Tails.of(organ: Organ, book: [Row], readings: [Reading]) -> Tails {
   require readings.size == book.size
+  claim are_tails(result.rows, organ, book, readings)
 
   short_bars = drafts.find_short_bars(book, readings)
   keys = drafts.pipe_only_tracks(organ)
   var rows = List.filled(book.size, TailRow { loose: Bits.empty(), taped: Bits.empty() })
   for start, row in book {
+    invariant are_tails(rows, organ, book, readings)
+    invariant every each_row in rows { each_row.taped == Bits.empty() }
+
     before = if start == 0 { Bits.empty() } else { book[start - 1].holes }
-    for track in row.holes.difference(before).intersection(keys).members() {
+    starts = row.holes.difference(before).intersection(keys)
+    for track in starts.members() {
+      invariant are_tails(rows, organ, book, readings)
+      invariant every each_row in rows { each_row.taped == Bits.empty() }
+      invariant every left in 0..bits.width {
+        if _rest.unvisited.has(left) { starts.has(left) }
+      }
+
       note = Note { track, start, end: books.note_end(book, start, track) }
-      for i in tail_start(book, short_bars, note)..note.end { rows[i].loose.add(track) }
+      first = tail_start(book, short_bars, note)
+      prove rules.is_note(book, track, start, note.end)
+      prove every i in first..note.end { may_tape(organ, book, readings, i, track) }
+      for i in first..note.end { rows[i].loose.add(track) }
     }
   }
 
@@ -32,6 +81,11 @@ pub fn Tails.of(organ: Organ, book: [Row], readings: [Reading]) -> Tails {
 
 // Returns the first row from which a note may be taped over, or its end if it's spared.
 fn tail_start(book: [Row], short_bars: Set<Int>, note: Note) -> Size {
+  require note.start < note.end <= book.size
+  claim result <= note.end and 2 * (result - note.start) >= note.end - note.start
+  claim every i in result..note.end { short_bars.has(book[i].bar) }
+  claim result == note.end or every i in note.start..note.end { not book[i].melody.has(note.track) }
+
   for i in note.start..note.end {
     if book[i].melody.has(note.track) { return note.end }
   }
@@ -44,6 +98,8 @@ fn tail_start(book: [Row], short_bars: Set<Int>, note: Note) -> Size {
 
 // Tapes over a note from this row to its end. A hole that isn't in a tail is left alone.
 pub fn Tails.tape_from(edit self, row: Size, track: Bit) {
+  claim @has_tails_of(old self)
+
   var i = row
   while i < @rows.size and @rows[i].untaped().has(track) {
     @rows[i].taped.add(track)
@@ -52,3 +108,9 @@ pub fn Tails.tape_from(edit self, row: Size, track: Bit) {
 }
 
 pub fn TailRow.untaped(self) -> Bits { @loose.difference(@taped) }
+
+// Whether two sets of tails differ only in what's been taped.
+pub spec fn Tails.has_tails_of(self, other: Tails) -> Bool {
+  @rows.size == other.rows.size
+    and every i in 0..@rows.size { @rows[i].loose == other.rows[i].loose }
+}
