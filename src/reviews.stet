@@ -60,6 +60,7 @@ pub fn Review.shortened(take self, organ: Organ, crank: Crank) -> Review {
 
   claim rules.cuts_are_allowed(organ, result.given, result.played.readings, result.suggested)
   claim rules.only_shortens(old @suggested, result.suggested)
+  claim rules.keeps_notes(result.given, old @suggested, result.suggested)
 
   // Every row has the same sets of pipes on as with the cuts alone, and no less air or pressure.
   claim every i, before in old @replayed.readings {
@@ -71,6 +72,7 @@ pub fn Review.shortened(take self, organ: Organ, crank: Crank) -> Review {
 
   suggested = shortening.suggest(organ, crank, @suggested, @replayed.readings, @played.readings)
   replayed = chests.perform(organ, crank, suggested)
+  proof rules.notes_are_kept(@given, @suggested, suggested)
   proof rules.stops_are_kept(organ, @suggested, @played.readings, suggested)
   proof savings.cuts_never_cost_air(organ, crank, @suggested, @played.readings, suggested)
   Review { ..self, suggested, replayed }

@@ -90,6 +90,66 @@ pub spec fn only_shortens(book: [Row], shortened: [Row]) -> Bool {
   }
 }
 
+// What the arranger would hear: each of the given notes that wasn't cut still has its first half
+// and no gap, and has all of its holes if any of them is melody.
+pub spec fn keeps_notes(given: [Row], thinned: [Row], shortened: [Row]) -> Bool {
+  thinned.size == given.size and shortened.size == given.size and every track in 0..bits.width {
+    every start in 0..given.size {
+      every end in start + 1..given.size + 1 {
+        if is_note(given, track, start, end) and thinned[start].holes.has(track) {
+          keeps_note(given, shortened, track, start, end)
+        }
+      }
+    }
+  }
+}
+
+spec fn keeps_note(given: [Row], shortened: [Row], track: Bit, start: Int, end: Int) -> Bool {
+  require 0 <= start < end <= given.size, shortened.size == given.size
+
+  is_melody = any i in start..end { given[i].melody.has(track) }
+  every i in start..end {
+    is_kept = shortened[i].holes.has(track)
+    (is_kept or (2 * (i - start) >= end - start and not is_melody))
+      and (not is_kept or i == start or shortened[i - 1].holes.has(track))
+  }
+}
+
+pub proof fn notes_are_kept(given: [Row], thinned: [Row], shortened: [Row]) {
+  require spares_melody(given, thinned), cuts_whole_notes(given, thinned)
+  require only_shortens(thinned, shortened)
+  claim keeps_notes(given, thinned, shortened)
+
+  prove every track in 0..bits.width {
+    every start in 0..given.size {
+      every end in start + 1..given.size + 1 {
+        if is_note(given, track, start, end) and thinned[start].holes.has(track) {
+          keeps_note(given, shortened, track, start, end)
+        }
+      }
+    }
+  } by {
+    note_is_kept(given, thinned, shortened, track, start, end)
+  }
+}
+
+proof fn note_is_kept(
+  given: [Row],
+  thinned: [Row],
+  shortened: [Row],
+  track: Bit,
+  start: Int,
+  end: Int,
+) {
+  require spares_melody(given, thinned), cuts_whole_notes(given, thinned)
+  require only_shortens(thinned, shortened)
+  require is_note(given, track, start, end), thinned[start].holes.has(track)
+  claim keeps_note(given, shortened, track, start, end)
+
+  prove every i in start..end { thinned[i].holes.has(track) }
+  prove is_note(thinned, track, start, end)
+}
+
 pub spec fn rank_sounds(rank: Rank, holes: Bits, pitch: Int) -> Bool {
   any track in 0..bits.width {
     rank.is_keyed(holes, track) and rank.pipes[track - rank.first_track].pitch == pitch
