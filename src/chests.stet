@@ -159,6 +159,8 @@ spec fn Chest.has_blown(self, before: Chest, crank: Crank, load: Load, reading: 
   (capacity, stored) = (before.reservoir.capacity(), before.reservoir.stored)
   ticks = crank.ticks_in(load.row)
   @rows_played == load.row + 1
+    and reading.demand.steady == load.steady
+    and reading.demand.gulp == load.gulp
     and @holes == before.holes
     and @reservoir.capacity() == capacity
     and @reservoir.pumped == before.reservoir.pumped + crank.air_in(load.row)
@@ -278,12 +280,16 @@ pub spec fn is_reading_of(
   reading: Reading,
 ) -> Bool {
   0 <= row < rows.size
+    and reading.demand.steady == airflow.load_of(organ, rows, row).steady
+    and reading.demand.gulp == airflow.load_of(organ, rows, row).gulp
     and reading.stored == airflow.lowest_level(organ, crank, rows, row)
     and reading.pressure == wind.pressure_at(airflow.capacity_of(organ), reading.stored)
 }
 
 // Whether these are the readings that a book gives.
 pub spec fn are_readings_of(organ: Organ, crank: Crank, rows: [Row], readings: [Reading]) -> Bool {
+  opaque
+
   readings.size == rows.size and every i in 0..rows.size {
     is_reading_of(organ, crank, rows, i, readings[i]) and every k in 0..organ.ranks.size {
       readings[i].ranks_on.has(k) == is_on_after(organ.ranks[k], rows, i + 1)

@@ -1,4 +1,3 @@
-import ./books
 import ./organ_file
 
 // The figure can move for one tick but not for two. Its row lasts one tick at speeds 172 to 179,
@@ -9,8 +8,8 @@ fn slowest_above(speed: Speed) -> Speed? {
     bellows pump=1 reservoir=10
     figure name=hog track=1 air=4000
     """)
-  played = chests.perform(organ, Crank.of(organ, speed), books.parse(".\n.\n.\n1", 1))
-  slowest_enough(organ, speed, played.readings)
+  (crank, book) = (Crank.of(organ, speed), books.parse(".\n.\n.\n1", 1))
+  slowest_enough(organ, crank, book, chests.perform(organ, crank, book).readings)
 }
 
 test slowest_above {

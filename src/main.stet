@@ -124,7 +124,9 @@ fn run(options: Options) {
     chart_path = output_path(options, "pressure.svg")
     sound_path = output_path(options, "sound.wav")
 
-    io.save(book_path, review.suggested_text(text))
+    taped = review.suggested_text(text)
+    prove rules.edits_only_short_bars(text, review.given, review.played.readings, taped)
+    io.save(book_path, taped)
     io.save_with(chart_path, add => chart.draw(organ, review, add))
     io.save_with(sound_path, add => sound.record(organ, crank, review.given, add))
     io.write_stdout(report.summary(organ, review, crank, detail))

@@ -1,5 +1,6 @@
 // The summary that the command prints.
 import ./books
+import ./chests
 import ./cranks { Crank }
 import ./faster
 import ./organs { Organ }
@@ -10,6 +11,8 @@ import ./wind { Pressure }
 pub data Detail { shorten: Bool = false, list: Bool = false }
 
 pub fn summary(organ: Organ, review: Review, crank: Crank, detail: Detail = Detail {}) -> Text {
+  proved require chests.are_readings_of(organ, crank, review.suggested, review.replayed.readings)
+
   bars = books.bar_count(review.given).with_noun("bar", "bars")
   air = review.played.reservoir
   advice = if detail.shorten { crank_advice(organ, review, crank) } else { "" }
@@ -66,9 +69,11 @@ fn instruction(tape: Tape) -> Text {
 
 // Returns no line if the suggested book has enough air already.
 fn crank_advice(organ: Organ, review: Review, crank: Crank) -> Text {
+  proved require chests.are_readings_of(organ, crank, review.suggested, review.replayed.readings)
+
   readings = review.replayed.readings
   if not readings.any(reading => reading.is_short()) { return "" }
-  match faster.slowest_enough(organ, crank.speed, readings) {
+  match faster.slowest_enough(organ, crank, review.suggested, readings) {
     some(speed) => "The suggested book has enough air at crank speed {speed}.\n"
     none => "No faster crank gives the suggested book enough air.\n"
   }

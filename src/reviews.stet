@@ -23,6 +23,7 @@ pub fn Review.of(organ: Organ, crank: Crank, take given: List<Row>) -> Review {
   claim result.given == old given
   claim result.played == chests.perform(organ, crank, result.given)
   claim result.replayed == chests.perform(organ, crank, result.suggested)
+  claim chests.are_readings_of(organ, crank, result.suggested, result.replayed.readings)
 
   claim rules.cuts_are_allowed(organ, result.given, result.played.readings, result.suggested)
   claim rules.cuts_whole_notes(result.given, result.suggested)
@@ -57,6 +58,7 @@ pub fn Review.shortened(take self, organ: Organ, crank: Crank) -> Review {
   proved require chests.are_readings_of(organ, crank, @suggested, @replayed.readings)
   claim result.given == old @given and result.played == old @played
   claim result.replayed == chests.perform(organ, crank, result.suggested)
+  claim chests.are_readings_of(organ, crank, result.suggested, result.replayed.readings)
 
   claim rules.cuts_are_allowed(organ, result.given, result.played.readings, result.suggested)
   claim rules.only_shortens(old @suggested, result.suggested)

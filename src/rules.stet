@@ -1,15 +1,26 @@
 // What a suggestion promises the arranger, as terms for claims. None of this is compiled, and the
 // code that chooses the cuts shares none of it.
+import ./airflow
 import ./bits { Bit, Bits }
 import ./books { Row }
 import ./chests { Reading }
+import ./cranks { Crank }
 import ./notation
 import ./organs { Organ, Rank }
+import ./wind
 
 // Whether the pressure fell below 90% in a bar. The number is repeated here so that a slip in the
 // code's own test can't change the claims with it.
 pub spec fn ran_short(book: [Row], readings: [Reading], bar: Int) -> Bool {
   any i in 0..book.size { book[i].bar == bar and readings[i].pressure < 900 }
+}
+
+// Whether the pressure stays at 90% or more all through a book, at this speed.
+pub spec fn has_enough_air(organ: Organ, crank: Crank, book: [Row]) -> Bool {
+  every row in 0..book.size {
+    wind.pressure_at(airflow.capacity_of(organ), airflow.lowest_level(organ, crank, book, row))
+      >= 900
+  }
 }
 
 // Whether a track works no stop, no cancel, no drum and no figure.
