@@ -10,6 +10,15 @@ grep -q '^Book: 3,616 bars' report
 test "$(wc -c < hour/sound.wav)" -eq $((44 + 3616500 * 64))
 rm -r hour
 
+# So does an hour whose last row is short at every speed, so that each faster one is played through.
+printf 'reader tracks=1 rows_per_turn=12\nbellows pump=1 reservoir=1\n' > drum.organ
+echo 'drum sound=bass track=1 air=1' >> drum.organ
+{ yes . | head -n 79199; echo 1; } > late.book
+timeout 60 "$PROGRAM" drum.organ late.book --crank 110 --shorten --out hour > report
+grep -q '^Book: 1 bar, 3600.000 s' report
+grep -q '^No faster crank' report
+rm -r hour
+
 # Every limit at once, with all 16,384 pipes sounding.
 notes=$(for _ in $(seq 64); do printf ',C0,B8'; done | cut -c 2-)
 {
@@ -27,3 +36,8 @@ grep -q '^Bar 1 sags to 0%. With 126 notes cut' report
 # The account of air balances as it's printed.
 set -- $(grep '^Air' report | tr -cs '0-9' ' ')
 test "$1" -eq $(($2 + $3 + $4))
+
+timeout 60 "$PROGRAM" largest.organ full.book --crank 300 --shorten --list --out full > report
+grep -q '^Bar 1 sags to 0%. With 126 notes cut and 1 shortened' report
+test "$(grep -c '^  Row 1, track [0-9]*: cut 500 holes$' report)" -eq 126
+grep -q '^  Row 251, track 127: shorten from 500 holes to 250$' report

@@ -16,6 +16,18 @@ sed '/^[.1Mx]/s/x/1/g' daisy/suggested.book | cmp - "$examples/daisy.book"
 "$PROGRAM" "$organ" daisy/suggested.book --out thinned > report
 test "$(grep '^Bar' report | cut -d ' ' -f 2)" = 16
 
+# At a slow crank, shortening mends eight of the nine bars that the cuts leave short. The options can
+# come first, and the suggestion has enough air at the speed that's given for it and not below.
+"$PROGRAM" --shorten --list "$organ" "$examples/daisy.book" --crank 45 --out slow > report
+test "$(grep 'still sags' report | cut -d ' ' -f 2)" = 14
+test "$(tail -n 1 report)" = 'The suggested book has enough air at crank speed 48.'
+sed '/^[.1Mx]/s/x/1/g' slow/suggested.book | cmp - "$examples/daisy.book"
+for speed in 46 47 48; do
+  "$PROGRAM" "$organ" slow/suggested.book --crank "$speed" --out thinned
+done > report
+test "$(grep -c '^Every bar has enough air' report)" -eq 1
+test "$(tail -n 1 report)" = 'Every bar has enough air.'
+
 # An input isn't overwritten, even when it's named through a link.
 ln -s daisy/suggested.book link
 code=0
