@@ -1,7 +1,8 @@
 # windchest
 
 Plays a punched book on a street organ whose pipes, drums and moving figures share one bellows.
-Greedy chords drain the reservoir and sag in pitch, so it also suggests which doubled notes to cut.
+Greedy chords drain the reservoir and sag in pitch, so it also suggests which doubled notes to cut,
+and can shorten other notes where that isn't enough.
 
     stet build
     tmp/main examples/street.organ examples/daisy.book --crank 60 --out tmp/daisy
@@ -18,8 +19,8 @@ Bar 26 sags to 86%. With 3 notes cut, it holds 100%.
 | It writes | Which is |
 |-|-|
 | sound.wav | the book as it was given, sags and all |
-| pressure.svg | the pressure before and after the cuts, drawn above the book and the figures' moves |
-| suggested.book | the book's own text, with an `x` over each hole to cut |
+| pressure.svg | the pressure as given and as suggested, drawn above the book and the figures' moves |
+| suggested.book | the book's own text, with an `x` over each hole to tape over |
 
 To hear the thinned arrangement, play the suggestion:
 
@@ -31,7 +32,32 @@ the organ, 2 for a bad command line or a file that can't be read, and 3 if writi
 
 An hour of the example takes about a second. The longest book is 18 hours, which fills a WAV file.
 At every limit at once, with 16,384 pipes and 1,000 dense rows a second, 2 s of book takes up to
-1.8 s, so a slower machine would fall behind the tune. Each row takes about 200 bytes of memory.
+1.8 s, so a slower machine would fall behind the tune. The two options below add up to 0.1 s to that.
+Each row takes about 210 bytes of memory, or 310 with `--shorten`, and `--list` keeps its lines too.
+
+## Where cuts aren't enough
+These two options work alone or together.
+
+    tmp/main examples/street.organ examples/daisy.book --shorten --list --out tmp/daisy
+
+```
+…
+Bar 16 sags to 61%. With 5 notes cut and 1 shortened, it still sags to 88%.
+  Row 1, track 28: shorten from 19 holes to 12
+  Row 5, track 8: cut 3 holes
+…
+The suggested book has enough air at crank speed 61.
+```
+
+`--shorten` makes the cuts, and then tapes over the ends of notes for the rows that are still short,
+the greediest first. A note needn't be doubled, and may be the bass, but it keeps at least half its
+holes. The melody is spared, and so are bars that had enough air, and tracks that work a stop, a
+cancel, a drum or a figure. NOTES.md says just how notes are chosen. If a bar is still short, the
+last line gives the slowest faster crank at which the suggested book has enough air, or says that
+there's none. Finding it can take 6 s for an hour of book.
+
+`--list` prints a line for each note to cut or shorten, under the bar of its first taped hole. It
+gives that hole's row, counted from 1 within the bar.
 
 ## The book
 Each line is a row of the card, with one symbol for each track. Spaces are ignored.
@@ -89,17 +115,26 @@ These hold for any organ, book and speed, in a run that doesn't stop with a pani
   that pitch and loudness, is only tested.
 
 **The suggestion** (src/reviews.stet, and src/rules.stet for the terms)
-- It adds no hole. It cuts no hole of the melody, and none that works a stop, a cancel, a drum or a
-  figure, so the same sets of pipes are on in every row.
+- With or without `--shorten`, it adds no hole. It tapes no hole of the melody, and none that works a
+  stop, a cancel, a drum or a figure, so the same sets of pipes are on in every row.
 - It leaves a bar alone unless the pressure fell below 90% in that bar, as the given book played.
-- A note is cut whole or not at all, and every row keeps its note names and its lowest pitch.
-- No row is left with less air or less pressure.
-- A suggestion that cut nothing would meet all of these, and so would one that cut all that they
-  allow. That it cuts where that helps, and not elsewhere, is only tested.
+- A note is cut whole or not at all, and the cuts keep every row's note names and its lowest pitch.
+  Without `--shorten`, that's all that's taped.
+- A shortened note begins where it did, stays in one piece and keeps at least half its holes. A note
+  with an M in any of its holes isn't shortened.
+- The cuts leave no row with less air or less pressure, and shortening leaves none with less than
+  the cuts did.
+- A suggestion that taped nothing would meet all of these, and so would one that taped all that they
+  allow. Which notes are chosen, and that this helps, is only tested.
+
+**The faster crank** (src/faster.stet)
+- The search finds the slowest speed above the given one, up to 300, at which no row of the suggested
+  book falls below 90%. It finds none only if there is none. The line that's printed from that, and
+  when it's printed, are only tested.
 
 **The files** (src/main.stet, and src/notation.stet for the terms)
 - If a book is accepted, its rows, melody marks and bars are those of its text.
-- The suggested text differs from the given one only where a cut `1` has become an `x`, which is
+- The suggested text differs from the given one only where a taped `1` has become an `x`, which is
   always on a row of a bar that ran short. Its rows are exactly those of the suggestion.
 - The book that's recorded is the one that was given.
 - No file is saved unless the system has said that it's neither the book nor the organ. That doesn't
@@ -109,14 +144,16 @@ These hold for any organ, book and speed, in a run that doesn't stop with a pani
 Generated organs, whose parts can share tracks, and generated books are compared with a plain model
 (src/plain.tests). That tries most of the above again, and also shows that:
 - an organ's file is read as it's written, and a valid book is accepted;
-- the totals of air are right to the unit, and so is the whole printed summary;
+- the totals of air are right to the unit, and so is the whole printed summary, with each option;
 - every sample of the sound is right, drums and all, given the tables of tones and strokes;
-- a row that's still short has no note sounding in it that could be cut;
-- every note that's cut took air that a shortage would have had.
+- a row that's still short after the cuts has no note sounding in it that could be cut;
+- every note that's cut took air that a shortage would have had;
+- the notes that are shortened are just those that the rules choose, when they're followed one note
+  at a time.
 
 Other generated tests show that no line is lost, however the lines end, and that up to 16,384 pipes
-and drums in unison sound as one does. test/speed.sh times 20 hard books against their tunes, on
-organs of about 2,000 pipes.
+and drums in unison sound as one does. test/speed.sh times hard books against their tunes, with and
+without the options, on organs of about 2,000 pipes.
 
 Examples test the tables of tones and strokes, each note's frequency, the pitches and loudness that
 are heard, which double goes first, the chart, the WAV header, which file gets which output, and the
