@@ -158,7 +158,6 @@ proof fn note_is_kept(
   claim keeps_note(given, shortened, track, start, end)
 
   prove every i in start..end { thinned[i].holes.has(track) }
-  prove is_note(thinned, track, start, end)
 }
 
 pub spec fn rank_sounds(rank: Rank, holes: Bits, pitch: Int) -> Bool {

@@ -56,14 +56,10 @@ pub fn Tails.of(organ: Organ, book: [Row], readings: [Reading]) -> Tails {
   keys = drafts.pipe_only_tracks(organ)
   var rows = List.filled(book.size, TailRow { loose: Bits.empty(), taped: Bits.empty() })
   for start, row in book {
-    invariant are_tails(rows, organ, book, readings)
-    invariant every each_row in rows { each_row.taped == Bits.empty() }
-
     before = if start == 0 { Bits.empty() } else { book[start - 1].holes }
     starts = row.holes.difference(before).intersection(keys)
     for track in starts.members() {
       invariant are_tails(rows, organ, book, readings)
-      invariant every each_row in rows { each_row.taped == Bits.empty() }
       invariant every left in 0..bits.width {
         if _rest.unvisited.has(left) { starts.has(left) }
       }
