@@ -31,8 +31,8 @@ as well as playing faster. The exit code is 0 even if bars are short, 1 for a mi
 the organ, 2 for a bad command line or a file that can't be read, and 3 if writing fails.
 
 An hour of the example takes about a second. The longest book is 18 hours, which fills a WAV file.
-At every limit at once, with 16,384 pipes and 1,000 dense rows a second, 2 s of book takes up to
-1.8 s, so a slower machine would fall behind the tune. The two options below add up to 0.1 s to that.
+At every limit at once, with 16,384 pipes and 1,000 dense rows a second, 2 s of book takes about
+1.8 s, so a slower or busy machine falls behind the tune. The options below add about 0.1 s at most.
 Each row takes about 210 bytes of memory, or 310 with `--shorten`, and `--list` keeps its lines too.
 
 ## Where cuts aren't enough
