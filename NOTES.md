@@ -1,8 +1,7 @@
 # Notes
 
 ## Open questions about the spec
-- **Does a row's number in `--list` get a comma?** Here it doesn't, as a bar's doesn't. Only counts
-  do, as in "Row 1001, track 2: shorten from 2,000 holes to 1,000".
+None.
 
 ## Rules that must always hold
 1. Air pumped equals air stored, played and spilled, to the unit.
@@ -16,7 +15,9 @@
 7. A run never overwrites the book or the organ that it was given.
 8. The sound is of the book as it was given, with just the pipes that its holes and stops call for.
 9. A shortened note begins where it did, stays in one piece and keeps at least half its length.
-10. A run is faster than the tune plays, with or without `--shorten` and `--list`.
+10. A run is faster than the tune plays, with or without `--shorten`, `--list` and `--bars`.
+11. Outside the passage that `--bars` gives, the suggested book is the given text, byte for byte.
+12. A passage that covers every bar gives the same summary and files as a run without `--bars`.
 
 ## Other rules that a user would notice
 - A bar had enough air if the pressure never fell below 90% in it, as the book was given. At 90% the
@@ -51,9 +52,17 @@
   a second run, on the suggested book, can shorten it further.
 - The summary counts a cut or shortened note once, in the bar of its first taped hole. `--list`
   gives that hole's row, from 1 within its bar, and orders the notes by row and then by track.
+- A row's number has no comma, as a bar's doesn't. Only counts do, as in "Row 1001, track 2: shorten
+  from 2,000 holes to 1,000".
 - With `--shorten`, if a bar is still short, the summary ends with the slowest faster speed, up to
   300, at which the suggested book has enough air, or says that there's none. A speed above that one
   may still run short.
+- With `--bars`, only the passage's own short rows call for tape. So nothing in it is taped for the
+  sake of a later bar, though that bar gains from any air that's saved.
+- A note that's tied into or out of the passage isn't cut. One that's tied in can be shortened, as
+  far back as the passage's first row, and its half is of the whole note. One that's tied out can't.
+- A bar's number in `--bars` is digits alone, with no sign, space or comma. It may have leading zeros.
+  However large it is, one that's past the end is refused with the number of bars that the book has.
 - A book with no bar lines is one bar. Bar lines with no rows between them count as one. A book with
   no rows is refused.
 - Lines end in LF or CR LF. A book or an organ with a CR in the middle of a line is refused.
