@@ -1,6 +1,7 @@
 import ./books
 import ./cranks { Crank }
 import ./organ_file
+import ./passages { Passage }
 
 const organ_text = """
   reader tracks=4 rows_per_turn=10
@@ -11,12 +12,10 @@ const organ_text = """
 
 fn svg(book: Str, description: Str = organ_text) -> Text {
   organ = organ_file.parse(description)
+  rows = books.parse(book, 4)
+  review = Review.of(organ, Crank.of(organ, 60), rows, Passage.whole(rows))
   var file = List<u8>()
-  draw(
-    organ,
-    Review.of(organ, Crank.of(organ, 60), books.parse(book, 4)),
-    piece => file.extend(piece),
-  )
+  draw(organ, review, piece => file.extend(piece))
   file.into_text() else panic("a chart is text")
 }
 
@@ -70,7 +69,7 @@ test "the end of a shortened note is drawn as tape, and the second line follows 
   organ = organ_file.parse(organ_text)
   crank = Crank.of(organ, 60)
   book = books.parse("1.M.\n1.M.\n....\n--\n{"1MM.\n".repeat(4)}", 4)
-  review = Review.of(organ, crank, book).shortened(organ, crank)
+  review = Review.of(organ, crank, book, Passage.whole(book)).shortened(organ, crank)
   var file = List<u8>()
   draw(organ, review, piece => file.extend(piece))
   chart = file.utf8_lossy()

@@ -5,6 +5,7 @@ import ./books { Row }
 import ./chests { Reading }
 import ./chords { Voicings }
 import ./organs { Organ }
+import ./passages { Passage }
 import ./rules { ran_short, works_only_pipes }
 
 // A run of holes in one track, from row `start` up to but not including row `end`.
@@ -27,7 +28,7 @@ pub type Draft { pub readonly rows: List<DraftRow> }
   }
 
 // `readings` are from playing the book as it was given.
-pub fn Draft.new(organ: Organ, book: [Row], readings: [Reading]) -> Draft {
+pub fn Draft.new(organ: Organ, book: [Row], readings: [Reading], passage: Passage) -> Draft {
   require readings.size == book.size
   claim result.rows.size == book.size
   claim every i in 0..book.size { result.rows[i].given == book[i].holes }
@@ -42,7 +43,7 @@ pub fn Draft.new(organ: Organ, book: [Row], readings: [Reading]) -> Draft {
     }
   }
 
-  short_bars = find_short_bars(book, readings)
+  short_bars = find_short_bars(book, readings, passage)
   keys = pipe_only_tracks(organ)
   rows = book.map(row => {
     loose = if short_bars.has(row.bar) { keys.difference(row.melody) } else { Bits.empty() }
@@ -52,13 +53,14 @@ pub fn Draft.new(organ: Organ, book: [Row], readings: [Reading]) -> Draft {
   Draft { rows }
 }
 
-pub fn find_short_bars(book: [Row], readings: [Reading]) -> Set<Int> {
+// Returns the bars that may have tape, which are the passage's short ones.
+pub fn find_short_bars(book: [Row], readings: [Reading], passage: Passage) -> Set<Int> {
   require readings.size == book.size
   claim every bar in result { ran_short(book, readings, bar) }
 
   var bars = Set<Int>()
   for i, row in book {
-    if readings[i].is_short() { bars.add(row.bar) }
+    if passage.has(row) and readings[i].is_short() { bars.add(row.bar) }
   }
 
   bars

@@ -19,7 +19,7 @@ fn cuts(lines: [Str], pressures: [wind.Pressure], extra_part: Str = "") -> List<
   for i, pressure in pressures { readings[i].pressure = pressure }
 
   voicings = Voicings.of(organ, readings)
-  var draft = Draft.new(organ, book, readings), made = List<(Int, Int)>()
+  var draft = Draft.new(organ, book, readings, Passage.whole(book)), made = List<(Int, Int)>()
   for row in 0..book.size {
     for note in draft.loose_notes_from(row) {
       if draft.try_cut(organ, readings, voicings, note) { made.push((note.track, note.start)) }

@@ -10,6 +10,7 @@ import ./cranks { Crank }
 import ./notation
 import ./organ_file
 import ./organs { Organ }
+import ./passages { Passage }
 import ./report
 import ./reviews { Review }
 import ./rules
@@ -70,7 +71,7 @@ spec fn is_text_of(options: Options, review: Review, saved: [u8]) -> Bool {
 }
 
 fn run(options: Options) {
-  claim before Review.of(organ, crank, rows) {
+  claim before Review.of(organ, crank, rows, _) {
     (any read_organ(_) returned built { built == organ })
       and crank == Crank.of(organ, options.crank)
       and any io.read(path, _) returned text {
@@ -80,7 +81,7 @@ fn run(options: Options) {
 
   // What's shortened is the review of the cuts, and that's the suggestion if it was asked for.
   claim before Review.shortened(review, organ, crank) {
-    any Review.of(played_on, played_at, _) returned cut {
+    any Review.of(played_on, played_at, _, _) returned cut {
       review == cut and organ == played_on and crank == played_at
     }
   }
@@ -89,13 +90,13 @@ fn run(options: Options) {
     if options.shorten {
       any Review.shortened(_, _, _) returned review { is_text_of(options, review, saved) }
     } else {
-      any Review.of(_, _, _) returned review { is_text_of(options, review, saved) }
+      any Review.of(_, _, _, _) returned review { is_text_of(options, review, saved) }
     }
   }
 
   // The sound is of the book as it was given.
   claim before sound.record(organ, crank, rows, _) {
-    any Review.of(played_on, played_at, given) returned _ {
+    any Review.of(played_on, played_at, given, _) returned _ {
       organ == played_on and crank == played_at and rows == given
     }
   }
@@ -113,7 +114,7 @@ fn run(options: Options) {
     )
   }
 
-  var review = Review.of(organ, crank, rows)
+  var review = Review.of(organ, crank, rows, Passage.whole(rows))
   if options.shorten { review = review.shortened(organ, crank) }
   detail = report.Detail { shorten: options.shorten, list: options.list }
   {

@@ -38,7 +38,7 @@ test "the sound and the chart are of the book as it was given, at its speed" wit
   organ = organ_file.parse(organ_text)
   crank = Crank.of(organ, speed)
   given = books.parse(book_text, 3)
-  review = Review.of(organ, crank, given)
+  review = Review.of(organ, crank, given, Passage.whole(given))
   expect review.suggested != given
 
   var wav = List<u8>(), svg = List<u8>()

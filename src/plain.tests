@@ -53,8 +53,8 @@ pub const usual_organ = PlainOrgan {
 }
 
 // A chord that's held for a few rows. `melody` picks a track to mark.
-pub data Passage { holes: u16, melody: u8, length: u8, ends_bar: Bool }
-pub data Tune { passages: List<Passage>, speed: u8, pump: u8 } where 1 <= passages.size <= 12
+pub data Chord { holes: u16, melody: u8, length: u8, ends_bar: Bool }
+pub data Tune { chords: List<Chord>, speed: u8, pump: u8 } where 1 <= chords.size <= 12
 
 // An organ with a book in it. `card` has just the tracks in use, and `bars` has each row's bar.
 pub data Model {
@@ -64,30 +64,47 @@ pub data Model {
   card: List<Text>,
   bars: List<Int>,
   rows_per_turn: Int = 50,
+  // The first and last bars to thin, from 1, if it isn't all of them.
+  passage: (Size, Size)? = none,
 }
 
 pub fn Model.of(organ: PlainOrgan, tune: Tune) -> Model {
   var card = List<Text>(), bars = List<Int>(), bar = 0
-  for passage in tune.passages {
+  for chord in tune.chords {
     // Generated numbers lean toward zero, so a clear bit is a hole, which makes for thick chords.
     line = List
-      .filled_by(used_tracks, track => if (passage.holes >> track) & 1 == 1 {
+      .filled_by(used_tracks, track => if (chord.holes >> track) & 1 == 1 {
         "."
-      } else if track == passage.melody % 8 + 1 {
+      } else if track == chord.melody % 8 + 1 {
         "M"
       } else {
         "1"
       })
       .join("")
-    for _ in 0..=passage.length % 3 {
+    for _ in 0..=chord.length % 3 {
       card.push(line)
       bars.push(bar)
     }
 
-    if passage.ends_bar { bar += 1 }
+    if chord.ends_bar { bar += 1 }
   }
 
   Model { organ, pump: 100 + Int(tune.pump), speed: 45 + Int(tune.speed), card, bars }
+}
+
+// The same book, with the suggestion confined to bars that two generated numbers pick.
+pub fn Model.confined(self, ends: (u8, u8)) -> Model {
+  (one, other) = (Int(ends.0) % @bar_count() + 1, Int(ends.1) % @bar_count() + 1)
+  Model { ..self, passage: (min(one, other), max(one, other)) }
+}
+
+fn Model.bar_count(self) -> Size { Set.of(@bars).size }
+
+pub fn Model.passage_ends(self) -> (Size, Size) { @passage else (1, @bar_count()) }
+
+pub fn Model.is_in_passage(self, row: Int) -> Bool {
+  (first, last) = @passage_ends()
+  first <= @bars[row] + 1 <= last
 }
 
 pub fn in_file(track: Track) -> Int { unused_tracks + track + 1 }

@@ -1,4 +1,5 @@
 import ./organ_file
+import ./passages { Passage }
 import ./plain { Model, PlainOrgan, Tune }
 
 fn lowest_in_bar(model: Model, pressures: [Int], bar: Int) -> Int {
@@ -71,12 +72,13 @@ fn plain_summary(given: Model, thinned: Model, detail: Detail) -> Text {
   "{lines.join("\n")}\n"
 }
 
-test "the summary is the plain model's" (plain_organ: PlainOrgan, tune: Tune) {
-  given = Model.of(plain_organ, tune)
+fn expect_plain_summary(given: Model) {
   organ = organ_file.parse(given.organ_text())
   crank = Crank.of(organ, given.speed)
   text = given.book_text()
-  var review = Review.of(organ, crank, books.parse(text, organ.reader.tracks))
+  rows = books.parse(text, organ.reader.tracks)
+  (first, last) = given.passage_ends()
+  var review = Review.of(organ, crank, rows, Passage { first, last })
   for shorten in [false, true] {
     if shorten { review = review.shortened(organ, crank) }
     thinned = given.with_book(review.suggested_text(text).utf8_lossy())
@@ -86,9 +88,18 @@ test "the summary is the plain model's" (plain_organ: PlainOrgan, tune: Tune) {
   }
 }
 
+test "the summary is the plain model's" (organ: PlainOrgan, tune: Tune) {
+  expect_plain_summary(Model.of(organ, tune))
+}
+
+test "a passage's summary is of the whole book" (organ: PlainOrgan, tune: Tune, ends: (u8, u8)) {
+  expect_plain_summary(Model.of(organ, tune).confined(ends))
+}
+
 fn verdict_on(before: Pressure, after: Pressure) -> Text {
   organ = organ_file.parse("reader tracks=1 rows_per_turn=1\nbellows pump=1 reservoir=1")
-  var review = Review.of(organ, Crank.of(organ, 60), books.parse(".", 1))
+  book = books.parse(".", 1)
+  var review = Review.of(organ, Crank.of(organ, 60), book, Passage.whole(book))
   review.played.readings[0].pressure = before
   review.replayed.readings[0].pressure = after
   short_bars(review, Detail {})
@@ -108,7 +119,7 @@ test "counts of 1,000 or more have commas, and a row's number doesn't" {
     """)
   crank = Crank.of(organ, 300)
   book = books.parse("111\n111\n11.\n".repeat(1000), 3)
-  review = Review.of(organ, crank, book).shortened(organ, crank)
+  review = Review.of(organ, crank, book, Passage.whole(book)).shortened(organ, crank)
   lines = short_bars(review, Detail { shorten: true, list: true }).lines().map(line => "{line}")
   expect lines[0].contains("With 1 note cut and 1,001 shortened")
   expect lines[1] == "  Row 1, track 2: cut 3,000 holes"

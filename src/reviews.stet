@@ -5,6 +5,7 @@ import ./chests { Performance }
 import ./cranks { Crank }
 import ./notation
 import ./organs { Organ }
+import ./passages { Passage }
 import ./rules
 import ./savings
 import ./shortening
@@ -14,11 +15,12 @@ import ./thinning
 pub data Review {
   given: List<Row>,
   played: Performance,
+  passage: Passage,  // The bars that the suggestion is confined to.
   suggested: List<Row>,
   replayed: Performance,
 }
 
-pub fn Review.of(organ: Organ, crank: Crank, take given: List<Row>) -> Review {
+pub fn Review.of(organ: Organ, crank: Crank, take given: List<Row>, passage: Passage) -> Review {
   // The readings are those of the book as it was given, and of the suggestion.
   claim result.given == old given
   claim result.played == chests.perform(organ, crank, result.given)
@@ -43,11 +45,11 @@ pub fn Review.of(organ: Organ, crank: Crank, take given: List<Row>) -> Review {
   }
 
   played = chests.perform(organ, crank, given)
-  suggested = thinning.suggest(organ, crank, given, played.readings)
+  suggested = thinning.suggest(organ, crank, given, played.readings, passage)
   replayed = chests.perform(organ, crank, suggested)
   proof rules.stops_are_kept(organ, given, played.readings, suggested)
   proof savings.cuts_never_cost_air(organ, crank, given, played.readings, suggested)
-  Review { given, played, suggested, replayed }
+  Review { given, played, passage, suggested, replayed }
 }
 
 // Returns the review with notes shortened, in the rows that its cuts left short.
@@ -72,7 +74,8 @@ pub fn Review.shortened(take self, organ: Organ, crank: Crank) -> Review {
       and every k in 0..organ.ranks.size { after.ranks_on.has(k) == before.ranks_on.has(k) }
   }
 
-  suggested = shortening.suggest(organ, crank, @suggested, @replayed.readings, @played.readings)
+  suggested =
+    shortening.suggest(organ, crank, @suggested, @replayed.readings, @played.readings, @passage)
   replayed = chests.perform(organ, crank, suggested)
   proof rules.notes_are_kept(@given, @suggested, suggested)
   proof rules.stops_are_kept(organ, @suggested, @played.readings, suggested)

@@ -7,11 +7,14 @@ import ./plain {
 // What the program made of a book. `thinned` is read from the text that it suggested.
 data Outcome { review: Review, given: Model, thinned: Model }
 
-fn outcome(plain_organ: PlainOrgan, tune: Tune) -> Outcome {
-  given = Model.of(plain_organ, tune)
+fn outcome(organ: PlainOrgan, tune: Tune) -> Outcome { outcome_of(Model.of(organ, tune)) }
+
+fn outcome_of(given: Model) -> Outcome {
   organ = organ_file.parse(given.organ_text())
   text = given.book_text()
-  review = Review.of(organ, Crank.of(organ, given.speed), books.parse(text, organ.reader.tracks))
+  rows = books.parse(text, organ.reader.tracks)
+  (first, last) = given.passage_ends()
+  review = Review.of(organ, Crank.of(organ, given.speed), rows, Passage { first, last })
   taped = review.suggested_text(text).into_text() else panic("it was text")
   expect books.parse(taped, organ.reader.tracks) == review.suggested
   Outcome { review, given, thinned: given.with_book(taped) }
@@ -121,6 +124,45 @@ test "every note that's cut added to a shortage" (organ: PlainOrgan, tune: Tune)
         if symbol == 'x' and given.hole_begins(row, track) {
           expect adds_to_a_shortage(given, given.note_rows(row, track), track)
         }
+      }
+    }
+  }
+}
+
+// A book that ends where the passage does. Each note that has a hole outside the passage is marked
+// as melody, so that it's spared.
+fn passage_alone(model: Model) -> Model {
+  var card = List<Text>()
+  for row, line in model.card {
+    if model.bars[row] + 1 > model.passage_ends().1 { break }
+    var marked = ""
+    for track, symbol in line.bytes {
+      is_spared = model.has_hole(row, track)
+        and model.note_rows(row, track).any(other => not model.is_in_passage(other))
+      marked.push_char(if is_spared { 'M' } else { Char(symbol) })
+    }
+
+    card.push(marked)
+  }
+
+  Model { ..model, card, bars: model.bars[..card.size], passage: none }
+}
+
+test "a passage is cut as it would be if the book ended there, and the rest were melody" (
+  organ: PlainOrgan,
+  tune: Tune,
+  ends: (u8, u8),
+) {
+  for whole in [Model.of(usual_organ, tune), Model.of(organ, tune)] {
+    Outcome { review, given, thinned } = outcome_of(whole.confined(ends))
+    expect as_plain(review.played) == given.run()
+    expect as_plain(review.replayed) == thinned.run()
+
+    alone = outcome_of(passage_alone(given)).thinned
+    for row, line in given.card {
+      for track, symbol in line.bytes {
+        is_cut = given.is_in_passage(row) and alone.card[row][track] == 'x'
+        expect thinned.card[row][track] == if is_cut { 'x' } else { symbol }
       }
     }
   }

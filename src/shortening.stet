@@ -8,6 +8,7 @@ import ./breaths { Breath, Breaths }
 import ./chests { Reading }
 import ./cranks { Crank }
 import ./organs { Organ }
+import ./passages { Passage }
 import ./rules
 import ./tails { Tails }
 import ./trials { Trial, turns_to_blame }
@@ -21,25 +22,27 @@ pub fn suggest(
   book: [Row],
   readings: [Reading],
   as_given: [Reading],
+  passage: Passage,
 ) -> List<Row> {
   require readings.size == book.size, as_given.size == book.size
   claim rules.cuts_are_allowed(organ, book, as_given, result)
   claim rules.only_shortens(book, result)
 
-  var tails = Tails.of(organ, book, as_given)
-  shorten(edit tails, organ, crank, readings)
+  var tails = Tails.of(organ, book, as_given, passage)
+  shorten(edit tails, organ, crank, readings, passage.end_row(book))
   List.filled_by(book.size, i => Row {
     ..book[i],
     holes: book[i].holes.difference(tails.rows[i].taped),
   })
 }
 
-fn shorten(edit tails: Tails, organ: Organ, crank: Crank, readings: [Reading]) {
+// The rows from `end` on call for no tape, even if they're short.
+fn shorten(edit tails: Tails, organ: Organ, crank: Crank, readings: [Reading], end: Size) {
   claim tails.has_tails_of(old tails)
 
   var trial = Trial.new(organ, crank, readings)
   var breaths = Breaths.new(organ, readings, tails, reach: turns_to_blame * crank.rows_per_turn)
-  for row in 0..readings.size {
+  for row in 0..end {
     if row % crank.rows_per_turn == 0 { breaths.forget_old(row) }
 
     // Tape that reaches ahead of a short row is counted here, as each later row arrives.

@@ -11,7 +11,8 @@ fn suggestions(given: Model) -> (Model, Model) {
   organ = organ_file.parse(given.organ_text())
   crank = Crank.of(organ, given.speed)
   text = given.book_text()
-  cut = Review.of(organ, crank, books.parse(text, organ.reader.tracks))
+  (first, last) = given.passage_ends()
+  cut = Review.of(organ, crank, books.parse(text, organ.reader.tracks), Passage { first, last })
   (
     given.with_book(cut.suggested_text(text).utf8_lossy()),
     given.with_book(cut.shortened(organ, crank).suggested_text(text).utf8_lossy()),
@@ -45,6 +46,7 @@ fn choices(given: Model, short_bars: Set<Int>, model: Model, row: Int) -> List<C
       breath = note.last_where(i => i <= row and air_of(model, i, track) > 0) else continue
       tape = note.filter(i => i >= breath)
       if 2 * tape.size > note.size or tape.any(i => not short_bars.has(given.bars[i])) { continue }
+      if tape.any(i => not given.is_in_passage(i)) { continue }
 
       is_near = row - breath <= 2 * model.rows_per_turn
       ending = ticks.find_last_where(tick => tick.row == breath) else panic("a row has a tick")
@@ -64,6 +66,7 @@ fn plainly_shortened(given: Model, cut: Model) -> Model {
   short_bars = given.short_bars()
   var model = cut
   for row in 0..given.card.size {
+    if not given.is_in_passage(row) { continue }
     loop {
       best = choices(given, short_bars, model, row)
           .max_by(choice => (choice.air, choice.breath, -choice.track))
@@ -122,10 +125,24 @@ test "so are the notes before a shortage, with spills and stops in between" (see
   expect shortened.card == plainly_shortened(given, cut).card
 }
 
+test "a passage is shortened by the same rules, for its own rows alone" (
+  organ: PlainOrgan,
+  tune: Tune,
+  seed: u32,
+  ends: (u8, u8),
+) {
+  for whole in [Model.of(organ, tune), wandering_book(seed)] {
+    given = whole.confined(ends)
+    (cut, shortened) = suggestions(given)
+    expect shortened.card == plainly_shortened(given, cut).card
+  }
+}
+
 fn suggested_text(organ_text: Str, book: Str) -> Text {
   organ = organ_file.parse(organ_text)
   crank = Crank.of(organ, 60)
-  review = Review.of(organ, crank, books.parse(book, organ.reader.tracks))
+  rows = books.parse(book, organ.reader.tracks)
+  review = Review.of(organ, crank, rows, Passage.whole(rows))
   review.shortened(organ, crank).suggested_text(book).utf8_lossy()
 }
 

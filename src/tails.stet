@@ -5,6 +5,7 @@ import ./books { Row }
 import ./chests { Reading }
 import ./drafts { Note }
 import ./organs { Organ }
+import ./passages { Passage }
 import ./rules { ran_short, works_only_pipes }
 
 // A note's tail is the holes at its end that may be taped over. This has a row's holes that are in
@@ -48,11 +49,11 @@ spec fn may_tape(organ: Organ, book: [Row], readings: [Reading], row: Int, track
 }
 
 // `readings` are from playing the book as it was given, before any cuts.
-pub fn Tails.of(organ: Organ, book: [Row], readings: [Reading]) -> Tails {
+pub fn Tails.of(organ: Organ, book: [Row], readings: [Reading], passage: Passage) -> Tails {
   require readings.size == book.size
   claim are_tails(result.rows, organ, book, readings)
 
-  short_bars = drafts.find_short_bars(book, readings)
+  short_bars = drafts.find_short_bars(book, readings, passage)
   keys = drafts.pipe_only_tracks(organ)
   var rows = List.filled(book.size, TailRow { loose: Bits.empty(), taped: Bits.empty() })
   for start, row in book {

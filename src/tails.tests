@@ -18,7 +18,7 @@ fn tails_of(column: Str, good_bars: [Int] = [], extra_part: Str = "") -> Tails {
     readings[i].pressure = if good_bars.has(row.bar) { 900 } else { 899 }
   }
 
-  Tails.of(organ, book, readings)
+  Tails.of(organ, book, readings, Passage.whole(book))
 }
 
 fn Tails.loose_rows(self) -> List<Int> {

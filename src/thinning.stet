@@ -11,6 +11,7 @@ import ./chords { Voicings }
 import ./cranks { Crank }
 import ./drafts { Draft, Note }
 import ./organs { Organ }
+import ./passages { Passage }
 import ./rules
 import ./trials { Trial, turns_to_blame }
 import ./wind { Air }
@@ -22,24 +23,31 @@ type Suspect {
 }
 
 // Returns the book with its cuts made. `readings` are from playing it as it was given.
-pub fn suggest(organ: Organ, crank: Crank, book: [Row], readings: [Reading]) -> List<Row> {
+pub fn suggest(
+  organ: Organ,
+  crank: Crank,
+  book: [Row],
+  readings: [Reading],
+  passage: Passage,
+) -> List<Row> {
   require readings.size == book.size
   claim rules.cuts_are_allowed(organ, book, readings, result)
   claim rules.cuts_whole_notes(book, result)
   claim rules.keeps_chords(organ, book, readings, result)
 
-  var draft = Draft.new(organ, book, readings)
-  thin(edit draft, organ, crank, readings)
+  var draft = Draft.new(organ, book, readings, passage)
+  thin(edit draft, organ, crank, readings, passage.end_row(book))
   List.filled_by(book.size, i => Row { ..book[i], holes: draft.rows[i].holes })
 }
 
-fn thin(edit draft: Draft, organ: Organ, crank: Crank, readings: [Reading]) {
+// The rows from `end` on call for no cuts, even if they're short.
+fn thin(edit draft: Draft, organ: Organ, crank: Crank, readings: [Reading], end: Size) {
   proved require draft.keeps_chords(organ, readings)
   claim draft.is_draft_of(old draft) and draft.keeps_chords(organ, readings)
 
   voicings = Voicings.of(organ, readings)
   var trial = Trial.new(organ, crank, readings), suspects = Heap<Suspect>()
-  for row in 0..readings.size {
+  for row in 0..end {
     invariant draft.is_draft_of(old draft) and draft.keeps_chords(organ, readings)
     invariant every suspect in suspects.items() { (old draft).is_whole(suspect.note) }
 

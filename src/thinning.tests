@@ -9,13 +9,17 @@ const organ_text = """
   figure name=hog track=7 air=3000
   """
 
+fn whole_book_cut(organ: Organ, crank: Crank, book: [Row]) -> List<Row> {
+  suggest(organ, crank, book, chests.perform(organ, crank, book).readings, Passage.whole(book))
+}
+
 // Plays passages, each of which is a line and how many times it comes. Returns the tracks that are
 // cut from each one's first row, and whether any row is still short.
 fn thinned(passages: [(Str, Size)]) -> (List<List<bits.Bit>>, Bool) {
   organ = organ_file.parse(organ_text)
   crank = Crank.of(organ, 60)
   book = books.parse(passages.map(((line, count)) => "{line}\n".repeat(count)).join(""), 7)
-  suggested = suggest(organ, crank, book, chests.perform(organ, crank, book).readings)
+  suggested = whole_book_cut(organ, crank, book)
 
   var cuts = List<List<bits.Bit>>(), row = 0
   for (line, count) in passages {
@@ -71,7 +75,7 @@ test "a hole isn't cut while its set of pipes is off, since that saves no air" {
     """)
   crank = Crank.of(organ, 60)
   book = books.parse("11..\n1.1.\n11..", 4)
-  suggested = suggest(organ, crank, book, chests.perform(organ, crank, book).readings)
+  suggested = whole_book_cut(organ, crank, book)
   expect suggested == books.parse("11..\n1.1.\n1x..", 4)
 }
 
@@ -91,7 +95,7 @@ test "a held note isn't cut for a shortage that's over before its set of pipes c
   book = books.parse("M1..1\nM1...\nM1...\nM11..", 5)
   readings = chests.perform(organ, crank, book).readings
   expect readings.map(reading => reading.is_short()) == [true, true, false, false]
-  expect suggest(organ, crank, book, readings) == book
+  expect suggest(organ, crank, book, readings, Passage.whole(book)) == book
 }
 
 // Returns the suggested text. There's next to no pump, so each C4 hole takes 100 ml for good, and
@@ -106,7 +110,7 @@ fn thinned_without_wind(text: Str) -> Text {
     """)
   crank = Crank.of(organ, 60)
   book = books.parse(text, 4)
-  suggested = suggest(organ, crank, book, chests.perform(organ, crank, book).readings)
+  suggested = whole_book_cut(organ, crank, book)
   books.tape_over(text, book, suggested).utf8_lossy()
 }
 
