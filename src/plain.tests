@@ -1,5 +1,6 @@
 // A plain model of an organ, and the organs and books to try it on. It works on the book's symbols
 // a tick at a time, and calls none of the program's code.
+import random
 import ./organs { Cents, DrumSound, Tone, Volume }
 
 // The tracks in use lie on both sides of the join between the two words of a row. The model counts
@@ -105,6 +106,47 @@ pub fn Model.passage_ends(self) -> (Size, Size) { @passage else (1, @bar_count()
 pub fn Model.is_in_passage(self, row: Int) -> Bool {
   (first, last) = @passage_ends()
   first <= @bars[row] + 1 <= last
+}
+
+// Its pipes take little air, and some are often off. So it's mostly the drum and the figure that
+// make a row short, and the notes to blame are in the rows before.
+const light_organ = PlainOrgan {
+  ranks: [
+    PlainRank { first: 0, keys: [:a4, :b5, :b5, :b5], air: 50 },
+    PlainRank { first: 3, keys: [:a6, :e4, :a5], air: 50, stop: PlainStop { on: 6, cancel: 7 } },
+    PlainRank { first: 4, keys: [:b5, :a6], air: 50, stop: PlainStop { on: 8, cancel: 7 } },
+  ],
+  drums: [PlainDrum { track: 8, air: 5 }],
+  figures: [PlainFigure { track: 9, air: 200 }],
+}
+
+// Each track goes its own way, and a turn has few rows, so that a note can be too old to blame.
+pub fn wandering_book(seed: Int, bar_line_chance: F64 = 0.1) -> Model {
+  var rng = random.new(seed), card = List<Text>(), bars = List<Int>(), bar = 0
+  var is_open = [false; used_tracks]
+  for _ in 0..30 {
+    var line = ""
+    for track in 0..used_tracks {
+      is_pipe = track < 6
+      is_open[track] =
+        rng.chance(if is_pipe and is_open[track] { 0.85 } else if is_pipe { 0.5 } else { 0.3 })
+      line.add(if not is_open[track] { "." } else if rng.chance(0.02) { "M" } else { "1" })
+    }
+
+    card.push(line)
+    bars.push(bar)
+    if rng.chance(bar_line_chance) { bar += 1 }
+  }
+
+  pump = 12 + rng.below(20)
+  Model { organ: light_organ, pump, speed: 300, card, bars, rows_per_turn: 2 + rng.below(6) }
+}
+
+// A book of brief bars, with each pair of them in turn as the passage. So a shortage often comes
+// just after the passage.
+pub fn wandering_passages(seed: Int) -> List<Model> {
+  book = wandering_book(seed, bar_line_chance: 0.25)
+  List.filled_by(book.bar_count(), bar => Model { ..book, passage: (max(bar, 1), bar + 1) })
 }
 
 pub fn in_file(track: Track) -> Int { unused_tracks + track + 1 }

@@ -1,9 +1,6 @@
 // Compares the shortening with the rules as they're written, tried one hole at a time on the model.
-import random
 import ./organ_file
-import ./plain {
-  Model, PlainDrum, PlainFigure, PlainOrgan, PlainRank, PlainStop, Tune, used_tracks, usual_organ,
-}
+import ./plain { Model, PlainOrgan, Tune, used_tracks, usual_organ, wandering_book }
 import ./reviews { Review }
 
 // Returns the book as the program cuts it, and as it then shortens it.
@@ -85,40 +82,6 @@ test "the notes are shortened just as the rules say" (organ: PlainOrgan, tune: T
   }
 }
 
-// Its pipes take little air, and some are often off. So it's mostly the drum and the figure that
-// make a row short, and the notes to blame are in the rows before.
-const light_organ = PlainOrgan {
-  ranks: [
-    PlainRank { first: 0, keys: [:a4, :b5, :b5, :b5], air: 50 },
-    PlainRank { first: 3, keys: [:a6, :e4, :a5], air: 50, stop: PlainStop { on: 6, cancel: 7 } },
-    PlainRank { first: 4, keys: [:b5, :a6], air: 50, stop: PlainStop { on: 8, cancel: 7 } },
-  ],
-  drums: [PlainDrum { track: 8, air: 5 }],
-  figures: [PlainFigure { track: 9, air: 200 }],
-}
-
-// Each track goes its own way, and a turn has few rows, so that a note can be too old to blame.
-fn wandering_book(seed: Int) -> Model {
-  var rng = random.new(seed), card = List<Text>(), bars = List<Int>(), bar = 0
-  var is_open = [false; used_tracks]
-  for _ in 0..30 {
-    var line = ""
-    for track in 0..used_tracks {
-      is_pipe = track < 6
-      is_open[track] =
-        rng.chance(if is_pipe and is_open[track] { 0.85 } else if is_pipe { 0.5 } else { 0.3 })
-      line.add(if not is_open[track] { "." } else if rng.chance(0.02) { "M" } else { "1" })
-    }
-
-    card.push(line)
-    bars.push(bar)
-    if rng.chance(0.1) { bar += 1 }
-  }
-
-  pump = 12 + rng.below(20)
-  Model { organ: light_organ, pump, speed: 300, card, bars, rows_per_turn: 2 + rng.below(6) }
-}
-
 test "so are the notes before a shortage, with spills and stops in between" (seed: u32) {
   given = wandering_book(seed)
   (cut, shortened) = suggestions(given)
@@ -131,8 +94,7 @@ test "a passage is shortened by the same rules, for its own rows alone" (
   seed: u32,
   ends: (u8, u8),
 ) {
-  for whole in [Model.of(organ, tune), wandering_book(seed)] {
-    given = whole.confined(ends)
+  for given in [Model.of(organ, tune).confined(ends)] + plain.wandering_passages(seed) {
     (cut, shortened) = suggestions(given)
     expect shortened.card == plainly_shortened(given, cut).card
   }
