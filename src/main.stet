@@ -1,10 +1,10 @@
-// windchest ORGAN BOOK --out FOLDER [--crank TURNS] [--shorten] [--list]
+// windchest ORGAN BOOK --out FOLDER [--crank TURNS] [--shorten] [--list] [--bars FIRST-LAST]
 //
 // Plays a punched book on a street organ, and suggests cuts where the air runs short.
 import cli
 import io
 import system
-import ./books
+import ./books { Row }
 import ./chart
 import ./cranks { Crank }
 import ./notation
@@ -24,18 +24,40 @@ data Options {
   crank: cranks.Speed = 60,  // turns of the crank in a minute
   shorten: Bool,             // tape over the ends of notes too, where cuts aren't enough
   list: Bool,                // list the holes to tape, under each short bar
+  bars: Passage?,            // confine the suggestion to these bars, such as 13-16 or 13
 }
 
 Options is cli.Cli {
-  organ as "ORGAN", book as "BOOK", out as "-o --out FOLDER", crank as "-c --crank TURNS"
+  organ as "ORGAN"
+  book as "BOOK"
+  out as "-o --out FOLDER"
+  crank as "-c --crank TURNS"
+  bars as "--bars FIRST-LAST"
 }
 
 // The ways that a run can fail. Each one holds the message for the user.
-type Failure = bad_input(Text) | read_failed(Text) | would_overwrite(Text) | write_failed(Text)
+type Failure =
+  | bad_input(Text)
+  | bad_option(Text)
+  | read_failed(Text)
+  | would_overwrite(Text)
+  | write_failed(Text)
 
 fn read_organ(options: Options) -> Organ {
   text = io.read_text(options.organ.path()) catch e { fail Failure.read_failed(e.unquoted()) }
   organ_file.parse(text) catch e { fail Failure.bad_input("{options.organ.text()}: {e}") }
+}
+
+// Without --bars, the passage is the one that covers every bar.
+fn choose_passage(options: Options, rows: [Row]) -> Passage {
+  whole = Passage.whole(rows)
+  passage = options.bars else whole
+  if passage.last > whole.last {
+    length = whole.last.with_noun("bar", "bars")
+    fail Failure.bad_option("--bars runs past the end: the book has only {length}")
+  }
+
+  passage
 }
 
 // Fails if writing there would replace one of the inputs.
@@ -107,6 +129,7 @@ fn run(options: Options) {
     fail Failure.bad_input("{options.book.text()}: {e}")
   }
 
+  passage = choose_passage(options, rows)
   crank = Crank.of(organ, options.crank)
   if crank.row_start(rows.size) > sound.max_book_ticks {
     fail Failure.bad_input(
@@ -114,7 +137,7 @@ fn run(options: Options) {
     )
   }
 
-  var review = Review.of(organ, crank, rows, Passage.whole(rows))
+  var review = Review.of(organ, crank, rows, passage)
   if options.shorten { review = review.shortened(organ, crank) }
   detail = report.Detail { shorten: options.shorten, list: options.list }
   {
@@ -146,7 +169,8 @@ fn main() -> u8 {
   run(options) catch failure {
     return match failure {
       :bad_input(message) => report_error(1, message)
-      :read_failed(message) | :would_overwrite(message) => report_error(2, message)
+      :bad_option(message) | :read_failed(message) | :would_overwrite(message) =>
+        report_error(2, message)
       :write_failed(message) => report_error(3, message)
     }
   }

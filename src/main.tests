@@ -277,3 +277,128 @@ test "a note isn't shortened if the reservoir spilled after it" with scenarios {
       """
   })
 }
+
+const thick_bar = "{"1111M\n".repeat(6)}....M\n.....\n"
+const thin_bar = "{"....M\n".repeat(7)}.....\n"
+const two_climaxes = [thick_bar, thin_bar, thin_bar, thick_bar, thin_bar].join("---\n")
+
+const two_climaxes_heading = """
+  Book: 5 bars, 5.000 s at crank speed 60
+  Air in microliters: 6000000 pumped = 1000000 stored + 3580512 played + 1419488 spilled
+  """
+
+test "--bars thins its own bars, and leaves the rest of the text and the sound" with scenarios {
+  with_tool(() => {
+    _ = printed(five_flutes, two_climaxes, "")
+    (sound_before, chart_before) = (read_file_bytes("out/sound.wav"), read_file("out/pressure.svg"))
+
+    expect printed(five_flutes, two_climaxes, "--bars {each("4-5", "4")}") == """
+      {two_climaxes_heading}
+      Bar 1 sags to 60%. With 0 notes cut, it still sags to 60%.
+      Bar 4 sags to 60%. With 1 note cut, it still sags to 87%.
+
+      """
+    cut_bar = thick_bar.replace("1111M", "1x11M")
+    expect read_file("out/suggested.book")
+      == [thick_bar, thin_bar, thin_bar, cut_bar, thin_bar].join("---\n")
+    expect read_file_bytes("out/sound.wav") == sound_before
+    expect read_file("out/pressure.svg") != chart_before
+  })
+}
+
+test "a passage begins with the air that the given bars leave" with scenarios {
+  book = [thick_bar, thick_bar, thick_bar, thin_bar].join("---\n")
+  with_tool(() => {
+    expect printed(five_flutes, book, "--bars 2-3 --shorten --list") == """
+      Book: 4 bars, 4.000 s at crank speed 60
+      Air in microliters: 5000000 pumped = 1000000 stored + 3735090 played + 264910 spilled
+      Bar 1 sags to 60%. With 0 notes cut and 0 shortened, it still sags to 60%.
+      Bar 2 sags to 41%. With 1 note cut and 3 shortened, it still sags to 79%.
+        Row 1, track 2: cut 6 holes
+        Row 4, track 1: shorten from 6 holes to 3
+        Row 4, track 3: shorten from 6 holes to 3
+        Row 4, track 4: shorten from 6 holes to 3
+      Bar 3 sags to 40%. With 1 note cut and 1 shortened, it holds 100%.
+        Row 1, track 2: cut 6 holes
+        Row 4, track 1: shorten from 6 holes to 3
+      The suggested book has enough air at crank speed 75.
+
+      """
+  })
+}
+
+test "a later bar calls for no tape, but gains from the air that's saved" with scenarios {
+  book = "{"1111M\n".repeat(3)}.....\n.111M\n.111M\n.1.1M\n.....\n---\n{thick_bar}"
+  with_tool(() => {
+    expect printed(five_flutes.replace("air=500", "air=600"), book, "--bars 1 --list") == """
+      Book: 2 bars, 2.000 s at crank speed 60
+      Air in microliters: 3000000 pumped = 443389 stored + 2556611 played + 0 spilled
+      Bar 1 sags to 87%. With 1 note cut, it holds 100%.
+        Row 1, track 2: cut 3 holes
+      Bar 2 sags to 32%. With 0 notes cut, it still sags to 34%.
+
+      """
+  })
+}
+
+test "a passage that has enough air gets no tape" with scenarios {
+  with_tool(() => {
+    expect printed(five_flutes, two_climaxes, "--bars 2-3 --list") == """
+      {two_climaxes_heading}
+      Bar 1 sags to 60%. With 0 notes cut, it still sags to 60%.
+      Bar 4 sags to 60%. With 0 notes cut, it still sags to 60%.
+
+      """
+    expect read_file("out/suggested.book") == two_climaxes
+  })
+}
+
+test "a passage can be the whole book" with scenarios {
+  with_tool(() => {
+    expect printed(five_flutes, two_climaxes, "--bars 1-5 --shorten") == """
+      {two_climaxes_heading}
+      Bar 1 sags to 60%. With 1 note cut and 1 shortened, it holds 93%.
+      Bar 4 sags to 60%. With 1 note cut and 1 shortened, it holds 93%.
+
+      """
+  })
+}
+
+test "and then the summary and the files are those of a run without --bars" with scenarios {
+  flags = each("", "--list", "--shorten", "--shorten --list")
+  book = [thick_bar, thin_bar, thick_bar, thick_bar].join("---\n")
+  with_tool(() => {
+    summary = printed(five_flutes, book, flags)
+    expect run_command("a.organ a.book --out all --bars 1-4 {flags}").stdout == summary
+    for name in ["suggested.book", "pressure.svg", "sound.wav"] {
+      expect read_file_bytes("all/{name}") == read_file_bytes("out/{name}")
+    }
+  })
+}
+
+// Runs with a --bars that has to be refused, and returns the message.
+fn bars_refusal(book: Str, value: Str) -> Text {
+  write_file("a.organ", five_flutes)
+  write_file("a.book", book)
+  ran = run_command("a.organ a.book --out out --bars {value}")
+  expect ran.exit_code == 2 and ran.stdout == ""
+  for name in ["suggested.book", "pressure.svg", "sound.wav"] {
+    expect read_file_bytes("out/{name}") is none
+  }
+
+  ran.stderr
+}
+
+test "a value that isn't a passage is a bad command line" with scenarios {
+  value = each("4-2", "0-2", "0", "two", "2-", "-2", "1-2-3", "1,2", "")
+  with_tool(() => { expect bars_refusal(two_climaxes, value).contains("--bars") })
+}
+
+test "so is a passage that runs past the end of the book, by however much" with scenarios {
+  value = each("4-6", "6", "1-{"9".repeat(30)}")
+  opening = "windchest: --bars runs past the end: the book has only"
+  with_tool(() => {
+    expect bars_refusal(two_climaxes, value) == "{opening} 5 bars\n"
+    expect bars_refusal("{thick_bar}---\n", value) == "{opening} 1 bar\n"
+  })
+}
