@@ -402,3 +402,52 @@ test "so is a passage that runs past the end of the book, by however much" with 
     expect bars_refusal("{thick_bar}---\n", value) == "{opening} 1 bar\n"
   })
 }
+
+// Returns the suggested text, with notes shortened. There's next to no pump, so each hole of the
+// first three tracks takes 100 ml for good, and a row is short once more than 550 ml has gone. The
+// first two double each other.
+fn suggested_for(bars: Str, book: Str) -> Text {
+  organ = """
+    reader tracks=4 rows_per_turn=10
+    bellows pump=1 reservoir=1000
+    pipes tone=flute track=1 notes=C4,C4 air=1000
+    pipes tone=flute track=3 notes=G4 air=1498
+    drum sound=bass track=4 air=300
+    """
+  _ = printed(organ, book, "--shorten --bars {bars}")
+  read_file("out/suggested.book") else panic("a run that succeeds writes it")
+}
+
+test "a passage isn't cut for a short row that comes after it" with scenarios {
+  book = "1M..\n.M..\n1M..\n.M..\n--\n.M..\n"
+  with_tool(() => {
+    expect suggested_for("1", book) == "1M..\n.M..\nxM..\n.M..\n--\n.M..\n"
+    expect suggested_for("1-2", book) == "xM..\n.M..\nxM..\n.M..\n--\n.M..\n"
+  })
+}
+
+test "nor is it shortened for one" with scenarios {
+  held = "..1.\n".repeat(4)
+  book = "{held}..1.\n..1.\n--\nM...\n"
+  with_tool(() => {
+    expect suggested_for("1", book) == "{held}..1.\n..x.\n--\nM...\n"
+    expect suggested_for("1-2", book) == "{held}..x.\n..x.\n--\nM...\n"
+  })
+}
+
+test "a note that's tied into the passage isn't cut, and is shortened only within it"
+    with scenarios {
+  opening = ".MM1\n.MM.\n1M..\n1M..\n1M..\n1M..\n--\n"
+  with_tool(() => {
+    expect suggested_for("2", "{opening}1M..\n") == "{opening}xM..\n"
+    expect suggested_for("1-2", "{opening}1M..\n").count("x") == 5
+  })
+}
+
+test "a note that's tied out of the passage is neither cut nor shortened" with scenarios {
+  book = "{"1M..\n".repeat(6)}--\n1M..\n"
+  with_tool(() => {
+    expect suggested_for("1", book) == book
+    expect suggested_for("1-2", book).count("x") == 7
+  })
+}

@@ -169,45 +169,3 @@ test "a passage is cut as it would be if the book ended there, and the rest were
     }
   }
 }
-
-// Returns the suggested text, with notes shortened. There's next to no pump, so each hole of the
-// first three tracks takes 100 ml for good, and a row is short once more than 550 ml has gone. The
-// first two double each other.
-fn suggested_for(bars: Str, book: Str) -> Text {
-  organ = organ_file.parse("""
-    reader tracks=4 rows_per_turn=10
-    bellows pump=1 reservoir=1000
-    pipes tone=flute track=1 notes=C4,C4 air=1000
-    pipes tone=flute track=3 notes=G4 air=1498
-    drum sound=bass track=4 air=300
-    """)
-  crank = Crank.of(organ, 60)
-  passage = Passage.read(bars) else panic("it's a passage")
-  review = Review.of(organ, crank, books.parse(book, 4), passage)
-  review.shortened(organ, crank).suggested_text(book).utf8_lossy()
-}
-
-test "a passage isn't cut for a short row that comes after it" {
-  book = "1M..\n.M..\n1M..\n.M..\n--\n.M..\n"
-  expect suggested_for("1", book) == "1M..\n.M..\nxM..\n.M..\n--\n.M..\n"
-  expect suggested_for("1-2", book) == "xM..\n.M..\nxM..\n.M..\n--\n.M..\n"
-}
-
-test "nor is it shortened for one" {
-  held = "..1.\n".repeat(4)
-  book = "{held}..1.\n..1.\n--\nM...\n"
-  expect suggested_for("1", book) == "{held}..1.\n..x.\n--\nM...\n"
-  expect suggested_for("1-2", book) == "{held}..x.\n..x.\n--\nM...\n"
-}
-
-test "a note that's tied into the passage isn't cut, and is shortened only within it" {
-  opening = ".MM1\n.MM.\n1M..\n1M..\n1M..\n1M..\n--\n"
-  expect suggested_for("2", "{opening}1M..\n") == "{opening}xM..\n"
-  expect suggested_for("1-2", "{opening}1M..\n").count("x") == 5
-}
-
-test "a note that's tied out of the passage is neither cut nor shortened" {
-  book = "{"1M..\n".repeat(6)}--\n1M..\n"
-  expect suggested_for("1", book) == book
-  expect suggested_for("1-2", book).count("x") == 7
-}
