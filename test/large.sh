@@ -8,6 +8,8 @@ for _ in $(seq 113); do cat "$examples/daisy.book"; done > hour.book
 timeout 60 "$PROGRAM" "$examples/street.organ" hour.book --out hour > report
 grep -q '^Book: 3,616 bars' report
 test "$(wc -c < hour/sound.wav)" -eq $((44 + 3616500 * 64))
+timeout 60 "$PROGRAM" "$examples/street.organ" hour.book --bars 3600-3616 --list --out hour > report
+test "$(grep -m 1 -B 1 '^  Row' report | head -n 1 | cut -d ' ' -f 2)" = 3600
 rm -r hour
 
 # So does an hour whose last row is short at every speed, so that each faster one is played through.

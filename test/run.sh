@@ -28,6 +28,21 @@ done > report
 test "$(grep -c '^Every bar has enough air' report)" -eq 1
 test "$(tail -n 1 report)" = 'Every bar has enough air.'
 
+# With --bars, the text is as it was given up to bar 26's first row, and from bar 29's.
+outside() { awk '/^---/ && rows { bar++; rows = 0 } /^[.1Mx]/ { rows++ } bar < 25 || bar > 27' "$1"; }
+"$PROGRAM" "$organ" "$examples/daisy.book" --bars 26-28 --shorten --out passage > report
+test "$(grep 'holds' report | cut -d ' ' -f 2 | xargs)" = '26 27 28'
+test "$(outside passage/suggested.book)" = "$(outside "$examples/daisy.book")"
+cmp passage/sound.wav daisy/sound.wav
+
+# A passage that's refused doesn't even make the folder.
+for bars in 0-2 4-2 32-33; do
+  code=0
+  "$PROGRAM" "$organ" "$examples/daisy.book" --bars "$bars" --out refused 2> error || code=$?
+  test "$code" -eq 2
+  test ! -e refused
+done
+
 # An input isn't overwritten, even when it's named through a link.
 ln -s daisy/suggested.book link
 code=0

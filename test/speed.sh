@@ -76,5 +76,7 @@ organ 1 0 120000 > organ
 tied_book > book
 play 'the book that is shortened a hole at a time' '--shorten --list' '5 bars'
 test "$(grep -c 'shorten from 801 holes to 401$' report)" -eq 248
+play 'a passage of that book' '--shorten --list --bars 1-3' '5 bars'
+test "$(grep -c 'shorten from 801 holes to 401$' report)" -eq 124
 
 exit "$failed"
