@@ -6,7 +6,7 @@ import ./chests { Reading }
 import ./chords { Voicings }
 import ./organs { Organ }
 import ./passages { Passage }
-import ./rules { ran_short, works_only_pipes }
+import ./rules { is_in_passage, ran_short, works_only_pipes }
 
 // A run of holes in one track, from row `start` up to but not including row `end`.
 pub data Note { track: Bit, start: Size, end: Size }
@@ -39,6 +39,7 @@ pub fn Draft.new(organ: Organ, book: [Row], readings: [Reading], passage: Passag
         not book[i].melody.has(track)
           and works_only_pipes(organ, track)
           and ran_short(book, readings, book[i].bar)
+          and is_in_passage(passage, book[i].bar)
       }
     }
   }
@@ -56,7 +57,9 @@ pub fn Draft.new(organ: Organ, book: [Row], readings: [Reading], passage: Passag
 // Returns the bars that may have tape, which are the passage's short ones.
 pub fn find_short_bars(book: [Row], readings: [Reading], passage: Passage) -> Set<Int> {
   require readings.size == book.size
-  claim every bar in result { ran_short(book, readings, bar) }
+  claim every bar in result {
+    ran_short(book, readings, bar) and is_in_passage(passage, bar)
+  }
 
   var bars = Set<Int>()
   for i, row in book {

@@ -82,13 +82,17 @@ spec fn is_no_input(path: Path) -> Bool {
   }
 }
 
-// What's saved reads back as the suggestion, and has the given text for each bar that had air.
+// What's saved reads back as the suggestion. It has the given text for each bar that had air, and
+// for all that's outside the passage that was asked for.
 spec fn is_text_of(options: Options, review: Review, saved: [u8]) -> Bool {
   notation.has_rows(saved, saved.size + 1, review.suggested)
     and any io.read(path, _) returned text {
       path == options.book.path()
         and notation.is_taped(text, review.given, review.suggested, review.given.size, saved)
         and rules.edits_only_short_bars(text, review.given, review.played.readings, saved)
+        and if options.bars is some(asked) {
+          rules.edits_only_passage(text, review.given, asked, saved)
+        }
     }
 }
 
@@ -99,6 +103,14 @@ fn run(options: Options) {
       and any io.read(path, _) returned text {
         path == options.book.path() and notation.has_rows(text, text.size + 1, rows)
       }
+  }
+
+  // The passage is the one that was asked for, or else every bar, and it's never past the end.
+  claim before Review.of(_, _, rows, passage) {
+    rows.last() is some(last_row) and match options.bars {
+      some(asked) => passage == asked and passage.last <= last_row.bar + 1
+      none => passage.first == 1 and passage.last == last_row.bar + 1
+    }
   }
 
   // What's shortened is the review of the cuts, and that's the suggestion if it was asked for.
@@ -150,6 +162,7 @@ fn run(options: Options) {
 
     taped = review.suggested_text(text)
     prove rules.edits_only_short_bars(text, review.given, review.played.readings, taped)
+    prove rules.edits_only_passage(text, review.given, passage, taped)
     io.save(book_path, taped)
     io.save_with(chart_path, add => chart.draw(organ, review, add))
     io.save_with(sound_path, add => sound.record(organ, crank, review.given, add))

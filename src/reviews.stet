@@ -22,12 +22,13 @@ pub data Review {
 
 pub fn Review.of(organ: Organ, crank: Crank, take given: List<Row>, passage: Passage) -> Review {
   // The readings are those of the book as it was given, and of the suggestion.
-  claim result.given == old given
+  claim result.given == old given and result.passage == passage
   claim result.played == chests.perform(organ, crank, result.given)
   claim result.replayed == chests.perform(organ, crank, result.suggested)
   claim chests.are_readings_of(organ, crank, result.suggested, result.replayed.readings)
 
   claim rules.cuts_are_allowed(organ, result.given, result.played.readings, result.suggested)
+  claim rules.stays_in_passage(result.passage, result.given, result.suggested)
   claim rules.cuts_whole_notes(result.given, result.suggested)
   claim rules.keeps_chords(organ, result.given, result.played.readings, result.suggested)
 
@@ -57,12 +58,16 @@ pub fn Review.shortened(take self, organ: Organ, crank: Crank) -> Review {
   // No note has been shortened yet, so each one that's left has all the holes that it was given.
   proved require rules.cuts_whole_notes(@given, @suggested)
   proved require rules.cuts_are_allowed(organ, @given, @played.readings, @suggested)
+  proved require rules.stays_in_passage(@passage, @given, @suggested)
   proved require chests.are_readings_of(organ, crank, @suggested, @replayed.readings)
-  claim result.given == old @given and result.played == old @played
+  claim result.given == old @given
+    and result.played == old @played
+    and result.passage == old @passage
   claim result.replayed == chests.perform(organ, crank, result.suggested)
   claim chests.are_readings_of(organ, crank, result.suggested, result.replayed.readings)
 
   claim rules.cuts_are_allowed(organ, result.given, result.played.readings, result.suggested)
+  claim rules.stays_in_passage(result.passage, result.given, result.suggested)
   claim rules.only_shortens(old @suggested, result.suggested)
   claim rules.keeps_notes(result.given, old @suggested, result.suggested)
 

@@ -7,6 +7,7 @@ import ./chests { Reading }
 import ./cranks { Crank }
 import ./notation
 import ./organs { Organ, Rank }
+import ./passages { Passage }
 import ./wind
 
 // Whether the pressure fell below 90% in a bar. The number is repeated here so that a slip in the
@@ -55,6 +56,20 @@ pub spec fn cuts_are_allowed(
       if thinned[i].holes.has(track) != row.holes.has(track) {
         works_only_pipes(organ, track) and ran_short(book, readings, row.bar)
       }
+    }
+  }
+}
+
+// A Row counts its bar from 0, and a passage from 1.
+pub spec fn is_in_passage(passage: Passage, bar: Int) -> Bool {
+  passage.first - 1 <= bar < passage.last
+}
+
+// Whether every row outside the passage has just the holes that it had.
+pub spec fn stays_in_passage(passage: Passage, book: [Row], thinned: [Row]) -> Bool {
+  thinned.size == book.size and every i, row in book {
+    every track in 0..bits.width {
+      if thinned[i].holes.has(track) != row.holes.has(track) { is_in_passage(passage, row.bar) }
     }
   }
 }
@@ -227,6 +242,17 @@ pub spec fn edits_only_short_bars(
       any row in book {
         row.offset <= at < notation.line_end(text, row.offset)
           and ran_short(book, readings, row.bar)
+      }
+    }
+  }
+}
+
+// Whether each byte that differs is on the line of a row in the passage.
+pub spec fn edits_only_passage(text: [u8], book: [Row], passage: Passage, saved: [u8]) -> Bool {
+  saved.size == text.size and every at in 0..text.size {
+    if saved[at] != text[at] {
+      any row in book {
+        row.offset <= at < notation.line_end(text, row.offset) and is_in_passage(passage, row.bar)
       }
     }
   }

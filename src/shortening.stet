@@ -26,6 +26,7 @@ pub fn suggest(
 ) -> List<Row> {
   require readings.size == book.size, as_given.size == book.size
   claim rules.cuts_are_allowed(organ, book, as_given, result)
+  claim rules.stays_in_passage(passage, book, result)
   claim rules.only_shortens(book, result)
 
   var tails = Tails.of(organ, book, as_given, passage)

@@ -6,7 +6,7 @@ import ./chests { Reading }
 import ./drafts { Note }
 import ./organs { Organ }
 import ./passages { Passage }
-import ./rules { ran_short, works_only_pipes }
+import ./rules { is_in_passage, ran_short, works_only_pipes }
 
 // A note's tail is the holes at its end that may be taped over. This has a row's holes that are in
 // a tail, and those of them that have been taped.
@@ -48,10 +48,19 @@ spec fn may_tape(organ: Organ, book: [Row], readings: [Reading], row: Int, track
     and ran_short(book, readings, book[row].bar)
 }
 
+pub spec fn are_in_passage(rows: [TailRow], book: [Row], passage: Passage) -> Bool {
+  rows.size == book.size and every i in 0..book.size {
+    every track in 0..bits.width {
+      if rows[i].loose.has(track) { is_in_passage(passage, book[i].bar) }
+    }
+  }
+}
+
 // `readings` are from playing the book as it was given, before any cuts.
 pub fn Tails.of(organ: Organ, book: [Row], readings: [Reading], passage: Passage) -> Tails {
   require readings.size == book.size
   claim are_tails(result.rows, organ, book, readings)
+  claim are_in_passage(result.rows, book, passage)
 
   short_bars = drafts.find_short_bars(book, readings, passage)
   keys = drafts.pipe_only_tracks(organ)
@@ -61,6 +70,7 @@ pub fn Tails.of(organ: Organ, book: [Row], readings: [Reading], passage: Passage
     starts = row.holes.difference(before).intersection(keys)
     for track in starts.members() {
       invariant are_tails(rows, organ, book, readings)
+      invariant are_in_passage(rows, book, passage)
       invariant every left in 0..bits.width {
         if _rest.unvisited.has(left) { starts.has(left) }
       }

@@ -32,6 +32,7 @@ pub fn suggest(
 ) -> List<Row> {
   require readings.size == book.size
   claim rules.cuts_are_allowed(organ, book, readings, result)
+  claim rules.stays_in_passage(passage, book, result)
   claim rules.cuts_whole_notes(book, result)
   claim rules.keeps_chords(organ, book, readings, result)
 
