@@ -59,6 +59,30 @@ there's none. Finding it can take 6 s for an hour of book.
 `--list` prints a line for each note to cut or shorten, under the bar of its first taped hole. It
 gives that hole's row, counted from 1 within the bar.
 
+## One passage at a time
+`--bars 13-16` confines the suggestion to those bars, both ends included, and `--bars 13` to that
+one. They're numbered as in the summary. It works with `--shorten` and `--list`.
+
+    tmp/main examples/street.organ examples/daisy.book --bars 26-28 --out tmp/daisy
+
+```
+…
+Bar 17 sags to 70%. With 0 notes cut, it still sags to 70%.
+Bar 26 sags to 86%. With 3 notes cut, it holds 100%.
+Bar 27 sags to 70%. With 1 note cut, it holds 100%.
+Bar 28 sags to 65%. With 1 note cut, it holds 96%.
+Bar 29 sags to 66%. With 0 notes cut, it still sags to 83%.
+…
+```
+
+Only the passage's holes get an `x`, and only its own short rows call for tape. So a note that's tied
+into or out of it isn't cut, though one that's tied in can be shortened.
+
+The whole book is still played, and the passage begins with the air that the earlier bars leave as
+they were given. The summary, the chart and the faster crank are of the whole book too, so a later
+bar can gain from the air that's saved. A passage that runs past the end of the book is a bad command
+line, and nothing is written.
+
 ## The book
 Each line is a row of the card, with one symbol for each track. Spaces are ignored.
 
@@ -118,6 +142,7 @@ These hold for any organ, book and speed, in a run that doesn't stop with a pani
 - With or without `--shorten`, it adds no hole. It tapes no hole of the melody, and none that works a
   stop, a cancel, a drum or a figure, so the same sets of pipes are on in every row.
 - It leaves a bar alone unless the pressure fell below 90% in that bar, as the given book played.
+- With `--bars`, it leaves every row outside the passage alone.
 - A note is cut whole or not at all, and the cuts keep every row's note names and its lowest pitch.
   Without `--shorten`, that's all that's taped.
 - A shortened note begins where it did, stays in one piece and keeps at least half its holes. A note
@@ -125,7 +150,8 @@ These hold for any organ, book and speed, in a run that doesn't stop with a pani
 - The cuts leave no row with less air or less pressure, and shortening leaves none with less than
   the cuts did.
 - A suggestion that taped nothing would meet all of these, and so would one that taped all that they
-  allow. Which notes are chosen, and that this helps, is only tested.
+  allow. Which notes are chosen, that this helps, and that only the passage's rows call for tape, are
+  only tested.
 
 **The faster crank** (src/faster.stet)
 - The search finds the slowest speed above the given one, up to 300, at which no row of the suggested
@@ -136,6 +162,9 @@ These hold for any organ, book and speed, in a run that doesn't stop with a pani
 - If a book is accepted, its rows, melody marks and bars are those of its text.
 - The suggested text differs from the given one only where a taped `1` has become an `x`, which is
   always on a row of a bar that ran short. Its rows are exactly those of the suggestion.
+- With `--bars`, the suggested text is the given one, byte for byte, outside the passage's rows.
+- The passage that's thinned is the one that was asked for, and never runs past the book's end.
+  Without `--bars` it's from the first bar to the last. Reading the option's value is only tested.
 - The book that's recorded is the one that was given.
 - No file is saved unless the system has said that it's neither the book nor the organ. That doesn't
   cover another program moving files during the run.
@@ -149,7 +178,9 @@ Generated organs, whose parts can share tracks, and generated books are compared
 - a row that's still short after the cuts has no note sounding in it that could be cut;
 - every note that's cut took air that a shortage would have had;
 - the notes that are shortened are just those that the rules choose, when they're followed one note
-  at a time.
+  at a time, in a whole book or in a passage;
+- a passage is cut as it would be if the book ended there, and every note that has a hole outside it
+  were melody.
 
 Other generated tests show that no line is lost, however the lines end, and that up to 16,384 pipes
 and drums in unison sound as one does. test/speed.sh times hard books against their tunes, with and
@@ -157,7 +188,8 @@ without the options, on organs of about 2,000 pipes.
 
 Examples test the tables of tones and strokes, each note's frequency, the pitches and loudness that
 are heard, which double goes first, the chart, the WAV header, which file gets which output, and the
-refusals.
+refusals. They also test the notes at a passage's edges, and that a passage of every bar gives the
+same summary and files as a run without `--bars`.
 
 ## What's checked as it runs
 The mix never clips, the feeders never take air back, and each set's tracks match its list of pipes.
