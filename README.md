@@ -124,8 +124,9 @@ These hold for any organ, book and speed, in a run that doesn't stop with a pani
   microliter. Air is spilled only from a full reservoir. At the end, the air pumped and the air
   stored are those of the given book. How the rest divides into played and spilled is only tested.
 - A row's pressure reading is the lowest of any millisecond in that row, from a reservoir that starts
-  full and feeds just the pipes, drums and figures that the book works. The formulas for the feeders
-  and the flow are restated in the claims, so it's the tests that show that they're sensible.
+  full and feeds just the pipes, drums and figures that the book works.
+- Both take the formulas for the feeders and the flow as given. That those are sensible is only
+  tested, and with a tiny reservoir they aren't (see "The organ").
 
 **The pipes** (src/chests.stet and src/voices.stet)
 - A set of pipes is on from its stop hole until its cancel hole arrives, and at no other time. If
@@ -142,16 +143,17 @@ These hold for any organ, book and speed, in a run that doesn't stop with a pani
 - With or without `--shorten`, it adds no hole. It tapes no hole of the melody, and none that works a
   stop, a cancel, a drum or a figure, so the same sets of pipes are on in every row.
 - It leaves a bar alone unless the pressure fell below 90% in that bar, as the given book played.
-- With `--bars`, it leaves every row outside the passage alone.
+- With `--bars`, it leaves every row outside the passage alone. A passage that runs past the book's
+  end is never thinned.
 - A note is cut whole or not at all, and the cuts keep every row's note names and its lowest pitch.
   Without `--shorten`, that's all that's taped.
 - A shortened note begins where it did, stays in one piece and keeps at least half its holes. A note
-  with an M in any of its holes isn't shortened.
-- The cuts leave no row with less air or less pressure, and shortening leaves none with less than
-  the cuts did.
-- A suggestion that taped nothing would meet all of these, and so would one that taped all that they
-  allow. Which notes are chosen, that this helps, and that only the passage's rows call for tape, are
-  only tested.
+  with an M in any of its holes isn't shortened. The half is of this run's book, so a second run, on
+  the suggestion, can shorten the note again.
+- The cuts never lower any row's air or pressure, and nor does the shortening that follows them.
+- These say only what may be taped, so a suggestion that taped nothing would meet them all. It's only
+  tested that the right notes are chosen and that they help, that every bar of the passage or the
+  book is considered, and that nothing is taped for the sake of a bar outside the passage.
 
 **The faster crank** (src/faster.stet)
 - The search finds the slowest speed above the given one, up to 300, at which no row of the suggested
@@ -162,9 +164,8 @@ These hold for any organ, book and speed, in a run that doesn't stop with a pani
 - If a book is accepted, its rows, melody marks and bars are those of its text.
 - The suggested text differs from the given one only where a taped `1` has become an `x`, which is
   always on a row of a bar that ran short. Its rows are exactly those of the suggestion.
-- With `--bars`, the suggested text is the given one, byte for byte, outside the passage's rows.
-- The passage that's thinned is the one that was asked for, and never runs past the book's end.
-  Without `--bars` it's from the first bar to the last. Reading the option's value is only tested.
+- With `--bars`, the suggested text is the given one, byte for byte, outside the passage that was
+  asked for. Reading the option's value, and refusing a bad one, are only tested.
 - The book that's recorded is the one that was given.
 - No file is saved unless the system has said that it's neither the book nor the organ. That doesn't
   cover another program moving files during the run.
