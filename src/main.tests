@@ -278,6 +278,45 @@ test "a note isn't shortened if the reservoir spilled after it" with scenarios {
   })
 }
 
+fn four_flutes(air: Int) -> Text {
+  """
+    reader tracks=4 rows_per_turn=8
+    bellows pump=1000 reservoir=1000
+    pipes tone=flute track=1 notes=C4,E4,G4,E5 air={air}
+    """
+}
+
+const late_double = "{"M11.\n".repeat(4)}{"M111\n".repeat(3)}M11.\n"
+
+test "a cut note's double isn't taped in the first half of that note" with scenarios {
+  with_tool(() => {
+    expect printed(four_flutes(air: 750), late_double, "--shorten --list") == """
+      Book: 1 bar, 1.000 s at crank speed 60
+      Air in microliters: 2000000 pumped = 278189 stored + 1721811 played + 0 spilled
+      Bar 1 sags to 55%. With 1 note cut and 2 shortened, it holds 96%.
+        Row 5, track 3: shorten from 8 holes to 4
+        Row 5, track 4: cut 3 holes
+        Row 8, track 2: shorten from 8 holes to 7
+
+      """
+  })
+}
+
+test "not even if that leaves the bar short" with scenarios {
+  with_tool(() => {
+    expect printed(four_flutes(air: 800), late_double, "--shorten --list --shorten") == """
+      Book: 1 bar, 1.000 s at crank speed 60
+      Air in microliters: 2000000 pumped = 251053 stored + 1748947 played + 0 spilled
+      Bar 1 sags to 50%. With 1 note cut and 2 shortened, it still sags to 85%.
+        Row 5, track 3: shorten from 8 holes to 4
+        Row 5, track 4: cut 3 holes
+        Row 7, track 2: shorten from 8 holes to 6
+      The suggested book has enough air at crank speed 62.
+
+      """
+  })
+}
+
 const thick_bar = "{"1111M\n".repeat(6)}....M\n.....\n"
 const thin_bar = "{"....M\n".repeat(7)}.....\n"
 const two_climaxes = [thick_bar, thin_bar, thin_bar, thick_bar, thin_bar].join("---\n")
