@@ -59,6 +59,7 @@ pub fn Review.shortened(take self, organ: Organ, crank: Crank) -> Review {
   proved require rules.cuts_whole_notes(@given, @suggested)
   proved require rules.cuts_are_allowed(organ, @given, @played.readings, @suggested)
   proved require rules.stays_in_passage(@passage, @given, @suggested)
+  proved require rules.keeps_chords(organ, @given, @played.readings, @suggested)
   proved require chests.are_readings_of(organ, crank, @suggested, @replayed.readings)
   claim result.given == old @given
     and result.played == old @played
@@ -70,6 +71,13 @@ pub fn Review.shortened(take self, organ: Organ, crank: Crank) -> Review {
   claim rules.stays_in_passage(result.passage, result.given, result.suggested)
   claim rules.only_shortens(old @suggested, result.suggested)
   claim rules.keeps_notes(result.given, old @suggested, result.suggested)
+  claim rules.keeps_cut_names(
+    organ,
+    result.given,
+    result.played.readings,
+    old @suggested,
+    result.suggested,
+  )
 
   // Every row has the same sets of pipes on as with the cuts alone, and no less air or pressure.
   claim every i, before in old @replayed.readings {

@@ -230,6 +230,49 @@ pub spec fn keeps_chords(organ: Organ, book: [Row], readings: [Reading], thinned
   }
 }
 
+// Whether a hole is in the first half of its note, rounded up.
+pub spec fn is_in_first_half(book: [Row], row: Int, track: Bit) -> Bool {
+  any start in 0..row + 1 {
+    any end in row + 1..book.size + 1 {
+      is_note(book, track, start, end) and row - start < (end - start).ceil_div(2)
+    }
+  }
+}
+
+// Whether a hole on this track would sound a note name, in any octave.
+pub spec fn track_sounds_name(organ: Organ, ranks_on: Bits, track: Bit, name: Int) -> Bool {
+  any k, rank in organ.ranks {
+    ranks_on.has(k)
+      and rank.keys.has(track)
+      and rank.pipes[track - rank.first_track].pitch % 12 == name
+  }
+}
+
+// In the first half of each note that was cut, `shortened` has every name that it would have
+// sounded.
+pub spec fn keeps_cut_names(
+  organ: Organ,
+  given: [Row],
+  readings: [Reading],
+  thinned: [Row],
+  shortened: [Row],
+) -> Bool {
+  readings.size == given.size
+    and thinned.size == given.size
+    and shortened.size == given.size
+    and every i in 0..given.size {
+      every track in 0..bits.width {
+        if is_in_first_half(given, i, track) and not thinned[i].holes.has(track) {
+          every name in 0..12 {
+            if track_sounds_name(organ, readings[i].ranks_on, track, name) {
+              sounds_name(organ, readings[i].ranks_on, shortened[i].holes, name)
+            }
+          }
+        }
+      }
+    }
+}
+
 // Whether each byte that differs is on the line of a row whose bar ran short.
 pub spec fn edits_only_short_bars(
   text: [u8],

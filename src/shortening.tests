@@ -27,10 +27,40 @@ fn air_of(model: Model, row: Int, track: Int) -> Int {
     - taped_over(model, [row], track).sounding(row).sum(pipe => pipe.air)
 }
 
+// Whether each name that a cut note would have sounded in its first half still sounds in that row.
+fn keeps_cut_names(given: Model, cut: Model, shortened: Model) -> Bool {
+  for start, line in cut.card {
+    for track, symbol in line.bytes {
+      if not (symbol == 'x' and given.hole_begins(start, track)) { continue }
+      note = given.note_rows(start, track)
+      for row in note.first_items((note.size + 1) / 2) {
+        heard = shortened.sounding(row).map(pipe => pipe.pitch % 12)
+        for rank in given.organ.ranks {
+          key = rank.keys.get(track - rank.first) else continue
+          if given.is_on(row, rank) and not heard.has(key.pitch % 12) { return false }
+        }
+      }
+    }
+  }
+
+  true
+}
+
+test "a cut note's names still sound in the first half of it" (
+  organ: PlainOrgan,
+  tune: Tune,
+  seed: u32,
+) {
+  for given in [Model.of(usual_organ, tune), Model.of(organ, tune), wandering_book(seed)] {
+    (cut, shortened) = suggestions(given)
+    expect keeps_cut_names(given, cut, shortened)
+  }
+}
+
 data Choice { air: Int, breath: Int, track: Int, tape: List<Int> }
 
 // Returns the notes that qualify for a row, or none if it has enough air.
-fn choices(given: Model, short_bars: Set<Int>, model: Model, row: Int) -> List<Choice> {
+fn choices(given: Model, short_bars: Set<Int>, cut: Model, model: Model, row: Int) -> List<Choice> {
   ticks = model.run_with_ticks().1
   shortage = ticks.find_where(tick => tick.row == row and tick.pressure < 900) else return []
   var found = List<Choice>()
@@ -44,6 +74,7 @@ fn choices(given: Model, short_bars: Set<Int>, model: Model, row: Int) -> List<C
       tape = note.filter(i => i >= breath)
       if 2 * tape.size > note.size or tape.any(i => not short_bars.has(given.bars[i])) { continue }
       if tape.any(i => not given.is_in_passage(i)) { continue }
+      if not keeps_cut_names(given, cut, taped_over(model, tape, track)) { continue }
 
       is_near = row - breath <= 2 * model.rows_per_turn
       ending = ticks.find_last_where(tick => tick.row == breath) else panic("a row has a tick")
@@ -65,7 +96,7 @@ fn plainly_shortened(given: Model, cut: Model) -> Model {
   for row in 0..given.card.size {
     if not given.is_in_passage(row) { continue }
     loop {
-      best = choices(given, short_bars, model, row)
+      best = choices(given, short_bars, cut, model, row)
           .max_by(choice => (choice.air, choice.breath, -choice.track))
         else break
       model = taped_over(model, best.tape, best.track)
