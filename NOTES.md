@@ -18,6 +18,8 @@ None.
 10. A run is faster than the tune plays, with or without `--shorten`, `--list` and `--bars`.
 11. Outside the passage that `--bars` gives, the suggested book is the given text, byte for byte.
 12. A passage that covers every bar gives the same summary and files as a run without `--bars`.
+13. However notes are shortened, a cut note's names still sound, in some octave, in each row of the
+    first half of its length, rounded up.
 
 ## Other rules that a user would notice
 - A bar had enough air if the pressure never fell below 90% in it, as the book was given. At 90% the
@@ -46,6 +48,9 @@ None.
   row again, until the row has enough air or no note qualifies.
 - A note's last breath is its latest remaining hole, at or before the short row, that takes air. The
   note qualifies if it may be taped from there to its end, and that hole is to blame as for a cut.
+- It doesn't qualify if that tape would lose a name from the first half of a cut note, even in a row
+  that's yet to come. So of two notes that double a cut one, only the first to be chosen may go. Only
+  this run's cuts count, so a second run, on the suggested book, can tape over the other.
 - The note whose last breath asks for the most air a second is taped from there to its end. On a tie
   it's the later last breath, and then the lower track. A note can be chosen again.
 - The half that a note keeps is rounded up, and is of the holes that it has in this run's book. So

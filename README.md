@@ -52,9 +52,10 @@ The suggested book has enough air at crank speed 61.
 `--shorten` makes the cuts, and then tapes over the ends of notes for the rows that are still short,
 the greediest first. A note needn't be doubled, and may be the bass, but it keeps at least half its
 holes. The melody is spared, and so are bars that had enough air, and tracks that work a stop, a
-cancel, a drum or a figure. NOTES.md says just how notes are chosen. If a bar is still short, the
-last line gives the slowest faster crank at which the suggested book has enough air, or says that
-there's none. Finding it can take 6 s for an hour of book.
+cancel, a drum or a figure. A cut note's name goes on sounding, in some octave, for at least the first
+half of its length. NOTES.md says just how notes are chosen. If a bar is still short, the last line
+gives the slowest faster crank at which the suggested book has enough air, or says that there's none.
+Finding it can take 6 s for an hour of book.
 
 `--list` prints a line for each note to cut or shorten, under the bar of its first taped hole. It
 gives that hole's row, counted from 1 within the bar.
@@ -150,6 +151,8 @@ These hold for any organ, book and speed, in a run that doesn't stop with a pani
 - A shortened note begins where it did, stays in one piece and keeps at least half its holes. A note
   with an M in any of its holes isn't shortened. The half is of this run's book, so a second run, on
   the suggestion, can shorten the note again.
+- In each row of the first half of a cut note, rounded up, every note name that it would have sounded
+  still sounds after the shortening. That's of this run's cuts, and not of an `x` in the given book.
 - The cuts never lower any row's air or pressure, and nor does the shortening that follows them.
 - These say only what may be taped, so a suggestion that taped nothing would meet them all. It's only
   tested that the right notes are chosen and that they help, that every bar of the passage or the

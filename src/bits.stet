@@ -42,6 +42,12 @@ pub fn Bits.remove(edit self, removed: Bit) {
   if removed < 64 { @low &= ~(u64(1) << removed) } else { @high &= ~(u64(1) << (removed - 64)) }
 }
 
+pub fn Bits.including(self, added: Bit) -> Bits {
+  var more = self
+  more.add(added)
+  more
+}
+
 pub fn Bits.without(self, removed: Bit) -> Bits {
   var rest = self
   rest.remove(removed)

@@ -47,8 +47,13 @@ pub fn Breaths.air(self, row: Size, track: Bit) -> Air { @airs[@rows[row].choice
 // Makes a hole its note's last breath, if it takes air.
 pub fn Breaths.add(edit self, row: Size, track: Bit) {
   if @air(row, track) == 0 { return }
-  if @breath_before(row, track) is some(earlier) { @rows[earlier].last.remove(track) }
+  @pass_over_earlier(row, track)
   @enqueue(row, track)
+}
+
+// Keeps the breath before this hole from being chosen, since it's not its note's last.
+pub fn Breaths.pass_over_earlier(edit self, row: Size, track: Bit) {
+  if @breath_before(row, track) is some(earlier) { @rows[earlier].last.remove(track) }
 }
 
 // Takes a last breath away, so that the one before it is the last.

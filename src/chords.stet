@@ -65,6 +65,17 @@ pub fn Voicings.is_doubled(self, organ: Organ, ranks_on: Bits, holes: Bits, trac
     == harmony(organ, ranks_on, voicing, holes)
 }
 
+// Returns the note names that these holes sound, with 0 for a C in any octave.
+pub fn Voicings.names(self, organ: Organ, ranks_on: Bits, holes: Bits) -> Bits {
+  proved require @is_of(organ)
+  claim every name in 0..12 {
+    result.has(name) == rules.sounds_name(organ, ranks_on, holes, name)
+  }
+
+  voicing = @by_ranks_on.get(ranks_on) else panic("these sets are on in some row")
+  harmony(organ, ranks_on, voicing, holes).names
+}
+
 // What has to survive in a row: which of the twelve note names sound, and the lowest pitch.
 data Harmony { names: Bits, bass: Bit? }
 

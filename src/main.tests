@@ -317,6 +317,13 @@ test "not even if that leaves the bar short" with scenarios {
   })
 }
 
+test "a note that an earlier run cut holds nothing back" with scenarios {
+  with_tool(() => {
+    expect printed(four_flutes(air: 750), late_double.replace("M111", "M11x"), "--shorten --list")
+      .ends_with("it holds 90%.\n  Row 5, track 2: shorten from 8 holes to 4\n")
+  })
+}
+
 const thick_bar = "{"1111M\n".repeat(6)}....M\n.....\n"
 const thin_bar = "{"....M\n".repeat(7)}.....\n"
 const two_climaxes = [thick_bar, thin_bar, thin_bar, thick_bar, thin_bar].join("---\n")

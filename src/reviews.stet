@@ -87,8 +87,9 @@ pub fn Review.shortened(take self, organ: Organ, crank: Crank) -> Review {
       and every k in 0..organ.ranks.size { after.ranks_on.has(k) == before.ranks_on.has(k) }
   }
 
-  suggested =
-    shortening.suggest(organ, crank, @suggested, @replayed.readings, @played.readings, @passage)
+  suggested = shortening.suggest(
+    organ, crank, @suggested, @replayed.readings, @given, @played.readings, @passage,
+  )
   replayed = chests.perform(organ, crank, suggested)
   proof rules.notes_are_kept(@given, @suggested, suggested)
   proof rules.stops_are_kept(organ, @suggested, @played.readings, suggested)

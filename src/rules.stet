@@ -248,8 +248,35 @@ pub spec fn track_sounds_name(organ: Organ, ranks_on: Bits, track: Bit, name: In
   }
 }
 
-// In the first half of each note that was cut, `shortened` has every name that it would have
-// sounded.
+pub proof fn hole_sounds_name(organ: Organ, ranks_on: Bits, holes: Bits, track: Bit, name: Int) {
+  claim if holes.has(track) and track_sounds_name(organ, ranks_on, track, name) {
+    sounds_name(organ, ranks_on, holes, name)
+  }
+
+  prove every k, rank in organ.ranks {
+    if holes.has(track) and ranks_on.has(k) and rank.keys.has(track) {
+      sounds(organ, ranks_on, holes, rank.pipes[track - rank.first_track].pitch)
+    }
+  }
+}
+
+// Whether a note that was cut would have sounded this name, in a row of its first half.
+pub spec fn is_cut_name(
+  organ: Organ,
+  given: [Row],
+  readings: [Reading],
+  thinned: [Row],
+  row: Int,
+  name: Int,
+) -> Bool {
+  0 <= row < min(readings.size, thinned.size) and any track in 0..bits.width {
+    is_in_first_half(given, row, track)
+      and not thinned[row].holes.has(track)
+      and track_sounds_name(organ, readings[row].ranks_on, track, name)
+  }
+}
+
+// Whether each such name still sounds in its row.
 pub spec fn keeps_cut_names(
   organ: Organ,
   given: [Row],
@@ -261,16 +288,32 @@ pub spec fn keeps_cut_names(
     and thinned.size == given.size
     and shortened.size == given.size
     and every i in 0..given.size {
-      every track in 0..bits.width {
-        if is_in_first_half(given, i, track) and not thinned[i].holes.has(track) {
-          every name in 0..12 {
-            if track_sounds_name(organ, readings[i].ranks_on, track, name) {
-              sounds_name(organ, readings[i].ranks_on, shortened[i].holes, name)
-            }
-          }
+      every name in 0..12 {
+        if is_cut_name(organ, given, readings, thinned, i, name) {
+          sounds_name(organ, readings[i].ranks_on, shortened[i].holes, name)
         }
       }
     }
+}
+
+// The cuts alone lose none of them.
+pub proof fn cuts_keep_names(organ: Organ, given: [Row], readings: [Reading], thinned: [Row]) {
+  require keeps_chords(organ, given, readings, thinned)
+  claim keeps_cut_names(organ, given, readings, thinned, thinned)
+
+  prove every i in 0..given.size {
+    every name in 0..12 {
+      every track in 0..bits.width {
+        if given[i].holes.has(track)
+            and track_sounds_name(organ, readings[i].ranks_on, track, name) {
+          sounds_name(organ, readings[i].ranks_on, thinned[i].holes, name)
+        }
+      }
+    }
+  } by {
+    hole_sounds_name(organ, readings[i].ranks_on, given[i].holes, track, name)
+    unfold is_same_chord(organ, readings[i].ranks_on, given[i].holes, thinned[i].holes)
+  }
 }
 
 // Whether each byte that differs is on the line of a row whose bar ran short.

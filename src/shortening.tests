@@ -119,6 +119,12 @@ test "so are the notes before a shortage, with spills and stops in between" (see
   expect shortened.card == plainly_shortened(given, cut).card
 }
 
+test "the rest of a batch is still taped when one of its breaths is refused" {
+  given = wandering_book(29)  // Few seeds come to that.
+  (cut, shortened) = suggestions(given)
+  expect shortened.card == plainly_shortened(given, cut).card
+}
+
 test "a passage is shortened by the same rules, for its own rows alone" (
   organ: PlainOrgan,
   tune: Tune,

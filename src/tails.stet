@@ -1,16 +1,17 @@
-// The rules for shortening a note. All of that tape goes through Tails.tape_from, so whatever
+// The rules for shortening a note. All of that tape goes through Tails.try_tape_from, so whatever
 // chooses the notes can't break them.
 import ./bits { Bit, Bits }
 import ./books { Row }
 import ./chests { Reading }
+import ./doubles { Doubles }
 import ./drafts { Note }
 import ./organs { Organ }
 import ./passages { Passage }
 import ./rules { is_in_passage, ran_short, works_only_pipes }
 
 // A note's tail is the holes at its end that may be taped over. This has a row's holes that are in
-// a tail, and those of them that have been taped.
-pub data TailRow { loose: Bits, taped: Bits }
+// a tail, those of them that have been taped, and those from which tape has been refused.
+pub data TailRow { loose: Bits, taped: Bits, refused: Bits }
 
 pub type Tails { pub readonly rows: List<TailRow> }
   claim every row in @rows {
@@ -61,10 +62,12 @@ pub fn Tails.of(organ: Organ, book: [Row], readings: [Reading], passage: Passage
   require readings.size == book.size
   claim are_tails(result.rows, organ, book, readings)
   claim are_in_passage(result.rows, book, passage)
+  claim every row in result.rows { row.taped == Bits.empty() }
 
   short_bars = drafts.find_short_bars(book, readings, passage)
   keys = drafts.pipe_only_tracks(organ)
-  var rows = List.filled(book.size, TailRow { loose: Bits.empty(), taped: Bits.empty() })
+  blank = TailRow { loose: Bits.empty(), taped: Bits.empty(), refused: Bits.empty() }
+  var rows = List.filled(book.size, blank)
   for start, row in book {
     before = if start == 0 { Bits.empty() } else { book[start - 1].holes }
     starts = row.holes.difference(before).intersection(keys)
@@ -103,15 +106,30 @@ fn tail_start(book: [Row], short_bars: Set<Int>, note: Note) -> Size {
   first
 }
 
-// Tapes over a note from this row to its end. A hole that isn't in a tail is left alone.
-pub fn Tails.tape_from(edit self, row: Size, track: Bit) {
+// Tapes over a note from this row to its end, unless that would lose a cut note's name, and then
+// this returns false. A hole that isn't in a tail is left alone.
+pub fn Tails.try_tape_from(edit self, doubles: Doubles, row: Size, track: Bit) -> Bool {
   claim @has_tails_of(old self)
+  claim if (old self).spare(doubles) { @spare(doubles) }
 
-  var i = row
-  while i < @rows.size and @rows[i].untaped().has(track) {
-    @rows[i].taped.add(track)
-    i += 1
+  var end = row
+  while end < @rows.size and @rows[end].untaped().has(track) {
+    invariant self == old self and every i in row..end {
+      doubles.are_heard(i, doubles.thinned[i].holes.difference(@rows[i].taped.including(track)))
+    }
+
+    taped = @rows[end].taped.including(track)
+    if @rows[end].refused.has(track) or not doubles.survive(end, taped) {
+      // More tape can't change that. Without a record, a long note would be searched from each row.
+      for i in row..end + 1 { @rows[i].refused.add(track) }
+      return false
+    }
+
+    end += 1
   }
+
+  for i in row..end { @rows[i].taped = @rows[i].taped.including(track) }
+  true
 }
 
 pub fn TailRow.untaped(self) -> Bits { @loose.difference(@taped) }
@@ -120,4 +138,12 @@ pub fn TailRow.untaped(self) -> Bits { @loose.difference(@taped) }
 pub spec fn Tails.has_tails_of(self, other: Tails) -> Bool {
   @rows.size == other.rows.size
     and every i in 0..@rows.size { @rows[i].loose == other.rows[i].loose }
+}
+
+// Whether each row that has tape still has the names that it must.
+pub spec fn Tails.spare(self, doubles: Doubles) -> Bool {
+  @rows.size == doubles.thinned.size and every i, row in @rows {
+    row.taped == Bits.empty()
+      or doubles.are_heard(i, doubles.thinned[i].holes.difference(row.taped))
+  }
 }

@@ -54,11 +54,35 @@ test "a note has no tail if its track also works a stop, a cancel, a drum or a f
   expect tails_of("11", extra_part: part).loose_rows().is_empty()
 }
 
+// Tries tape from each of some rows and tracks in turn, on three Cs in a bar that ran short. Each x
+// in `book` is one of this run's cuts. Returns the rows that are taped on the first track.
+fn taped_rows(book: Str, tries: [(Size, Bit)]) -> List<Int> {
+  organ = organ_file.parse(organ_text.replace("C3", "C3,C4,C5"))
+  (given, thinned) = (books.parse(book.replace("x", "1"), 3), books.parse(book, 3))
+  var readings = chests.perform(organ, Crank.of(organ, 60), given).readings
+  readings[0].pressure = 899
+
+  var tails = Tails.of(organ, thinned, readings, Passage.whole(given))
+  doubles = Doubles.of(organ, given, readings, thinned)
+  for (row, track) in tries { _ = tails.try_tape_from(doubles, row, track) }
+  tails.loose_rows().filter(i => tails.rows[i].taped.has(0))
+}
+
 test "tape runs to the end of its own note, and can be made longer as far as the half" {
-  var tails = tails_of("111111.11")
-  for (row, expected) in [(5, "5"), (2, "5"), (3, "345")] {
-    tails.tape_from(row, 0)
-    taped = tails.loose_rows().filter(i => tails.rows[i].taped.has(0))
-    expect taped.map(i => "{i}").join("") == expected
-  }
+  book = "{"1..\n".repeat(6)}...\n1..\n1..\n"
+  expect taped_rows(book, [(5, 0)]) == [5]
+  expect taped_rows(book, [(5, 0), (2, 0)]) == [5]
+  expect taped_rows(book, [(5, 0), (2, 0), (3, 0)]) == [3, 4, 5]
+}
+
+test "tape is refused until the first half of a cut note is over, even if that's yet to begin" {
+  book = "{"1..\n".repeat(5)}{"1.x\n".repeat(3)}"
+  expect taped_rows(book, [(4, 0), (5, 0), (6, 0)]).is_empty()
+  expect taped_rows(book, [(4, 0), (7, 0), (6, 0)]) == [7]
+}
+
+test "of a cut note's two doubles, only one can be taped" {
+  book = "11.\n11x\n"
+  expect taped_rows(book, [(1, 0), (1, 1)]) == [1]
+  expect taped_rows(book, [(1, 1), (1, 0)]).is_empty()
 }

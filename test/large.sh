@@ -21,6 +21,14 @@ grep -q '^Book: 1 bar, 3600.000 s' report
 grep -q '^No faster crank' report
 rm -r hour
 
+# And ten minutes of one note, which is refused tape in every row since it doubles a cut in its last.
+printf 'reader tracks=2 rows_per_turn=200\nbellows pump=100 reservoir=100\n' > pair.organ
+echo 'pipes tone=flute track=1 notes=C4,C5 air=2000' >> pair.organ
+{ yes 1. | head -n 599999; echo 11; } > held.book
+timeout 60 "$PROGRAM" pair.organ held.book --crank 300 --shorten --out held > report
+grep -q 'With 1 note cut and 0 shortened' report
+rm -r held
+
 # Every limit at once, with all 16,384 pipes sounding.
 notes=$(for _ in $(seq 64); do printf ',C0,B8'; done | cut -c 2-)
 {

@@ -1,0 +1,142 @@
+// The note names that shortening has to leave in each row. A note was cut because others doubled
+// it, so its names have to go on sounding for the first half of its length.
+import ./bits { Bit, Bits }
+import ./books { Row }
+import ./chests { Reading }
+import ./chords { Voicings }
+import ./organs { Organ }
+import ./rules { is_in_first_half, sounds_name }
+
+pub type Doubles {
+  pub readonly organ: read Organ,
+  pub readonly thinned: [Row],
+  pub readonly readings: [Reading],
+  pub readonly names: List<Bits>,
+  voicings: Voicings,
+}
+  claim @readings.size == @thinned.size and @names.size == @thinned.size
+  claim @voicings.is_of(@organ)
+
+// `thinned` is `given` with this run's cuts, and `readings` are from playing `given`.
+pub fn Doubles.of(organ: Organ, given: [Row], readings: [Reading], thinned: [Row]) -> Doubles {
+  require readings.size == given.size, thinned.size == given.size
+  proved require rules.cuts_whole_notes(given, thinned)
+  claim result.organ == organ and result.thinned == thinned and result.readings == readings
+  claim every i in 0..given.size {
+    every name in 0..12 {
+      if rules.is_cut_name(organ, given, readings, thinned, i, name) { result.names[i].has(name) }
+    }
+  }
+
+  voicings = Voicings.of(organ, readings)
+  halves = cut_halves(given, thinned)
+  names = List.filled_by(given.size, i => voicings.names(organ, readings[i].ranks_on, halves[i]))
+  prove every i in 0..given.size {
+    every track in 0..bits.width {
+      every name in 0..12 {
+        if halves[i].has(track)
+            and rules.track_sounds_name(organ, readings[i].ranks_on, track, name) {
+          names[i].has(name)
+        }
+      }
+    }
+  } by {
+    rules.hole_sounds_name(organ, readings[i].ranks_on, halves[i], track, name)
+  }
+
+  Doubles { organ, thinned, readings, names, voicings }
+}
+
+// Returns each row's holes that are in the first half of a cut note.
+fn cut_halves(given: [Row], thinned: [Row]) -> List<Bits> {
+  proved require rules.cuts_whole_notes(given, thinned)
+  claim result.size == given.size and every i in 0..given.size {
+    every track in 0..bits.width {
+      if is_in_first_half(given, i, track) and not thinned[i].holes.has(track) {
+        result[i].has(track)
+      }
+    }
+  }
+
+  var halves = List.filled(given.size, Bits.empty())
+  for start, row in given {
+    invariant halves.size == given.size and every earlier in 0..start {
+      every track in 0..bits.width { has_half(given, thinned, halves, track, earlier) }
+    }
+
+    before = if start == 0 { Bits.empty() } else { given[start - 1].holes }
+    for track in row.holes.difference(before).difference(thinned[start].holes).members() {
+      invariant halves.size == given.size and every earlier in 0..start {
+        every other in 0..bits.width { has_half(given, thinned, halves, other, earlier) }
+      }
+
+      invariant every other in 0..bits.width {
+        _rest.unvisited.has(other) or has_half(given, thinned, halves, other, start)
+      }
+
+      length = books.note_end(given, start, track) - start
+      add_holes(edit halves, track, start, start + length.ceil_div(2))
+    }
+  }
+
+  prove every i in 0..given.size {
+    every track in 0..bits.width {
+      every start in 0..i + 1 {
+        every end in i + 1..given.size + 1 {
+          if rules.is_note(given, track, start, end) {
+            thinned[i].holes.has(track) == thinned[start].holes.has(track)
+          }
+        }
+      }
+    }
+  } by {
+    if rules.is_note(given, track, start, end) { cut_alike(given, thinned, track, start, end) }
+  }
+
+  halves
+}
+
+fn add_holes(edit rows: [Bits], track: Bit, start: Size, end: Size) {
+  claim every i in 0..rows.size {
+    every other in 0..bits.width {
+      rows[i].has(other) == ((old rows)[i].has(other) or (other == track and start <= i < end))
+    }
+  }
+
+  for i in start..end { rows[i].add(track) }
+}
+
+// If a cut note begins in this row, whether its first half is in `halves`.
+spec fn has_half(given: [Row], thinned: [Row], halves: [Bits], track: Bit, start: Int) -> Bool {
+  require thinned.size == given.size, halves.size == given.size
+
+  every end in start + 1..given.size + 1 {
+    if rules.is_note(given, track, start, end) and not thinned[start].holes.has(track) {
+      every i in start..start + (end - start).ceil_div(2) { halves[i].has(track) }
+    }
+  }
+}
+
+proof fn cut_alike(given: [Row], thinned: [Row], track: Bit, start: Int, end: Int) {
+  require rules.cuts_whole_notes(given, thinned), rules.is_note(given, track, start, end)
+  claim every i in start..end {
+    thinned[i].holes.has(track) == thinned[start].holes.has(track)
+  }
+}
+
+pub spec fn Doubles.are_heard(self, row: Int, holes: Bits) -> Bool {
+  opaque
+
+  0 <= row < @thinned.size and every name in 0..12 {
+    if @names[row].has(name) { sounds_name(@organ, @readings[row].ranks_on, holes, name) }
+  }
+}
+
+// Whether a row still has the names that it must, with these holes taped over.
+pub fn Doubles.survive(self, row: Size, taped: Bits) -> Bool {
+  claim if result { @are_heard(row, @thinned[row].holes.difference(taped)) }
+
+  if @names[row].is_empty() { return true }
+  left = @voicings.names(@organ, @readings[row].ranks_on, @thinned[row].holes.difference(taped))
+  @names[row].difference(left).is_empty()
+}
