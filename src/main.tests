@@ -422,11 +422,11 @@ test "and then the summary and the files are those of a run without --bars" with
   })
 }
 
-// Runs with a --bars that has to be refused, and returns the message.
-fn bars_refusal(book: Str, value: Str) -> Text {
+// Runs with options that have to be refused, and returns the message.
+fn options_refusal(book: Str, options: Str) -> Text {
   write_file("a.organ", five_flutes)
   write_file("a.book", book)
-  ran = run_command("a.organ a.book --out out --bars {value}")
+  ran = run_command("a.organ a.book {options}")
   expect ran.exit_code == 2 and ran.stdout == ""
   for name in ["suggested.book", "pressure.svg", "sound.wav"] {
     expect read_file_bytes("out/{name}") is none
@@ -434,6 +434,8 @@ fn bars_refusal(book: Str, value: Str) -> Text {
 
   ran.stderr
 }
+
+fn bars_refusal(book: Str, value: Str) -> Text { options_refusal(book, "--out out --bars {value}") }
 
 test "a value that isn't a passage is a bad command line" with scenarios {
   value = each("4-2", "0-2", "0", "two", "2-", "-2", "1-2-3", "1,2", "")
@@ -446,6 +448,27 @@ test "so is a passage that runs past the end of the book, by however much" with 
   with_tool(() => {
     expect bars_refusal(two_climaxes, value) == "{opening} 5 bars\n"
     expect bars_refusal("{thick_bar}---\n", value) == "{opening} 1 bar\n"
+  })
+}
+
+test "so is an option that's given two values, however they're spelled" with scenarios {
+  (name, uses_of_it, others) = each(
+    ("--bars", ["--bars 1", "--bars 2", "--bars=1"], "--out out"),
+    ("--crank", ["-c 45", "-c60", "--crank 60", "--crank=45"], "--out out"),
+    ("--out", ["-o out", "--out out", "--out=other"], "--list"),
+  )
+  options = "{each(uses_of_it)} {others} {each(uses_of_it)}"
+  with_tool(() => {
+    expect options_refusal(two_climaxes, options)
+      == "windchest: {name} was given twice (see --help)\n"
+    expect read_file("other/suggested.book") is none
+  })
+}
+
+test "a flag can be repeated" with scenarios {
+  with_tool(() => {
+    expect printed(five_flutes, held_chord, "--list --shorten --list --shorten")
+      == printed(five_flutes, held_chord, "--shorten --list")
   })
 }
 
