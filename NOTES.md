@@ -20,6 +20,7 @@ None.
 12. A passage that covers every bar gives the same summary and files as a run without `--bars`.
 13. However notes are shortened, a cut note's names still sound, in some octave, in each row of the
     first half of its length, rounded up.
+14. No value on the command line is silently dropped.
 
 ## Other rules that a user would notice
 - A bar had enough air if the pressure never fell below 90% in it, as the book was given. At 90% the

@@ -29,6 +29,8 @@ To hear the thinned arrangement, play the suggestion:
 `--crank` is in turns a minute, from 1 to 300, and is 60 by default. A faster crank pumps more air
 as well as playing faster. The exit code is 0 even if bars are short, 1 for a mistake in the book or
 the organ, 2 for a bad command line or a file that can't be read, and 3 if writing fails.
+Giving `--out`, `--crank` or `--bars` twice is a bad command line, even with the same value, and
+nothing is written. Repeating `--shorten` or `--list` is harmless.
 
 An hour of the example takes about a second. The longest book is 18 hours, which fills a WAV file.
 At every limit at once, with 16,384 pipes and 1,000 dense rows a second, 2 s of book takes about
