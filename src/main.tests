@@ -324,6 +324,22 @@ test "a note that an earlier run cut holds nothing back" with scenarios {
   })
 }
 
+test "two pipes in unison each take their own air" with scenarios {
+  organ = """
+    reader tracks=2 rows_per_turn=8
+    bellows pump=1000 reservoir=1000
+    pipes tone=bourdon track=1 notes=A3,A3 air=100
+    """
+  with_tool(() => {
+    expect printed(organ, "M.\n{"M1\n".repeat(7)}", "") == """
+      Book: 1 bar, 1.000 s at crank speed 60
+      Air in microliters: 2000000 pumped = 997574 stored + 223125 played + 779301 spilled
+      Every bar has enough air.
+
+      """
+  })
+}
+
 const thick_bar = "{"1111M\n".repeat(6)}....M\n.....\n"
 const thin_bar = "{"....M\n".repeat(7)}.....\n"
 const two_climaxes = [thick_bar, thin_bar, thin_bar, thick_bar, thin_bar].join("---\n")

@@ -188,6 +188,26 @@ test "a part is as loud as the pressure" {
   expect percent_as_loud(sound[2 * second..], sound[..second]) == 50
 }
 
+// The root of the mean square.
+fn level(sound: [Int]) -> F64 {
+  (F64(sound.sum(sample => sample * sample)) / F64(sound.size)).sqrt()
+}
+
+test "a pipe that joins another like it, by a hole or a stop, doubles the level" {
+  bourdon = "pipes tone=bourdon track=1 air=100 notes=A3"
+  parts = each("{bourdon},A3", "{bourdon}\n{bourdon} stop=2 cancel=3")
+  rows_alone = each(1, 2)
+  organ =
+    organ_file.parse("reader tracks=3 rows_per_turn=8\nbellows pump=1000 reservoir=1000\n{parts}")
+  book = books.parse("M..\n".repeat(rows_alone) + "M1.\n".repeat(8 - rows_alone), 3)
+  var file = List<u8>()
+  record(organ, Crank.of(organ, 60), book, piece => file.extend(piece))
+
+  // Each stretch is 100 ms, or 22 cycles.
+  sound = samples_in(file)
+  expect 1.96 < level(sound[16_000..19_200]) / level(sound[640..3840]) < 2.04
+}
+
 // The rest of this file is a plain synthesizer. It has no list of what's sounding: it works out
 // each pipe's whole part, one pipe after another. It shares only the tables in waves.stet.
 
