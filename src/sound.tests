@@ -1,6 +1,7 @@
 import math { tau }
 import ./organ_file
-import ./organs { DrumSound }
+import ./organs { Cents, DrumSound, Tone, Volume }
+import ./pitches { Pitch }
 import ./plain { Key, Model, PlainOrgan, PlainRank, PlainTick, Tune }
 
 const second = waves.sample_rate
@@ -208,11 +209,94 @@ test "a pipe that joins another like it, by a hole or a stop, doubles the level"
   expect 1.96 < level(sound[16_000..19_200]) / level(sound[640..3840]) < 2.04
 }
 
+// Plays a book of four tracks, whose rows last 5 ms, on an organ like that of `recording`.
+fn fine_samples(parts: Str, book: Str) -> List<Int> {
+  organ =
+    organ_file.parse("reader tracks=4 rows_per_turn=200\nbellows pump=1000 reservoir=400\n{parts}")
+  var file = List<u8>()
+  record(organ, Crank.of(organ, 60), books.parse(book, 4), piece => file.extend(piece))
+  samples_in(file)
+}
+
+data Voice { tone: Tone, volume: Volume }
+
+// One pipe is held, and another joins it at row `joins`. Before, after or across that, a figure
+// that asks for `hunger` can drain the reservoir for `sag_rows` from row `sags`.
+data Doubling {
+  pitch: Pitch,
+  cents: Cents,
+  by_stop: Bool,
+  joins: u8,
+  sags: u8,
+  sag_rows: u8,
+  hunger: wind.Milliliters,
+}
+
+// Returns the level of the two at full pressure, over that of the held one once the other has left.
+fn Doubling.gain(self, held: Voice, joining: Voice) -> F64 {
+  name = "C C# D D# E F F# G G# A A# B".words().list()[@pitch % 12]
+  tuning = "notes={name}{@pitch / 12 - 1} cents={@cents} air=1"
+  valve = if @by_stop { "track=1 stop=2 cancel=3" } else { "track=2" }
+  parts = """
+    pipes tone={held.tone.name} volume={held.volume} {tuning} track=1
+    pipes tone={joining.tone.name} volume={joining.volume} {tuning} {valve}
+    figure name=hog track=4 air={@hunger}
+    """
+  var book = ""
+  for row in 0..720 {
+    doubling = if row < @joins { ".." } else if row < 660 { "1." } else { ".1" }
+    book.add("1{doubling}{if 0 <= row - @sags < @sag_rows { "1" } else { "." }}\n")
+  }
+
+  // Each stretch is as many whole cycles as there are in 50 rows.
+  sound = fine_samples(parts, book)
+  millihertz = pitches.millihertz(@pitch) * (1_000_000 + 578 * @cents) / 1_000_000
+  size = millihertz / 4000 * second * 1000 / millihertz
+  level(sound[610 * 160..][..size]) / level(sound[670 * 160..][..size])
+}
+
+test "a pipe that joins one of its note and tuning adds to it, whenever it does" (
+  doubling: Doubling,
+  held: Voice,
+  joining: Voice,
+) {
+  expect doubling.gain(held, joining) > 1.0
+  expect 1.96 < doubling.gain(held, held) < 2.04
+}
+
+test "neither pipe clicks as the other joins or leaves" {
+  (alone, ending) = ("1...\n".repeat(each(1..12)), each("1...\n", ".1..\n").repeat(9))
+  sound =
+    fine_samples("pipes tone=flute track=1 notes=A2,A2 air=9", alone + "11..\n".repeat(9) + ending)
+  for i in 1..sound.size { expect (sound[i] - sound[i - 1]).abs() < 1500 }
+}
+
+test "pipes that are tuned apart still beat" {
+  // They're 5 Hz apart, so each second has five lulls. Each piece is 11 whole cycles.
+  flute = "pipes tone=flute notes=A4 air=9"
+  sound = samples("{flute} track=1\n{flute} track=2 cents=20", "1..\n{"11.\n".repeat(5)}")
+  is_lull = sound[second / 2..second * 3 / 2].chunks(800).map(piece => level(piece) < 10_000.0)
+  expect List.filled_by(40, i => i).count(i => is_lull[i] and not is_lull[(i + 1) % 40]) == 5
+}
+
 // The rest of this file is a plain synthesizer. It has no list of what's sounding: it works out
 // each pipe's whole part, one pipe after another. It shares only the tables in waves.stet.
 
 // What a pipe or a drum plays in one tick, and how loud it is as that tick begins and ends.
 data Snippet { tick: Int, wave: List<i16>, from: Int, to: Int }
+
+// How far a pipe's valve is open, after each tick.
+fn openings(model: Model, ticks: [PlainTick], rank: PlainRank, track: Int) -> List<Int> {
+  var found = List<Int>(), opening = 0
+  for tick in ticks {
+    is_open =
+      tick.row < model.card.size and model.is_on(tick.row, rank) and model.has_hole(tick.row, track)
+    opening = if is_open { min(opening + 1, 16) } else { max(opening - 1, 0) }
+    found.push(opening)
+  }
+
+  found
+}
 
 fn pipe_part(
   model: Model,
@@ -225,18 +309,25 @@ fn pipe_part(
   microhertz = key.millihertz * (1_000_000 + 578 * rank.cents) / 1000
   tuned_step = microhertz * (1 << 21) / 15_625_000  // This is 2^32 for each 32,000 Hz.
 
-  var part = List<Snippet>(), opening = 0, phase = 0, from = 0
-  for at, tick in ticks {
-    if tick.begins_row and opening == 0 { phase = 0 }
-    is_open =
-      tick.row < model.card.size and model.is_on(tick.row, rank) and model.has_hole(tick.row, track)
-    opening = if is_open { min(opening + 1, 16) } else { max(opening - 1, 0) }
-    to = rank.volume * tick.pressure * opening
-    if from == 0 and to == 0 { continue }
+  // Pipes of one note and tuning share a wave, which begins afresh only once they've all shut.
+  var unison = List<List<Int>>()
+  for other in model.organ.ranks.filter(other => other.cents == rank.cents) {
+    for i, other_key in other.keys {
+      if other_key == key { unison.push(openings(model, ticks, other, other.first + i)) }
+    }
+  }
 
+  var part = List<Snippet>(), phase = 0, from = 0
+  for at, opening in openings(model, ticks, rank, track) {
+    tick = ticks[at]
+    if at > 0 and tick.begins_row and unison.all(valve => valve[at - 1] == 0) { phase = 0 }
+    to = rank.volume * tick.pressure * opening
     step = tuned_step * (7000 + tick.pressure) / 8000
-    wave = List.filled_by(32, i => cycle[((phase + i * step) >> 21) % 2048])
-    part.push(Snippet { tick: at, wave, from, to })
+    if from > 0 or to > 0 {
+      wave = List.filled_by(32, i => cycle[((phase + i * step) >> 21) % 2048])
+      part.push(Snippet { tick: at, wave, from, to })
+    }
+
     (phase, from) = (phase + 32 * step, to)
   }
 

@@ -84,6 +84,18 @@ spec fn has_voice(pipes: [PipeVoice], k: Int, track: Int) -> Bool {
   any pipe in pipes { pipe.rank == k and pipe.track == track }
 }
 
+// Whether pipes with the same note and tuning are at the same place in their cycles, and go through
+// them as fast. Otherwise they could cancel each other.
+pub spec fn Voices.are_in_step(self, organ: Organ) -> Bool {
+  @is_from(organ) and every one in @pipes {
+    every other in @pipes {
+      if one.pitch == other.pitch and organ.ranks[one.rank].cents == organ.ranks[other.rank].cents {
+        one.phase == other.phase and one.tuned_step == other.tuned_step
+      }
+    }
+  }
+}
+
 // Whether the same pipes have voices, and the same ones are open.
 pub spec fn Voices.has_valves_of(self, other: Voices) -> Bool {
   @pipes.size == other.pipes.size and every i, pipe in @pipes {

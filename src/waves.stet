@@ -124,3 +124,9 @@ test "every stroke is at full scale, and dies away" {
   expect is_at_full_scale(samples)
   expect samples.last_items(samples_per_tick).all(sample => -20 < sample < 20)
 }
+
+test "any two tones that are in step add to each other" {
+  pitch = 12 * each(1..10)
+  (one, other) = (cycle(each(Tone.all), pitch), cycle(each(Tone.all), pitch))
+  expect List.filled_by(cycle_size, i => Int(one[i]) * other[i]).sum() > 0
+}
