@@ -21,6 +21,8 @@ None.
 13. However notes are shortened, a cut note's names still sound, in some octave, in each row of the
     first half of its length, rounded up.
 14. No value on the command line is silently dropped.
+15. Pipes of the same note and `cents` sound in step, whatever their tones and whenever each began,
+    so they never cancel each other. Two alike have twice the level of one, within 2%.
 
 ## Other rules that a user would notice
 - A bar had enough air if the pressure never fell below 90% in it, as the book was given. At 90% the
@@ -30,6 +32,8 @@ None.
 - The reservoir starts full, and the air that fills it counts as pumped.
 - The pressure is full while the reservoir is at least half full, and below that it falls in
   proportion. Air flow and loudness follow it. A pipe loses an eighth of its frequency by zero.
+- Pipes that are tuned apart beat. A pipe that joins others of its note and `cents` takes up their
+  wave, so none of them clicks. Pipes an octave apart aren't kept in step.
 - The feeders puff twice in each turn of the crank, starting from rest at the first row.
 - A set of pipes that has a stop starts off. Stop and cancel holes act in their own row.
 - If a stop hole and its cancel hole are in the same row, the stop wins. A long cancel hole arrives

@@ -138,9 +138,11 @@ These hold for any organ, book and speed, in a run that doesn't stop with a pani
 - In every millisecond of the book, the recording has a pipe's valve open just when its set is on and
   its track has a hole. Each has its own note, and its set's tone and tuning. Its loudness is its
   volume, times the pressure, times how far its valve has opened.
+- In every millisecond of the book, pipes with the same note and `cents` are at the same place in
+  their cycles, whatever their tones, whenever each began and however the pressure has sagged.
 - The formula for the sag leaves a pipe in tune at full pressure, and makes it flat at any less.
 - This stops before the samples. That the pipes are given the reservoir's pressure, and are mixed at
-  that pitch and loudness, is only tested.
+  that pitch, loudness and place in their cycles, is only tested.
 
 **The suggestion** (src/reviews.stet, and src/rules.stet for the terms)
 - With or without `--shorten`, it adds no hole. It tapes no hole of the melody, and none that works a
@@ -189,13 +191,16 @@ Generated organs, whose parts can share tracks, and generated books are compared
   were melody.
 
 Other generated tests show that no line is lost, however the lines end, and that up to 16,384 pipes
-and drums in unison sound as one does. test/speed.sh times hard books against their tunes, with and
-without the options, on organs of about 2,000 pipes.
+and drums in unison sound as one does. They also show that a pipe that joins one of its note and tuning
+makes it louder, and twice as loud if the two are alike, even after a sag.
+
+test/speed.sh times hard books against their tunes, with and without the options, on organs of about
+2,000 pipes.
 
 Examples test the tables of tones and strokes, each note's frequency, the pitches and loudness that
-are heard, which double goes first, the chart, the WAV header, which file gets which output, and the
-refusals. They also test the notes at a passage's edges, and that a passage of every bar gives the
-same summary and files as a run without `--bars`.
+are heard, that pipes beat and don't click, which double goes first, the chart, the WAV header, which
+file gets which output, and the refusals. They also test the notes at a passage's edges, and that a
+passage of every bar gives the same summary and files as a run without `--bars`.
 
 ## What's checked as it runs
 The mix never clips, the feeders never take air back, and each set's tracks match its list of pipes.

@@ -42,7 +42,7 @@ spec fn is_on(rank: Rank, was_on: Bool, holes: Bits) -> Bool {
 
 // Brings the next row into the reader, and latches the stops. Follow it with `blow`.
 pub fn Chest.read(edit self, organ: Organ, holes: Bits) {
-  claim is_latched(organ, old @ranks_on, holes, @ranks_on)
+  claim is_latched(organ, old @ranks_on, holes, @ranks_on) and @holes == holes
 
   @new_holes = holes.difference(@holes)
   @holes = holes

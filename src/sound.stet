@@ -69,8 +69,7 @@ fn play<E>(organ: Organ, crank: Crank, rows: [Row], each_tick: fn(edit Voices, P
 // Nothing runs here. Its caller has to prove that the open pipes are just those that the book's
 // holes and stops call for in row `i`, and that those in unison are in step.
 fn claim_right_pipes(sounding: Voices, organ: Organ, rows: [Row], i: Size, ranks_on: Bits) {
-  proved require i < rows.size, sounding.is_from(organ)
-  proved require sounding.are_in_step(organ)
+  proved require i < rows.size, sounding.is_from(organ), sounding.are_in_step(organ)
   proved require sounding.is_playing(organ, ranks_on, rows[i].holes)
   proved require every k, rank in organ.ranks {
     ranks_on.has(k) == chests.is_on_after(rank, rows, i + 1)

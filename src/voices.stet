@@ -1,7 +1,7 @@
 // The pipes and drums that are sounding, stepped a tick at a time beside the chest.
 import ./bits { Bit, Bits }
 import ./chests { Chest }
-import ./organs { DrumSound, Organ, Rank, Tone, Volume }
+import ./organs { Cents, DrumSound, Organ, Rank, Tone, Volume }
 import ./pitches { Pitch }
 import ./waves { samples_per_tick }
 import ./wind { Pressure }
@@ -20,14 +20,21 @@ type Level = Int where 0 <= it <= 1 << level_bits
 // A tick's samples, each with level_bits more bits than the file has.
 pub type Mix = [Int; samples_per_tick]
 
+// A note and its cents, as one number.
+const tuning_count = 120 * 101
+type Tuning = Int where 0 <= it < tuning_count
+
+fn tuning_of(pitch: Pitch, cents: Cents) -> Tuning { 101 * pitch + cents + 50 }
+
 type PipeVoice {
   rank: Bit,
   track: Bit,
   tone: Tone,
   pitch: Pitch,
   volume: Volume,
+  tuning: Tuning,
   tuned_step: Int,  // What's added to the phase for each sample, at full pressure.
-  phase: u32 = 0,   // A whole cycle is 2^32, so this is meant to wrap.
+  phase: u32,       // A whole cycle is 2^32, so this is meant to wrap.
   is_open: Bool = true,
   opening: Int = 0,  // From 0 to valve_travel.
   last_loudness: Size = 0,
@@ -39,7 +46,26 @@ type PipeVoice {
 // it.
 type DrumVoice { sound: DrumSound, volume: Size, age: Int = -1, loudness: Size = 0 }
 
-pub type Voices { pipes: List<PipeVoice>, drums: List<DrumVoice>, pressure: Pressure }
+pub type Voices {
+  pipes: List<PipeVoice>,
+  drums: List<DrumVoice>,
+  pressure: Pressure,
+  // Where a pipe of each tuning begins in this row: with those that are sounding, or else at 0.
+  phases: [u32; tuning_count],
+}
+  claim move_together(@pipes)
+
+spec fn move_together(pipes: [PipeVoice]) -> Bool {
+  opaque
+
+  every one in pipes {
+    every other in pipes {
+      if one.tuning == other.tuning {
+        one.phase == other.phase and one.tuned_step == other.tuned_step
+      }
+    }
+  }
+}
 
 // Whether a voice has the pitch of the pipe that it names, and the tone and volume of its set.
 spec fn PipeVoice.is_from(self, organ: Organ) -> Bool {
@@ -47,6 +73,8 @@ spec fn PipeVoice.is_from(self, organ: Organ) -> Bool {
   rank = organ.ranks[@rank]
   rank.first_track <= @track < rank.first_track + rank.pipes.size
     and @pitch == rank.pipes[@track - rank.first_track].pitch
+    and @tuning == tuning_of(@pitch, rank.cents)
+    and @tuned_step == step_of(@pitch, rank.cents)
     and is_in_tune(@tuned_step, @pitch, rank.cents)
     and @tone == rank.tone
     and @volume == rank.volume
@@ -96,6 +124,10 @@ pub spec fn Voices.are_in_step(self, organ: Organ) -> Bool {
   }
 }
 
+spec fn Voices.have_phases(self) -> Bool {
+  every pipe in @pipes { pipe.phase == @phases[pipe.tuning] }
+}
+
 // Whether the same pipes have voices, and the same ones are open.
 pub spec fn Voices.has_valves_of(self, other: Voices) -> Bool {
   @pipes.size == other.pipes.size and every i, pipe in @pipes {
@@ -111,7 +143,7 @@ pub spec fn Voices.has_valves_of(self, other: Voices) -> Bool {
 }
 
 pub fn Voices.new() -> Voices {
-  Voices { pipes: [], drums: [], pressure: wind.full_pressure }
+  Voices { pipes: [], drums: [], pressure: wind.full_pressure, phases: [0; tuning_count] }
 }
 
 // Opens and closes the valves, and strikes the drums, for the row that the chest has just read.
@@ -119,8 +151,9 @@ pub fn Voices.follow(edit self, organ: Organ, chest: Chest) {
   proved require @is_from(organ)
   claim @is_from(organ) and @is_playing(organ, chest.ranks_on, chest.holes)
 
+  for pipe in @pipes { @phases[pipe.tuning] = 0 }
   @pipes.retain(pipe => pipe.opening > 0)
-  prove @is_from(organ)
+  prove @is_from(organ) and move_together(@pipes)
   spec kept = @pipes
   var voiced = [Bits.empty(); bits.width]
   for i, edit pipe in @pipes {
@@ -135,12 +168,15 @@ pub fn Voices.follow(edit self, organ: Organ, chest: Chest) {
       }
     }
 
+    invariant every j in 0..i { kept[j].phase == @phases[kept[j].tuning] }
+
     pipe.is_open = chest.ranks_on.has(pipe.rank) and chest.holes.has(pipe.track)
     voiced[pipe.rank].add(pipe.track)
+    @phases[pipe.tuning] = pipe.phase
   }
 
   for k, rank in organ.ranks {
-    invariant @is_from(organ)
+    invariant @is_from(organ) and @have_phases()
     invariant every pipe in @pipes {
       pipe.is_open == (chest.ranks_on.has(pipe.rank) and chest.holes.has(pipe.track))
     }
@@ -172,14 +208,14 @@ pub fn Voices.follow(edit self, organ: Organ, chest: Chest) {
 
 // Opens the valves of some pipes in one set, which have no voices yet.
 fn Voices.add_voices(edit self, organ: Organ, k: Bit, tracks: Bits) {
-  proved require @is_from(organ), k < organ.ranks.size
+  proved require @is_from(organ), @have_phases(), k < organ.ranks.size
   proved require every track in 0..bits.width {
     if tracks.has(track) {
       organ.ranks[k].keys.has(track) and not has_voice(@pipes, k, track)
     }
   }
 
-  claim @is_from(organ)
+  claim @is_from(organ) and @have_phases()
   claim every pipe in @pipes {
     (old @pipes).has(pipe) or (pipe.is_open and pipe.rank == k and tracks.has(pipe.track))
   }
@@ -196,7 +232,7 @@ fn Voices.add_voices(edit self, organ: Organ, k: Bit, tracks: Bits) {
       if _rest.unvisited.has(left) { tracks.has(left) }
     }
 
-    invariant @is_from(organ)
+    invariant @is_from(organ) and @have_phases()
     invariant every pipe in @pipes {
       (old @pipes).has(pipe) or (pipe.is_open and pipe.rank == k and tracks.has(pipe.track))
     }
@@ -209,7 +245,7 @@ fn Voices.add_voices(edit self, organ: Organ, k: Bit, tracks: Bits) {
       }
     }
 
-    @pipes.push(pipe_voice(organ, k, track))
+    @pipes.push(@pipe_voice(organ, k, track))
   }
 }
 
@@ -217,16 +253,29 @@ pub fn Voices.close_valves(edit self) {
   for edit pipe in @pipes { pipe.is_open = false }
 }
 
-fn pipe_voice(organ: Organ, k: Bit, track: Bit) -> PipeVoice {
+fn Voices.pipe_voice(self, organ: Organ, k: Bit, track: Bit) -> PipeVoice {
   claim result.is_from(organ) and result.rank == k and result.track == track and result.is_open
+  claim result.phase == @phases[result.tuning]
 
   rank = organ.ranks[k]
   pitch = rank.pipe(track).pitch
+  tuning = tuning_of(pitch, rank.cents)
+  PipeVoice {
+    rank: k,
+    track,
+    tone: rank.tone,
+    pitch,
+    volume: rank.volume,
+    tuning,
+    tuned_step: step_of(pitch, rank.cents),
+    phase: @phases[tuning],
+  }
+}
 
+fn step_of(pitch: Pitch, cents: Cents) -> Int {
   // A cent is 578 millionths, which is true to within a cent for up to 50 of them.
-  microhertz = pitches.millihertz(pitch) * (1_000_000 + 578 * rank.cents) / 1000
-  tuned_step = microhertz * (1 << 26) / (waves.sample_rate * 1_000_000 / 64)
-  PipeVoice { rank: k, track, tone: rank.tone, pitch, volume: rank.volume, tuned_step }
+  microhertz = pitches.millihertz(pitch) * (1_000_000 + 578 * cents) / 1000
+  microhertz * (1 << 26) / (waves.sample_rate * 1_000_000 / 64)
 }
 
 // A pipe loses an eighth of its frequency between full pressure and none.
@@ -291,14 +340,15 @@ pub simd fn Voices.mix(edit self, gain: Gain) -> Mix {
 
   var mix = [0; samples_per_tick], total = 0
   for edit pipe in @pipes {
+    // A silent pipe moves on too, so that it stays in step through a loss of all pressure.
+    (phase, step) = (pipe.phase, sagged(pipe.tuned_step, @pressure))
+    pipe.phase = phase +% step *% samples_per_tick
     if pipe.last_loudness == 0 and pipe.loudness == 0 { continue }
+
     from = gain.level(pipe.last_loudness)
     to = gain.level(pipe.loudness)
     total += max(from, to)
-
-    step = sagged(pipe.tuned_step, @pressure)
-    add_pipe(edit mix, waves.cycle(pipe.tone, pipe.pitch), pipe.phase, step, from, to)
-    pipe.phase = pipe.phase +% step *% samples_per_tick
+    add_pipe(edit mix, waves.cycle(pipe.tone, pipe.pitch), phase, step, from, to)
   }
 
   for drum in @drums {
