@@ -340,6 +340,36 @@ test "two pipes in unison each take their own air" with scenarios {
   })
 }
 
+fn starved_flute(bellows: Str) -> Text {
+  "reader tracks=1 rows_per_turn=8\nbellows {bellows}\npipes tone=flute track=1 notes=C4 air=100000\n"
+}
+
+test "a pump of more than 50 times the reservoir is a mistake in the organ" with scenarios {
+  bellows = each("pump=1000 reservoir=1", "pump=1001 reservoir=20")
+  with_tool(() => {
+    write_file("a.organ", starved_flute(bellows))
+    write_file("a.book", ".\n1\n1\n.\n")
+    expect run_command("a.organ a.book --out out") == refusal(
+      1,
+      "a.organ: line 2: pump can be at most 50 times reservoir, and both are in milliliters",
+    )
+    for name in ["suggested.book", "pressure.svg", "sound.wav"] {
+      expect read_file_bytes("out/{name}") is none
+    }
+  })
+}
+
+test "just 50 times is accepted, and a starved pipe sags" with scenarios {
+  with_tool(() => {
+    expect printed(starved_flute("pump=1000 reservoir=20"), ".\n1\n1\n.\n", "") == """
+      Book: 1 bar, 0.500 s at crank speed 60
+      Air in microliters: 520000 pumped = 20000 stored + 362622 played + 137378 spilled
+      Bar 1 sags to 11%. With 0 notes cut, it still sags to 11%.
+
+      """
+  })
+}
+
 const thick_bar = "{"1111M\n".repeat(6)}....M\n.....\n"
 const thin_bar = "{"....M\n".repeat(7)}.....\n"
 const two_climaxes = [thick_bar, thin_bar, thin_bar, thick_bar, thin_bar].join("---\n")
