@@ -65,3 +65,35 @@ test "a row's shortage begins when it first falls below 90%" {
     _ => {},
   ).spilled_when_short == spilled_when_short
 }
+
+type Capacity = Int where 1 <= it <= 5000
+type Ratio = Int where 1 <= it <= 200
+
+// A row is an eighth of a turn, and the feeders puff hardest in the middle two of every four.
+test "on any organ that's accepted, a pipe with enough air got nine tenths of what it asked for" (
+  reservoir: Capacity,
+  times: Ratio,
+  speed: cranks.Speed,
+  air: wind.Milliliters,
+  holes: [Bool; 4],
+) {
+  organ = organ_file.parse("""
+    reader tracks=1 rows_per_turn=8
+    bellows pump={times * reservoir} reservoir={reservoir}
+    pipes tone=flute track=1 notes=C4 air={air}
+    """) catch _ {
+    expect times > 50
+    return
+  }
+
+  crank = Crank.of(organ, speed)
+  book = books.parse(holes.map(is_hole => if is_hole { "1" } else { "." }).join("\n"), 1)
+  played = perform(organ, crank, book)
+  var ticks = 0
+  for row, is_hole in holes {
+    if is_hole { ticks += crank.row_start(row + 1) - crank.row_start(row) }
+  }
+
+  expect played.readings.any(reading => reading.is_short())
+    or played.reservoir.played >= ticks * (air * 9 / 10)
+}

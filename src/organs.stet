@@ -47,8 +47,13 @@ pub data Figure { name: Text, track: Bit, air: Air }
 
 pub data Reader { tracks: TrackCount, rows_per_turn: RowsPerTurn }
 
+// Pipes can't take more than the reservoir holds in a tick. So if the feeders could refill it to
+// 90% pressure in that time, starved pipes would seem to have enough air. At this, they reach 75%.
+pub const max_pump_ratio = 50
+
 // `pump` is what the feeders deliver in one turn of the crank.
 pub data Bellows { pump: Milliliters, reservoir: Milliliters }
+  where pump <= max_pump_ratio * reservoir
 
 pub data Organ {
   reader: Reader,
