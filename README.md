@@ -115,9 +115,8 @@ Each line is a part. Tracks are numbered from 1, at the left of the book.
 Pipes and drums can have a `volume` from 1 to 100, which is 50 by default. There can be up to 128
 sets of pipes, parts can share tracks, and an amount of air is from 1 to 1,000,000.
 
-A reservoir that's tiny beside its pump isn't refused, but its pressure can't be trusted. The pipes
-can't take more than the reservoir holds in a millisecond, so if the feeders can refill 45% of it in
-that time, starved pipes can show full pressure. That takes a `pump` of over 60 times the `reservoir`.
+The `pump` can be at most 50 times the `reservoir`. Both are in milliliters, and an organ with more
+is refused as a mistake, since its starved pipes could show full pressure.
 
 ## What's proved
 These hold for any organ, book and speed, in a run that doesn't stop with a panic.
@@ -129,7 +128,7 @@ These hold for any organ, book and speed, in a run that doesn't stop with a pani
 - A row's pressure reading is the lowest of any millisecond in that row, from a reservoir that starts
   full and feeds just the pipes, drums and figures that the book works.
 - Both take the formulas for the feeders and the flow as given. That those are sensible is only
-  tested, and with a tiny reservoir they aren't (see "The organ").
+  tested.
 
 **The pipes** (src/chests.stet and src/voices.stet)
 - A set of pipes is on from its stop hole until its cancel hole arrives, and at no other time. If
@@ -192,7 +191,8 @@ Generated organs, whose parts can share tracks, and generated books are compared
 
 Other generated tests show that no line is lost, however the lines end, and that up to 16,384 pipes
 and drums in unison sound as one does. They also show that a pipe that joins one of its note and tuning
-makes it louder, and twice as loud if the two are alike, even after a sag.
+makes it louder, and twice as loud if the two are alike, even after a sag. And on any bellows that are
+accepted, a pipe that's said to have enough air got nine tenths of what it asked for.
 
 test/speed.sh times hard books against their tunes, with and without the options, on organs of about
 2,000 pipes.

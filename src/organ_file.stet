@@ -89,6 +89,12 @@ fn read_bellows(take line: Line) -> Bellows {
   pump = line.milliliters("pump")
   reservoir = line.milliliters("reservoir")
   line.finish()
+  if pump > organs.max_pump_ratio * reservoir {
+    fail line.error(
+      "pump can be at most {organs.max_pump_ratio} times reservoir, and both are in milliliters"
+    )
+  }
+
   Bellows { pump, reservoir }
 }
 
