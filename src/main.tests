@@ -468,6 +468,24 @@ test "and then the summary and the files are those of a run without --bars" with
   })
 }
 
+test "the chart's legend is of the whole suggestion, with any options" with scenarios {
+  flags = each("", "--shorten", "--shorten --list --bars 1")
+  with_tool(() => {
+    _ = printed(five_flutes, held_chord, flags)
+    chart = read_file("out/pressure.svg") else panic("a run that succeeds writes it")
+    labels = chart.cut_text("<g ").0.lines().filter_map(line => line.strip_suffix("</text>"))
+    expect labels.filter_map(label => label.cut('>').1) == [
+      "Wind pressure",
+      "pressure as given",
+      "pressure as suggested",
+      "air in the reservoir",
+      "bar that ran short",
+      "melody hole",
+      "hole to tape over",
+    ]
+  })
+}
+
 // Runs with options that have to be refused, and returns the message.
 fn options_refusal(book: Str, options: Str) -> Text {
   write_file("a.organ", five_flutes)
