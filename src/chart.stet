@@ -59,11 +59,11 @@ fn legend() -> Html {
   ]
   keys = [
     (given_color, "pressure as given"),
-    (thinned_color, "pressure with the cuts"),
+    (thinned_color, "pressure as suggested"),
     (air_color, "air in the reservoir"),
     (short_color, "bar that ran short"),
     (melody_color, "melody hole"),
-    (given_color, "hole to cut"),
+    (given_color, "hole to tape over"),
   ]
   for i, (color, meaning) in keys {
     x = margin + 170 * i
