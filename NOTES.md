@@ -15,7 +15,8 @@ None.
 7. A run never overwrites the book or the organ that it was given.
 8. The sound is of the book as it was given, with just the pipes that its holes and stops call for.
 9. A shortened note begins where it did, stays in one piece and keeps at least half its length.
-10. A run is faster than the tune plays, with or without `--shorten`, `--list` and `--bars`.
+10. For an organ of up to 4,000 pipes, a run is faster than the tune plays, with or without
+    `--shorten`, `--list` and `--bars`. A larger organ plays, but may be slower.
 11. Outside the passage that `--bars` gives, the suggested book is the given text, byte for byte.
 12. A passage that covers every bar gives the same summary and files as a run without `--bars`.
 13. However notes are shortened, a cut note's names still sound, in some octave, in each row of the
@@ -34,6 +35,8 @@ None.
   proportion. Air flow and loudness follow it. A pipe loses an eighth of its frequency by zero.
 - Pipes that are tuned apart beat. A pipe that joins others of its note and `cents` takes up their
   wave, so none of them clicks. Pipes an octave apart aren't kept in step.
+- A pipe's air is rounded up to a whole milliliter a second, from frequencies that are rounded down.
+  So a C below C4 takes a little over double for each octave: with `air=500`, C3 takes 1,001.
 - The feeders puff twice in each turn of the crank, starting from rest at the first row.
 - A set of pipes that has a stop starts off. Stop and cancel holes act in their own row.
 - If a stop hole and its cancel hole are in the same row, the stop wins. A long cancel hole arrives
@@ -83,5 +86,6 @@ None.
 - The three files replace any from an earlier run. Each is replaced whole, but a run that's stopped,
   or fails to write, can leave some new and some old. One that's stopped can also leave a hidden,
   partly written file, which the next run into that folder removes.
+- Two runs at once into one folder aren't kept apart, so it can end up with files from each.
 - An output file that's a symbolic link isn't followed, and counts as a failure to write. If it
   points to an input in the same folder, it's refused as that input would be.

@@ -32,10 +32,13 @@ the organ, 2 for a bad command line or a file that can't be read, and 3 if writi
 Giving `--out`, `--crank` or `--bars` twice is a bad command line, even with the same value, and
 nothing is written. Repeating `--shorten` or `--list` is harmless.
 
+A run is faster than the tune for organs of up to 4,000 pipes, with any options. With that many, and
+1,000 dense rows a second, 2 s of book takes up to about 0.9 s. Larger organs play but may be slower
+than the tune: the largest, with 16,384 pipes, takes 2 to 3 s for such a book.
+
 An hour of the example takes about a second. The longest book is 18 hours, which fills a WAV file.
-At every limit at once, with 16,384 pipes and 1,000 dense rows a second, 2 s of book takes about
-1.8 s, so a slower or busy machine falls behind the tune. The options below add about 0.1 s at most.
-Each row takes about 210 bytes of memory, or 310 with `--shorten`, and `--list` keeps its lines too.
+Each row of the example takes about 320 bytes of memory, or 420 with `--shorten --list`. A row of 128
+tracks takes about 530, and up to 4 KB if it has a choice of stops that no other row has.
 
 ## Where cuts aren't enough
 These two options work alone or together.
@@ -195,7 +198,7 @@ makes it louder, and twice as loud if the two are alike, even after a sag. And o
 accepted, a pipe that's said to have enough air got nine tenths of what it asked for.
 
 test/speed.sh times hard books against their tunes, with and without the options, on organs of about
-2,000 pipes.
+4,000 pipes.
 
 Examples test the tables of tones and strokes, each note's frequency, the pitches and loudness that
 are heard, that pipes beat and don't click, which double goes first, the chart, the WAV header, which

@@ -1,4 +1,6 @@
 # Reviews
+The owner has since decided all nine questions below. 2, 3, 6 and 7 were faults, and are mended. For
+4, the promise is for organs of up to 4,000 pipes. 1, 5, 8 and 9 stay as the program answered them.
 
 ## 2027-01-07, at 14b686e, after `--bars`
 No bug found. Everything here was run with the program that `stet build` makes.

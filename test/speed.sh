@@ -2,10 +2,10 @@
 # The built program, $PROGRAM, has to finish before the tune would, whatever the book is like. Each
 # book here lasts 2 s, at 1,000 rows a second.
 #
-# The organs have an eighth of the most pipes, so that a slow or busy machine passes too. To try the
-# largest, set SETS to 128.
+# That's promised for up to 4,000 pipes, and these organs have 3,968. To try the largest, which may be
+# late, set SETS to 128.
 set -eu
-sets=${SETS:-16}
+sets=${SETS:-32}
 
 # Makes an organ whose pipes ask for $1 of air. Each set has 124, and half of the sets have a stop.
 # One track works $2 small drums, and another a drum that takes most of the reservoir. The
