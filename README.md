@@ -198,7 +198,7 @@ makes it louder, and twice as loud if the two are alike, even after a sag. And o
 accepted, a pipe that's said to have enough air got nine tenths of what it asked for.
 
 test/speed.sh times hard books against their tunes, with and without the options, on organs of about
-4,000 pipes.
+2,000 pipes. slow/promised_speed.sh, which is run by hand, does that with nearly 4,000.
 
 Examples test the tables of tones and strokes, each note's frequency, the pitches and loudness that
 are heard, that pipes beat and don't click, which double goes first, the chart, the WAV header, which

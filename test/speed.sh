@@ -2,10 +2,11 @@
 # The built program, $PROGRAM, has to finish before the tune would, whatever the book is like. Each
 # book here lasts 2 s, at 1,000 rows a second.
 #
-# That's promised for up to 4,000 pipes, and these organs have 3,968. To try the largest, which may be
-# late, set SETS to 128.
+# The organs have half of the 4,000 pipes that this is promised for, so that a slow or busy machine
+# passes too. slow/promised_speed.sh tries them all. Run this with --thorough, since without it stet
+# makes a quick build that takes over twice as long, and can be late.
 set -eu
-sets=${SETS:-32}
+sets=${SETS:-16}
 
 # Makes an organ whose pipes ask for $1 of air. Each set has 124, and half of the sets have a stop.
 # One track works $2 small drums, and another a drum that takes most of the reservoir. The
