@@ -60,6 +60,7 @@ fn cut_halves(given: [Row], thinned: [Row]) -> List<Bits> {
 
   var halves = List.filled(given.size, Bits.empty())
   for start, row in given {
+    // The notes that began in the rows before are done.
     invariant halves.size == given.size and every earlier in 0..start {
       every track in 0..bits.width { has_half(given, thinned, halves, track, earlier) }
     }
@@ -124,6 +125,7 @@ proof fn cut_alike(given: [Row], thinned: [Row], track: Bit, start: Int, end: In
   }
 }
 
+// Whether these holes sound every name that a row has to keep.
 pub spec fn Doubles.are_heard(self, row: Int, holes: Bits) -> Bool {
   opaque
 

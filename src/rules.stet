@@ -312,7 +312,6 @@ pub proof fn cuts_keep_names(organ: Organ, given: [Row], readings: [Reading], th
     }
   } by {
     hole_sounds_name(organ, readings[i].ranks_on, given[i].holes, track, name)
-    unfold is_same_chord(organ, readings[i].ranks_on, given[i].holes, thinned[i].holes)
   }
 }
 

@@ -55,6 +55,7 @@ pub type Voices {
 }
   claim move_together(@pipes)
 
+// Whether the pipes of each tuning have one phase and one step.
 spec fn move_together(pipes: [PipeVoice]) -> Bool {
   opaque
 
@@ -124,6 +125,7 @@ pub spec fn Voices.are_in_step(self, organ: Organ) -> Bool {
   }
 }
 
+// Whether a pipe that began now would be in step with the others of its tuning.
 spec fn Voices.have_phases(self) -> Bool {
   every pipe in @pipes { pipe.phase == @phases[pipe.tuning] }
 }
@@ -151,6 +153,7 @@ pub fn Voices.follow(edit self, organ: Organ, chest: Chest) {
   proved require @is_from(organ)
   claim @is_from(organ) and @is_playing(organ, chest.ranks_on, chest.holes)
 
+  // Only the pipes that are kept put their phases back, so a note that had stopped begins afresh.
   for pipe in @pipes { @phases[pipe.tuning] = 0 }
   @pipes.retain(pipe => pipe.opening > 0)
   prove @is_from(organ) and move_together(@pipes)
