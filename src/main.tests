@@ -584,3 +584,129 @@ test "a note that's tied out of the passage is neither cut nor shortened" with s
     expect suggested_for("1-2", book).count("x") == 7
   })
 }
+
+test "a set of pipes takes air from its stop hole to its cancel hole, beside a drum"
+    with scenarios {
+  organ = """
+    reader tracks=4 rows_per_turn=4
+    bellows pump=1000 reservoir=600
+    pipes tone=flute track=1 notes=C4 air=200
+    pipes tone=trumpet track=1 notes=C4 air=1200 stop=2 cancel=3 cents=8
+    drum sound=snare track=4 air=40
+    """
+  bars = [
+    "M..1\nM..1\nM...\nM..1\n",
+    "M1..\nM...\nM...\nM...\n",
+    "M11.\nM...\nM...\nM...\n",
+    "..1.\n....\n....\n....\n",
+    "M...\nM...\nM...\nM...\n",
+  ]
+  with_tool(() => {
+    expect printed(organ, bars.join("---\n"), "") == """
+      Book: 5 bars, 5.000 s at crank speed 60
+      Air in microliters: 5600000 pumped = 598295 stored + 2880986 played + 2120719 spilled
+      Bar 2 sags to 73%. With 0 notes cut, it still sags to 73%.
+      Bar 3 sags to 55%. With 0 notes cut, it still sags to 55%.
+      Bar 4 sags to 65%. With 0 notes cut, it still sags to 65%.
+
+      """
+  })
+}
+
+test "spaces, comments, old tape, spare bar lines and CR LF are read as they're meant"
+    with scenarios {
+  organ = "{five_flutes}  // always on\n".replace("\n", "\r\n")
+  opening = "\u{feff}// 1111M\n---\n{"1 111 M\n".repeat(6)}"
+  book = "{opening}0 x0x M  // taped before\n\n0 000 0\n---\n-\n. ... M\n---".replace("\n", "\r\n")
+  with_tool(() => {
+    expect printed(organ, book, "--list -c 50") == """
+      Book: 2 bars, 1.350 s at crank speed 50
+      Air in microliters: 2078125 pumped = 506437 stored + 1571688 played + 0 spilled
+      Bar 1 sags to 42%. With 1 note cut, it still sags to 62%.
+        Row 1, track 2: cut 6 holes
+
+      """
+    expect read_file("out/suggested.book") == book.replace("1 111 M", "1 x11 M")
+  })
+}
+
+test "a double that's tied from a bar with enough air stays, and another is cut" with scenarios {
+  with_tool(() => {
+    expect printed(five_flutes, "....M\n.1..M\n---\n{thick_bar}", "--list") == """
+      Book: 2 bars, 1.250 s at crank speed 60
+      Air in microliters: 2250000 pumped = 507158 stored + 1604967 played + 137875 spilled
+      Bar 2 sags to 54%. With 1 note cut, it still sags to 65%.
+        Row 1, track 4: cut 6 holes
+
+      """
+  })
+}
+
+test "a chord that's tied into the passage is shortened as far back as its first row"
+    with scenarios {
+  book = "{"1111M\n".repeat(8)}---\n{"1111M\n".repeat(4)}....M\n.....\n"
+  with_tool(() => {
+    expect printed(five_flutes, book, "--bars 2 --shorten --list") == """
+      Book: 2 bars, 1.750 s at crank speed 60
+      Air in microliters: 2750000 pumped = 450889 stored + 2299111 played + 0 spilled
+      Bar 1 sags to 47%. With 0 notes cut and 0 shortened, it still sags to 47%.
+      Bar 2 sags to 39%. With 0 notes cut and 4 shortened, it still sags to 47%.
+        Row 1, track 1: shorten from 12 holes to 8
+        Row 1, track 2: shorten from 12 holes to 8
+        Row 1, track 3: shorten from 12 holes to 8
+        Row 1, track 4: shorten from 12 holes to 8
+      The suggested book has enough air at crank speed 85.
+
+      """
+  })
+}
+
+test "of a cut note's two doubles, one sounds through its first half" with scenarios {
+  organ = """
+    reader tracks=5 rows_per_turn=8
+    bellows pump=1000 reservoir=1000
+    pipes tone=flute track=1 notes=C4,E4,E5,E6 air=400
+    figure name=dancer track=5 air=2200
+    """
+  book = "{"M11..\n".repeat(4)}---\n{"M1111\n".repeat(4)}"
+  with_tool(() => {
+    expect printed(organ, book, "--shorten --list") == """
+      Book: 2 bars, 1.000 s at crank speed 60
+      Air in microliters: 2000000 pumped = 189891 stored + 1712443 played + 97666 spilled
+      Bar 2 sags to 37%. With 1 note cut and 2 shortened, it still sags to 51%.
+        Row 1, track 2: shorten from 8 holes to 4
+        Row 1, track 4: cut 4 holes
+        Row 3, track 3: shorten from 8 holes to 6
+      The suggested book has enough air at crank speed 78.
+
+      """
+  })
+}
+
+test "an unknown symbol is refused, with its line and column" with scenarios {
+  with_tool(() => {
+    write_file("a.organ", five_flutes)
+    write_file("a.book", "1111M\n// a rest\n1. o.M\n")
+    expect run_command("a.organ a.book --out out")
+      == refusal(1, "a.book: line 3, column 4: a row can only have the symbols 0 . 1 M x")
+  })
+}
+
+test "a stop with no cancel is refused" with scenarios {
+  with_tool(() => {
+    write_file("a.organ", "{five_flutes} stop=5\n")
+    write_file("a.book", "1111M\n")
+    expect run_command("a.organ a.book --out out")
+      == refusal(1, "a.organ: line 3: cancel is missing")
+  })
+}
+
+test "a suggested book can't be played into its own folder" with scenarios {
+  with_tool(() => {
+    write_file("a.organ", five_flutes)
+    write_file("out/suggested.book", "1111M\n".repeat(6))
+    expect run_command("a.organ out/suggested.book --out out")
+      == refusal(2, "suggested.book would replace an input, so choose another --out")
+    expect read_file("out/suggested.book") == "1111M\n".repeat(6)
+  })
+}
