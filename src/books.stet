@@ -122,36 +122,40 @@ fn parse_row(symbols: [u8], tracks: TrackCount, line: Int) -> (Bits, Bits) fails
   (holes, melody)
 }
 
-// Returns the text that `given` was read from, with an x for each hole that `thinned` lacks. The
+// Returns the text that `given` was read from, with an x for each hole that `suggested` lacks. The
 // arranger's spacing and comments are kept, so the two can be compared line by line.
-pub fn tape_over(text: [u8], given: [Row], thinned: [Row]) -> List<u8> {
+pub fn tape_over(text: [u8], given: [Row], suggested: [Row]) -> List<u8> {
   // All that can change is that a 1 becomes an x.
   claim result.size == text.size
   claim every at in 0..text.size {
     result[at] == text[at] or (text[at] == '1' and result[at] == 'x')
   }
 
-  // That happens just where a hole is cut.
-  claim notation.is_taped(text, given, thinned, given.size, result)
+  // That happens just where a hole is taped.
+  claim notation.is_taped(text, given, suggested, given.size, result)
 
-  var taped = copy text
+  var taped_text = copy text
   for i, row in given {
-    cuts = row.holes.difference(thinned[i].holes)
-    if cuts.is_empty() { continue }
+    taped_holes = row.holes.difference(suggested[i].holes)
+    if taped_holes.is_empty() { continue }
 
-    spec before = taped
+    spec before = taped_text
     var track = 0
     for at in row.offset..row.offset + symbols_at(text, row.offset).size {
-      invariant track == notation.marks(text[row.offset..at]).size and taped.size == text.size
+      invariant track == notation.marks(text[row.offset..at]).size and taped_text.size == text.size
       invariant every j in 0..text.size {
-        taped[j]
-          == if j < at and notation.is_cut_at(text, row, thinned[i], j) { 'x' } else { before[j] }
+        taped_text[j]
+          == if j < at and notation.is_taped_at(text, row, suggested[i], j) {
+            'x'
+          } else {
+            before[j]
+          }
       }
 
-      if text[at] == '1' and cuts.has(track) { taped[at] = 'x' }
+      if text[at] == '1' and taped_holes.has(track) { taped_text[at] = 'x' }
       if not text[at].is_space() { track += 1 }
     }
   }
 
-  taped
+  taped_text
 }

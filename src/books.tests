@@ -48,6 +48,6 @@ test "a book with any one byte changed is either read or refused" (position: u8,
 test "taping over keeps the spacing, the comments and earlier tape" {
   text = "// 111\r\n 1 1x M1 // 1\r\n--\n11111"
   given = parse(text, 5)
-  thinned = parse("1..M.\n1111.", 5)
-  expect tape_over(text, given, thinned) == "// 111\r\n 1 xx Mx // 1\r\n--\n1111x".bytes
+  suggested = parse("1..M.\n1111.", 5)
+  expect tape_over(text, given, suggested) == "// 111\r\n 1 xx Mx // 1\r\n--\n1111x".bytes
 }

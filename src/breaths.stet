@@ -21,9 +21,14 @@ data BreathRow {
   last: Bits,    // Those of them that are their note's last breath.
 }
 
-pub fn Breaths.new(organ: Organ, readings: [Reading], tails: Tails, reach: Size) -> Breaths {
+pub fn Breaths.new(
+  organ: Organ,
+  readings_after_cuts: [Reading],
+  tails: Tails,
+  reach: Size,
+) -> Breaths {
   var choices = Map<Bits, Size>(), airs = List<List<Air>>(), rows = List<BreathRow>()
-  for i, reading in readings {
+  for i, reading in readings_after_cuts {
     choice = choices.get_or_insert(reading.ranks_on, airs.size)
     if choice == airs.size { airs.push(track_airs(organ, reading.ranks_on)) }
     rows.push(BreathRow { choice, loose: tails.rows[i].loose, last: Bits.empty() })

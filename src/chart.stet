@@ -26,7 +26,7 @@ const card_color = "#efe2c2"
 const air_color = "#cfe3f2"
 const short_color = "#fbdfd8"
 const given_color = "#d0342c"
-const thinned_color = "#1d8049"
+const suggested_color = "#1d8049"
 const melody_color = "#1f5fbf"
 
 // The rows from `start` up to but not including `end`.
@@ -41,7 +41,7 @@ pub fn draw<E>(organ: Organ, review: Review, add: fn([u8]) fails E) fails E {
   add(box(0, 0, width, height, paper).xml())
   add(legend().xml())
 
-  bar_pressures = review.played.bar_pressures(review.given)
+  bar_pressures = review.as_given.bar_pressures(review.given)
   for start in 0..row_count by rows_per_strip {
     span = Span { start, end: min(start + rows_per_strip, row_count) }
     top = legend_height + start / rows_per_strip * strip_height
@@ -59,7 +59,7 @@ fn legend() -> Html {
   ]
   keys = [
     (given_color, "pressure as given"),
-    (thinned_color, "pressure as suggested"),
+    (suggested_color, "pressure as suggested"),
     (air_color, "air in the reservoir"),
     (short_color, "bar that ran short"),
     (melody_color, "melody hole"),
@@ -80,8 +80,8 @@ fn plot(review: Review, bar_pressures: [Pressure], span: Span) -> Html {
   short_runs = span.runs(row => bar_pressures[review.given[row].bar] < wind.enough_pressure)
   for run in short_runs { parts.push(span.band(run, 0, plot_height, short_color)) }
 
-  readings = review.played.readings[span.start..span.end]
-  capacity = review.played.reservoir.capacity()
+  readings = review.as_given.readings[span.start..span.end]
+  capacity = review.as_given.reservoir.capacity()
   air = outline(readings.map(reading => plot_height - reading.stored * plot_height / capacity))
   parts.push("<polygon fill='{air_color}' points='0,{plot_height} {air}{right},{plot_height}'/>\n")
 
@@ -98,7 +98,7 @@ fn plot(review: Review, bar_pressures: [Pressure], span: Span) -> Html {
   }
 
   parts.push(pressure_line(readings, given_color))
-  parts.push(pressure_line(review.replayed.readings[span.start..span.end], thinned_color))
+  parts.push(pressure_line(review.as_suggested.readings[span.start..span.end], suggested_color))
   Html.join(parts)
 }
 
@@ -129,10 +129,10 @@ fn card(organ: Organ, review: Review, span: Span) -> Html {
       row => review.suggested[row].holes.has(track) and not review.given[row].melody.has(track)
     )
     melody = span.runs(row => review.given[row].melody.has(track))
-    cut = span.runs(row => review.cut_holes(row).has(track))
+    taped = span.runs(row => review.taped_holes(row).has(track))
     for run in plain { parts.push(span.band(run, y, track_height, ink)) }
     for run in melody { parts.push(span.band(run, y, track_height, melody_color)) }
-    for run in cut { parts.push(span.band(run, y, track_height, given_color)) }
+    for run in taped { parts.push(span.band(run, y, track_height, given_color)) }
   }
 
   for i, figure in organ.figures {

@@ -26,11 +26,11 @@ test "a short bar shows its sag, its cut and the pressure afterward" {
   expect chart.contains(box(18, card_top + 3, 24, track_height, melody_color).xml())
   expect chart.contains(box(18, card_top + 19, 12, 6, ink).xml())
 
-  // The line as given ends at 86%, and the one with the cut ends at 100%.
+  // The line as given ends at 86%, and the one as suggested ends at 100%.
   lines = chart.lines().filter(line => line.starts_with("<polyline"))
   expect lines.size == 2
   expect lines[0].contains(given_color) and lines[0].contains(" 42,18 ")
-  expect lines[1].contains(thinned_color) and lines[1].contains(" 42,0 ")
+  expect lines[1].contains(suggested_color) and lines[1].contains(" 42,0 ")
 }
 
 test "a long book wraps into strips" {

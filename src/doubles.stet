@@ -9,50 +9,60 @@ import ./rules { is_in_first_half, sounds_name }
 
 pub type Doubles {
   pub readonly organ: read Organ,
-  pub readonly thinned: [Row],
-  pub readonly readings: [Reading],
+  pub readonly after_cuts: [Row],
+  pub readonly given_readings: [Reading],
   pub readonly names: List<Bits>,
   voicings: Voicings,
 }
-  claim @readings.size == @thinned.size and @names.size == @thinned.size
+  claim @given_readings.size == @after_cuts.size and @names.size == @after_cuts.size
   claim @voicings.is_of(@organ)
 
-// `thinned` is `given` with this run's cuts, and `readings` are from playing `given`.
-pub fn Doubles.of(organ: Organ, given: [Row], readings: [Reading], thinned: [Row]) -> Doubles {
-  require readings.size == given.size, thinned.size == given.size
-  proved require rules.cuts_whole_notes(given, thinned)
-  claim result.organ == organ and result.thinned == thinned and result.readings == readings
+// Only this run's cuts count, and not the tape that the given book came with.
+pub fn Doubles.of(
+  organ: Organ,
+  given: [Row],
+  given_readings: [Reading],
+  after_cuts: [Row],
+) -> Doubles {
+  require given_readings.size == given.size, after_cuts.size == given.size
+  proved require rules.cuts_whole_notes(given, after_cuts)
+  claim result.organ == organ
+    and result.after_cuts == after_cuts
+    and result.given_readings == given_readings
   claim every i in 0..given.size {
     every name in 0..12 {
-      if rules.is_cut_name(organ, given, readings, thinned, i, name) { result.names[i].has(name) }
+      if rules.is_cut_name(organ, given, given_readings, after_cuts, i, name) {
+        result.names[i].has(name)
+      }
     }
   }
 
-  voicings = Voicings.of(organ, readings)
-  halves = cut_halves(given, thinned)
-  names = List.filled_by(given.size, i => voicings.names(organ, readings[i].ranks_on, halves[i]))
+  voicings = Voicings.of(organ, given_readings)
+  halves = cut_halves(given, after_cuts)
+  names =
+    List.filled_by(given.size, i => voicings.names(organ, given_readings[i].ranks_on, halves[i]))
   prove every i in 0..given.size {
     every track in 0..bits.width {
       every name in 0..12 {
         if halves[i].has(track)
-            and rules.track_sounds_name(organ, readings[i].ranks_on, track, name) {
+            and rules.track_sounds_name(organ, given_readings[i].ranks_on, track, name) {
           names[i].has(name)
         }
       }
     }
   } by {
-    rules.hole_sounds_name(organ, readings[i].ranks_on, halves[i], track, name)
+    rules.hole_sounds_name(organ, given_readings[i].ranks_on, halves[i], track, name)
   }
 
-  Doubles { organ, thinned, readings, names, voicings }
+  Doubles { organ, after_cuts, given_readings, names, voicings }
 }
 
 // Returns each row's holes that are in the first half of a cut note.
-fn cut_halves(given: [Row], thinned: [Row]) -> List<Bits> {
-  proved require rules.cuts_whole_notes(given, thinned)
+fn cut_halves(given: [Row], after_cuts: [Row]) -> List<Bits> {
+  proved require rules.cuts_whole_notes(given, after_cuts)
   claim result.size == given.size and every i in 0..given.size {
     every track in 0..bits.width {
-      if is_in_first_half(given, i, track) and not thinned[i].holes.has(track) {
+      if is_in_first_half(given, i, track) and not after_cuts[i].holes.has(track) {
         result[i].has(track)
       }
     }
@@ -62,17 +72,17 @@ fn cut_halves(given: [Row], thinned: [Row]) -> List<Bits> {
   for start, row in given {
     // The notes that began in the rows before are done.
     invariant halves.size == given.size and every earlier in 0..start {
-      every track in 0..bits.width { has_half(given, thinned, halves, track, earlier) }
+      every track in 0..bits.width { has_half(given, after_cuts, halves, track, earlier) }
     }
 
     before = if start == 0 { Bits.empty() } else { given[start - 1].holes }
-    for track in row.holes.difference(before).difference(thinned[start].holes).members() {
+    for track in row.holes.difference(before).difference(after_cuts[start].holes).members() {
       invariant halves.size == given.size and every earlier in 0..start {
-        every other in 0..bits.width { has_half(given, thinned, halves, other, earlier) }
+        every other in 0..bits.width { has_half(given, after_cuts, halves, other, earlier) }
       }
 
       invariant every other in 0..bits.width {
-        _rest.unvisited.has(other) or has_half(given, thinned, halves, other, start)
+        _rest.unvisited.has(other) or has_half(given, after_cuts, halves, other, start)
       }
 
       length = books.note_end(given, start, track) - start
@@ -85,13 +95,13 @@ fn cut_halves(given: [Row], thinned: [Row]) -> List<Bits> {
       every start in 0..i + 1 {
         every end in i + 1..given.size + 1 {
           if rules.is_note(given, track, start, end) {
-            thinned[i].holes.has(track) == thinned[start].holes.has(track)
+            after_cuts[i].holes.has(track) == after_cuts[start].holes.has(track)
           }
         }
       }
     }
   } by {
-    if rules.is_note(given, track, start, end) { cut_alike(given, thinned, track, start, end) }
+    if rules.is_note(given, track, start, end) { cut_alike(given, after_cuts, track, start, end) }
   }
 
   halves
@@ -108,20 +118,20 @@ fn add_holes(edit rows: [Bits], track: Bit, start: Size, end: Size) {
 }
 
 // If a cut note begins in this row, whether its first half is in `halves`.
-spec fn has_half(given: [Row], thinned: [Row], halves: [Bits], track: Bit, start: Int) -> Bool {
-  require thinned.size == given.size, halves.size == given.size
+spec fn has_half(given: [Row], after_cuts: [Row], halves: [Bits], track: Bit, start: Int) -> Bool {
+  require after_cuts.size == given.size, halves.size == given.size
 
   every end in start + 1..given.size + 1 {
-    if rules.is_note(given, track, start, end) and not thinned[start].holes.has(track) {
+    if rules.is_note(given, track, start, end) and not after_cuts[start].holes.has(track) {
       every i in start..start + (end - start).ceil_div(2) { halves[i].has(track) }
     }
   }
 }
 
-proof fn cut_alike(given: [Row], thinned: [Row], track: Bit, start: Int, end: Int) {
-  require rules.cuts_whole_notes(given, thinned), rules.is_note(given, track, start, end)
+proof fn cut_alike(given: [Row], after_cuts: [Row], track: Bit, start: Int, end: Int) {
+  require rules.cuts_whole_notes(given, after_cuts), rules.is_note(given, track, start, end)
   claim every i in start..end {
-    thinned[i].holes.has(track) == thinned[start].holes.has(track)
+    after_cuts[i].holes.has(track) == after_cuts[start].holes.has(track)
   }
 }
 
@@ -129,16 +139,19 @@ proof fn cut_alike(given: [Row], thinned: [Row], track: Bit, start: Int, end: In
 pub spec fn Doubles.are_heard(self, row: Int, holes: Bits) -> Bool {
   opaque
 
-  0 <= row < @thinned.size and every name in 0..12 {
-    if @names[row].has(name) { sounds_name(@organ, @readings[row].ranks_on, holes, name) }
+  0 <= row < @after_cuts.size and every name in 0..12 {
+    if @names[row].has(name) {
+      sounds_name(@organ, @given_readings[row].ranks_on, holes, name)
+    }
   }
 }
 
 // Whether a row still has the names that it must, with these holes taped over.
 pub fn Doubles.survive(self, row: Size, taped: Bits) -> Bool {
-  claim if result { @are_heard(row, @thinned[row].holes.difference(taped)) }
+  claim if result { @are_heard(row, @after_cuts[row].holes.difference(taped)) }
 
   if @names[row].is_empty() { return true }
-  left = @voicings.names(@organ, @readings[row].ranks_on, @thinned[row].holes.difference(taped))
+  left =
+    @voicings.names(@organ, @given_readings[row].ranks_on, @after_cuts[row].holes.difference(taped))
   @names[row].difference(left).is_empty()
 }

@@ -27,26 +27,25 @@ pub type Draft { pub readonly rows: List<DraftRow> }
     }
   }
 
-// `readings` are from playing the book as it was given.
-pub fn Draft.new(organ: Organ, book: [Row], readings: [Reading], passage: Passage) -> Draft {
-  require readings.size == book.size
-  claim result.rows.size == book.size
-  claim every i in 0..book.size { result.rows[i].given == book[i].holes }
-  claim result.keeps_chords(organ, readings)
-  claim every i in 0..book.size {
+pub fn Draft.new(organ: Organ, given: [Row], given_readings: [Reading], passage: Passage) -> Draft {
+  require given_readings.size == given.size
+  claim result.rows.size == given.size
+  claim every i in 0..given.size { result.rows[i].given == given[i].holes }
+  claim result.keeps_chords(organ, given_readings)
+  claim every i in 0..given.size {
     every track in 0..bits.width {
       if result.rows[i].loose.has(track) {
-        not book[i].melody.has(track)
+        not given[i].melody.has(track)
           and works_only_pipes(organ, track)
-          and ran_short(book, readings, book[i].bar)
-          and is_in_passage(passage, book[i].bar)
+          and ran_short(given, given_readings, given[i].bar)
+          and is_in_passage(passage, given[i].bar)
       }
     }
   }
 
-  short_bars = find_short_bars(book, readings, passage)
+  short_bars = find_short_bars(given, given_readings, passage)
   keys = pipe_only_tracks(organ)
-  rows = book.map(row => {
+  rows = given.map(row => {
     loose = if short_bars.has(row.bar) { keys.difference(row.melody) } else { Bits.empty() }
     DraftRow { given: row.holes, loose, holes: row.holes }
   })
@@ -55,15 +54,15 @@ pub fn Draft.new(organ: Organ, book: [Row], readings: [Reading], passage: Passag
 }
 
 // Returns the bars that may have tape, which are the passage's short ones.
-pub fn find_short_bars(book: [Row], readings: [Reading], passage: Passage) -> Set<Int> {
-  require readings.size == book.size
+pub fn find_short_bars(given: [Row], given_readings: [Reading], passage: Passage) -> Set<Int> {
+  require given_readings.size == given.size
   claim every bar in result {
-    ran_short(book, readings, bar) and is_in_passage(passage, bar)
+    ran_short(given, given_readings, bar) and is_in_passage(passage, bar)
   }
 
   var bars = Set<Int>()
-  for i, row in book {
-    if passage.has(row) and readings[i].is_short() { bars.add(row.bar) }
+  for i, row in given {
+    if passage.has(row) and given_readings[i].is_short() { bars.add(row.bar) }
   }
 
   bars
@@ -123,20 +122,20 @@ pub spec fn Draft.is_whole(self, note: Note) -> Bool {
 pub fn Draft.try_cut(
   edit self,
   organ: Organ,
-  readings: [Reading],
+  given_readings: [Reading],
   voicings: Voicings,
   note: Note,
 ) -> Bool {
   proved require @is_whole(note), voicings.is_of(organ)
   claim @is_draft_of(old self)
-  claim if (old self).keeps_chords(organ, readings) { @keeps_chords(organ, readings) }
+  claim if (old self).keeps_chords(organ, given_readings) { @keeps_chords(organ, given_readings) }
 
   for i in note.start..note.end {
     invariant every j in note.start..i {
       @rows[j].loose.has(note.track)
         and rules.is_same_chord(
           organ,
-          readings[j].ranks_on,
+          given_readings[j].ranks_on,
           @rows[j].holes,
           @rows[j].holes.without(note.track),
         )
@@ -144,7 +143,9 @@ pub fn Draft.try_cut(
 
     row = @rows[i]
     if not row.loose.has(note.track) { return false }
-    if not voicings.is_doubled(organ, readings[i].ranks_on, row.holes, note.track) { return false }
+    if not voicings.is_doubled(organ, given_readings[i].ranks_on, row.holes, note.track) {
+      return false
+    }
   }
 
   for i in note.start..note.end { @rows[i].holes = @rows[i].holes.without(note.track) }
@@ -159,8 +160,8 @@ pub spec fn Draft.is_draft_of(self, other: Draft) -> Bool {
   }
 }
 
-pub spec fn Draft.keeps_chords(self, organ: Organ, readings: [Reading]) -> Bool {
-  readings.size == @rows.size and every i, row in @rows {
-    rules.is_same_chord(organ, readings[i].ranks_on, row.given, row.holes)
+pub spec fn Draft.keeps_chords(self, organ: Organ, given_readings: [Reading]) -> Bool {
+  given_readings.size == @rows.size and every i, row in @rows {
+    rules.is_same_chord(organ, given_readings[i].ranks_on, row.given, row.holes)
   }
 }

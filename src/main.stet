@@ -89,7 +89,7 @@ spec fn is_text_of(options: Options, review: Review, saved: [u8]) -> Bool {
     and any io.read(path, _) returned text {
       path == options.book.path()
         and notation.is_taped(text, review.given, review.suggested, review.given.size, saved)
-        and rules.edits_only_short_bars(text, review.given, review.played.readings, saved)
+        and rules.edits_only_short_bars(text, review.given, review.as_given.readings, saved)
         and if options.bars is some(asked) {
           rules.edits_only_passage(text, review.given, asked, saved)
         }
@@ -115,8 +115,8 @@ fn run(options: Options) {
 
   // What's shortened is the review of the cuts, and that's the suggestion if it was asked for.
   claim before Review.shortened(review, organ, crank) {
-    any Review.of(played_on, played_at, _, _) returned cut {
-      review == cut and organ == played_on and crank == played_at
+    any Review.of(played_on, played_at, _, _) returned with_cuts {
+      review == with_cuts and organ == played_on and crank == played_at
     }
   }
 
@@ -160,10 +160,10 @@ fn run(options: Options) {
     chart_path = output_path(options, "pressure.svg")
     sound_path = output_path(options, "sound.wav")
 
-    taped = review.suggested_text(text)
-    prove rules.edits_only_short_bars(text, review.given, review.played.readings, taped)
-    prove rules.edits_only_passage(text, review.given, passage, taped)
-    io.save(book_path, taped)
+    taped_text = review.suggested_text(text)
+    prove rules.edits_only_short_bars(text, review.given, review.as_given.readings, taped_text)
+    prove rules.edits_only_passage(text, review.given, passage, taped_text)
+    io.save(book_path, taped_text)
     io.save_with(chart_path, add => chart.draw(organ, review, add))
     io.save_with(sound_path, add => sound.record(organ, crank, review.given, add))
     io.write_stdout(report.summary(organ, review, crank, detail))

@@ -379,7 +379,7 @@ const two_climaxes_heading = """
   Air in microliters: 6000000 pumped = 1000000 stored + 3580512 played + 1419488 spilled
   """
 
-test "--bars thins its own bars, and leaves the rest of the text and the sound" with scenarios {
+test "--bars tapes its own bars, and leaves the rest of the text and the sound" with scenarios {
   with_tool(() => {
     _ = printed(five_flutes, two_climaxes, "")
     (sound_before, chart_before) = (read_file_bytes("out/sound.wav"), read_file("out/pressure.svg"))

@@ -70,21 +70,32 @@ pub spec fn has_rows(text: [u8], end: Int, rows: [Row]) -> Bool {
     }
 }
 
-// Whether the byte at `at` is a 1 on the line of `given`, for a hole that `thinned` lacks.
-pub spec fn is_cut_at(text: [u8], given: Row, thinned: Row, at: Int) -> Bool {
+// Whether the byte at `at` is a 1 on the line of `given`, for a hole that `suggested` lacks.
+pub spec fn is_taped_at(text: [u8], given: Row, suggested: Row, at: Int) -> Bool {
   if not (given.offset <= at < text.size and at < line_end(text, given.offset)) { return false }
   track = marks(text[given.offset..at]).size
-  text[at] == '1' and track < bits.width and given.holes.has(track) and not thinned.holes.has(track)
+  text[at] == '1'
+    and track < bits.width
+    and given.holes.has(track)
+    and not suggested.holes.has(track)
 }
 
-// Whether `taped` is `text`, but for an x on each cut in the first `count` rows.
-pub spec fn is_taped(text: [u8], given: [Row], thinned: [Row], count: Int, taped: [u8]) -> Bool {
-  count <= min(given.size, thinned.size) and taped.size == text.size and every at in 0..text.size {
-    taped[at]
-      == if any i in 0..count { is_cut_at(text, given[i], thinned[i], at) } {
-        'x'
-      } else {
-        text[at]
-      }
-  }
+// Whether `taped_text` is `text`, but for an x on each taped hole in the first `count` rows.
+pub spec fn is_taped(
+  text: [u8],
+  given: [Row],
+  suggested: [Row],
+  count: Int,
+  taped_text: [u8],
+) -> Bool {
+  count <= min(given.size, suggested.size)
+    and taped_text.size == text.size
+    and every at in 0..text.size {
+      taped_text[at]
+        == if any i in 0..count { is_taped_at(text, given[i], suggested[i], at) } {
+          'x'
+        } else {
+          text[at]
+        }
+    }
 }

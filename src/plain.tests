@@ -65,7 +65,7 @@ pub data Model {
   card: List<Text>,
   bars: List<Int>,
   rows_per_turn: Int = 50,
-  // The first and last bars to thin, from 1, if it isn't all of them.
+  // The first and last bars to tape, from 1, if it isn't all of them.
   passage: (Size, Size)? = none,
 }
 

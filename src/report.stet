@@ -11,10 +11,12 @@ import ./wind { Pressure }
 pub data Detail { shorten: Bool = false, list: Bool = false }
 
 pub fn summary(organ: Organ, review: Review, crank: Crank, detail: Detail = Detail {}) -> Text {
-  proved require chests.are_readings_of(organ, crank, review.suggested, review.replayed.readings)
+  proved require chests.are_readings_of(
+    organ, crank, review.suggested, review.as_suggested.readings,
+  )
 
   bars = books.bar_count(review.given).with_noun("bar", "bars")
-  air = review.played.reservoir
+  air = review.as_given.reservoir
   advice = if detail.shorten { crank_advice(organ, review, crank) } else { "" }
   """
     Book: {bars}, {seconds(crank.row_start(review.given.size))} at crank speed {crank.speed}
@@ -24,8 +26,8 @@ pub fn summary(organ: Organ, review: Review, crank: Crank, detail: Detail = Deta
 }
 
 fn short_bars(review: Review, detail: Detail) -> Text {
-  before = review.played.bar_pressures(review.given)
-  after = review.replayed.bar_pressures(review.suggested)
+  before = review.as_given.bar_pressures(review.given)
+  after = review.as_suggested.bar_pressures(review.suggested)
   tallies = tally_bars(review, detail)
 
   var lines = ""
@@ -69,9 +71,11 @@ fn instruction(tape: Tape) -> Text {
 
 // Returns no line if the suggested book has enough air already.
 fn crank_advice(organ: Organ, review: Review, crank: Crank) -> Text {
-  proved require chests.are_readings_of(organ, crank, review.suggested, review.replayed.readings)
+  proved require chests.are_readings_of(
+    organ, crank, review.suggested, review.as_suggested.readings,
+  )
 
-  readings = review.replayed.readings
+  readings = review.as_suggested.readings
   if not readings.any(reading => reading.is_short()) { return "" }
   match faster.slowest_enough(organ, crank, review.suggested, readings) {
     some(speed) => "The suggested book has enough air at crank speed {speed}.\n"

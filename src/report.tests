@@ -12,15 +12,15 @@ fn lowest_in_bar(model: Model, pressures: [Int], bar: Int) -> Int {
 }
 
 // A run of xs is listed in the bar where it begins. Its note is shortened if it has holes left.
-fn notes_listed(given: Model, thinned: Model, bar: Int) -> List<Text> {
+fn notes_listed(given: Model, suggested: Model, bar: Int) -> List<Text> {
   var lines = List<Text>()
-  for row, line in thinned.card {
+  for row, line in suggested.card {
     for track, symbol in line.bytes {
-      is_tied = row > 0 and thinned.card[row - 1][track] == 'x'
-      if thinned.bars[row] != bar or symbol != 'x' or is_tied { continue }
+      is_tied = row > 0 and suggested.card[row - 1][track] == 'x'
+      if suggested.bars[row] != bar or symbol != 'x' or is_tied { continue }
       note = given.note_rows(row, track)
-      kept = note.count(other => thinned.has_hole(other, track))
-      row_in_bar = thinned.bars[..row + 1].count(other => other == bar)
+      kept = note.count(other => suggested.has_hole(other, track))
+      row_in_bar = suggested.bars[..row + 1].count(other => other == bar)
       action = match (note.size, kept) {
         (1, 0) => "cut 1 hole"
         (_, 0) => "cut {note.size} holes"
@@ -34,9 +34,9 @@ fn notes_listed(given: Model, thinned: Model, bar: Int) -> List<Text> {
   lines
 }
 
-fn plain_advice(thinned: Model) -> Text {
-  for speed in thinned.speed + 1..=300 {
-    if (Model { ..thinned, speed }).short_bars().is_empty() {
+fn plain_advice(suggested: Model) -> Text {
+  for speed in suggested.speed + 1..=300 {
+    if (Model { ..suggested, speed }).short_bars().is_empty() {
       return "The suggested book has enough air at crank speed {speed}."
     }
   }
@@ -44,9 +44,9 @@ fn plain_advice(thinned: Model) -> Text {
   "No faster crank gives the suggested book enough air."
 }
 
-fn plain_summary(given: Model, thinned: Model, detail: Detail) -> Text {
+fn plain_summary(given: Model, suggested: Model, detail: Detail) -> Text {
   (run, ticks) = given.run_with_ticks()
-  thinned_pressures = thinned.run().pressures
+  suggested_pressures = suggested.run().pressures
   bars = Set.of(given.bars).size
   seconds = (F64(ticks.size) / 1000.0).to_fixed(3)
 
@@ -57,8 +57,8 @@ fn plain_summary(given: Model, thinned: Model, detail: Detail) -> Text {
   for bar in 0..bars {
     before = lowest_in_bar(given, run.pressures, bar)
     if before >= 900 { continue }
-    after = lowest_in_bar(thinned, thinned_pressures, bar)
-    listed = notes_listed(given, thinned, bar)
+    after = lowest_in_bar(suggested, suggested_pressures, bar)
+    listed = notes_listed(given, suggested, bar)
     shortened = listed.count(line => line.contains("shorten"))
     cuts = (listed.size - shortened).with_noun("note", "notes")
     tape = if detail.shorten { "{cuts} cut and {shortened} shortened" } else { "{cuts} cut" }
@@ -68,7 +68,10 @@ fn plain_summary(given: Model, thinned: Model, detail: Detail) -> Text {
   }
 
   if lines.size == 2 { lines.push("Every bar has enough air.") }
-  if detail.shorten and not thinned.short_bars().is_empty() { lines.push(plain_advice(thinned)) }
+  if detail.shorten and not suggested.short_bars().is_empty() {
+    lines.push(plain_advice(suggested))
+  }
+
   "{lines.join("\n")}\n"
 }
 
@@ -81,9 +84,9 @@ fn expect_plain_summary(given: Model) {
   var review = Review.of(organ, crank, rows, Passage { first, last })
   for shorten in [false, true] {
     if shorten { review = review.shortened(organ, crank) }
-    thinned = given.with_book(review.suggested_text(text).utf8_lossy())
+    suggested = given.with_book(review.suggested_text(text).utf8_lossy())
     for detail in [Detail { shorten }, Detail { shorten, list: true }] {
-      expect summary(organ, review, crank, detail) == plain_summary(given, thinned, detail)
+      expect summary(organ, review, crank, detail) == plain_summary(given, suggested, detail)
     }
   }
 }
@@ -100,8 +103,8 @@ fn verdict_on(before: Pressure, after: Pressure) -> Text {
   organ = organ_file.parse("reader tracks=1 rows_per_turn=1\nbellows pump=1 reservoir=1")
   book = books.parse(".", 1)
   var review = Review.of(organ, Crank.of(organ, 60), book, Passage.whole(book))
-  review.played.readings[0].pressure = before
-  review.replayed.readings[0].pressure = after
+  review.as_given.readings[0].pressure = before
+  review.as_suggested.readings[0].pressure = after
   short_bars(review, Detail {})
 }
 

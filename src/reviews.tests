@@ -4,8 +4,8 @@ import ./plain {
   Model, PlainFigure, PlainOrgan, PlainRank, PlainRun, Tune, used_tracks, usual_organ,
 }
 
-// What the program made of a book. `thinned` is read from the text that it suggested.
-data Outcome { review: Review, given: Model, thinned: Model }
+// What the program made of a book. `after_cuts` is read from the text that it suggested.
+data Outcome { review: Review, given: Model, after_cuts: Model }
 
 fn outcome(organ: PlainOrgan, tune: Tune) -> Outcome { outcome_of(Model.of(organ, tune)) }
 
@@ -17,7 +17,7 @@ fn outcome_of(given: Model) -> Outcome {
   review = Review.of(organ, Crank.of(organ, given.speed), rows, Passage { first, last })
   taped = review.suggested_text(text).into_text() else panic("it was text")
   expect books.parse(taped, organ.reader.tracks) == review.suggested
-  Outcome { review, given, thinned: given.with_book(taped) }
+  Outcome { review, given, after_cuts: given.with_book(taped) }
 }
 
 fn as_plain(played: Performance) -> PlainRun {
@@ -33,8 +33,8 @@ fn as_plain(played: Performance) -> PlainRun {
 
 test "both books play as the model does, to the unit" (organ: PlainOrgan, tune: Tune) {
   for got in [outcome(usual_organ, tune), outcome(organ, tune)] {
-    expect as_plain(got.review.played) == got.given.run()
-    expect as_plain(got.review.replayed) == got.thinned.run()
+    expect as_plain(got.review.as_given) == got.given.run()
+    expect as_plain(got.review.as_suggested) == got.after_cuts.run()
   }
 }
 
@@ -49,17 +49,17 @@ test "the suggested book lacks only whole doubled notes, in short bars" (
   tune: Tune,
 ) {
   for got in [outcome(usual_organ, tune), outcome(organ, tune)] {
-    Outcome { review, given, thinned } = got
+    Outcome { review, given, after_cuts } = got
     short = given.short_bars()
     for row, line in given.card {
-      expect chord(thinned, row) == chord(given, row)
-      expect review.replayed.readings[row].ranks_on == review.played.readings[row].ranks_on
-      expect review.replayed.readings[row].stored >= review.played.readings[row].stored
+      expect chord(after_cuts, row) == chord(given, row)
+      expect review.as_suggested.readings[row].ranks_on == review.as_given.readings[row].ranks_on
+      expect review.as_suggested.readings[row].stored >= review.as_given.readings[row].stored
       for track in 0..used_tracks {
-        if thinned.card[row][track] == line[track] { continue }
+        if after_cuts.card[row][track] == line[track] { continue }
         expect given.organ.works_only_pipes(track)
         expect line[track] == '1' and short.has(given.bars[row])
-        expect given.note_rows(row, track).all(other => thinned.card[other][track] == 'x')
+        expect given.note_rows(row, track).all(other => after_cuts.card[other][track] == 'x')
       }
     }
   }
@@ -71,13 +71,13 @@ fn without_track(model: Model, track: Int) -> Model {
 
 test "a row that's still short has no note left that could be cut" (organ: PlainOrgan, tune: Tune) {
   for got in [outcome(usual_organ, tune), outcome(organ, tune)] {
-    Outcome { given, thinned, .. } = got
+    Outcome { given, after_cuts, .. } = got
     short = given.short_bars()
-    for row, pressure in thinned.run().pressures {
+    for row, pressure in after_cuts.run().pressures {
       if pressure >= 900 { continue }
       for track in 0..used_tracks {
-        without = without_track(thinned, track)
-        takes_air = without.sounding(row) != thinned.sounding(row)
+        without = without_track(after_cuts, track)
+        takes_air = without.sounding(row) != after_cuts.sounding(row)
         if not (given.organ.works_only_pipes(track) and takes_air) { continue }
         expect given.note_rows(row, track).any(
           other => given.card[other][track] == 'M'
@@ -118,8 +118,8 @@ const lopsided_organ = PlainOrgan {
 test "every note that's cut added to a shortage" (organ: PlainOrgan, tune: Tune) {
   brisk = Tune { ..tune, speed: tune.speed | 128, pump: tune.pump | 128 }
   for got in [outcome(lopsided_organ, brisk), outcome(organ, tune)] {
-    Outcome { given, thinned, .. } = got
-    for row, line in thinned.card {
+    Outcome { given, after_cuts, .. } = got
+    for row, line in after_cuts.card {
       for track, symbol in line.bytes {
         if symbol == 'x' and given.hole_begins(row, track) {
           expect adds_to_a_shortage(given, given.note_rows(row, track), track)
@@ -156,15 +156,15 @@ test "a passage is cut as it would be if the book ended there, and the rest were
 ) {
   tunes = [Model.of(usual_organ, tune).confined(ends), Model.of(organ, tune).confined(ends)]
   for model in tunes + plain.wandering_passages(seed) {
-    Outcome { review, given, thinned } = outcome_of(model)
-    expect as_plain(review.played) == given.run()
-    expect as_plain(review.replayed) == thinned.run()
+    Outcome { review, given, after_cuts } = outcome_of(model)
+    expect as_plain(review.as_given) == given.run()
+    expect as_plain(review.as_suggested) == after_cuts.run()
 
-    alone = outcome_of(passage_alone(given)).thinned
+    alone = outcome_of(passage_alone(given)).after_cuts
     for row, line in given.card {
       for track, symbol in line.bytes {
         is_cut = given.is_in_passage(row) and alone.card[row][track] == 'x'
-        expect thinned.card[row][track] == if is_cut { 'x' } else { symbol }
+        expect after_cuts.card[row][track] == if is_cut { 'x' } else { symbol }
       }
     }
   }

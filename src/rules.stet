@@ -1,5 +1,8 @@
 // What a suggestion promises the arranger, as terms for claims. None of this is compiled, and the
-// code that chooses the cuts shares none of it.
+// code that chooses the tape shares none of it.
+//
+// The books are named as in reviews.stet. A rule on `book` and `taped` is for both kinds of tape,
+// so it fits any of those books and a later one.
 import ./airflow
 import ./bits { Bit, Bits }
 import ./books { Row }
@@ -12,8 +15,8 @@ import ./wind
 
 // Whether the pressure fell below 90% in a bar. The number is repeated here so that a slip in the
 // code's own test can't change the claims with it.
-pub spec fn ran_short(book: [Row], readings: [Reading], bar: Int) -> Bool {
-  any i in 0..book.size { book[i].bar == bar and readings[i].pressure < 900 }
+pub spec fn ran_short(book: [Row], given_readings: [Reading], bar: Int) -> Bool {
+  any i in 0..book.size { book[i].bar == bar and given_readings[i].pressure < 900 }
 }
 
 // Whether the pressure stays at 90% or more all through a book, at this speed.
@@ -33,28 +36,28 @@ pub spec fn works_only_pipes(organ: Organ, track: Int) -> Bool {
     and every figure in organ.figures { figure.track != track }
 }
 
-// Whether `thinned` is `book` but for some missing holes, none of which is melody.
-pub spec fn spares_melody(book: [Row], thinned: [Row]) -> Bool {
-  thinned.size == book.size and every i, row in book {
-    thinned[i] == Row { ..row, holes: thinned[i].holes } and every track in 0..bits.width {
-      if thinned[i].holes.has(track) != row.holes.has(track) {
+// Whether `taped` is `book` but for some missing holes, none of which is melody.
+pub spec fn spares_melody(book: [Row], taped: [Row]) -> Bool {
+  taped.size == book.size and every i, row in book {
+    taped[i] == Row { ..row, holes: taped[i].holes } and every track in 0..bits.width {
+      if taped[i].holes.has(track) != row.holes.has(track) {
         row.holes.has(track) and not row.melody.has(track)
       }
     }
   }
 }
 
-// Whether the cuts spare the melody, the bars that had enough air, and all that isn't a pipe.
-pub spec fn cuts_are_allowed(
+// Whether the tape spares the melody, the bars that had enough air, and all that isn't a pipe.
+pub spec fn tape_is_allowed(
   organ: Organ,
   book: [Row],
-  readings: [Reading],
-  thinned: [Row],
+  given_readings: [Reading],
+  taped: [Row],
 ) -> Bool {
-  spares_melody(book, thinned) and readings.size == book.size and every i, row in book {
+  spares_melody(book, taped) and given_readings.size == book.size and every i, row in book {
     every track in 0..bits.width {
-      if thinned[i].holes.has(track) != row.holes.has(track) {
-        works_only_pipes(organ, track) and ran_short(book, readings, row.bar)
+      if taped[i].holes.has(track) != row.holes.has(track) {
+        works_only_pipes(organ, track) and ran_short(book, given_readings, row.bar)
       }
     }
   }
@@ -66,20 +69,20 @@ pub spec fn is_in_passage(passage: Passage, bar: Int) -> Bool {
 }
 
 // Whether every row outside the passage has just the holes that it had.
-pub spec fn stays_in_passage(passage: Passage, book: [Row], thinned: [Row]) -> Bool {
-  thinned.size == book.size and every i, row in book {
+pub spec fn stays_in_passage(passage: Passage, book: [Row], taped: [Row]) -> Bool {
+  taped.size == book.size and every i, row in book {
     every track in 0..bits.width {
-      if thinned[i].holes.has(track) != row.holes.has(track) { is_in_passage(passage, row.bar) }
+      if taped[i].holes.has(track) != row.holes.has(track) { is_in_passage(passage, row.bar) }
     }
   }
 }
 
 // Of two holes in line, both are cut or neither is.
-pub spec fn cuts_whole_notes(book: [Row], thinned: [Row]) -> Bool {
-  thinned.size == book.size and every i in 1..book.size {
+pub spec fn cuts_whole_notes(given: [Row], after_cuts: [Row]) -> Bool {
+  after_cuts.size == given.size and every i in 1..given.size {
     every track in 0..bits.width {
-      if book[i - 1].holes.has(track) and book[i].holes.has(track) {
-        thinned[i - 1].holes.has(track) == thinned[i].holes.has(track)
+      if given[i - 1].holes.has(track) and given[i].holes.has(track) {
+        after_cuts[i - 1].holes.has(track) == after_cuts[i].holes.has(track)
       }
     }
   }
@@ -106,11 +109,12 @@ pub spec fn is_in_tail(book: [Row], row: Int, track: Bit) -> Bool {
 
 // Each hole that's missing is in its note's tail, and the rest of that note is missing too. So the
 // note begins where it did, stays in one piece and keeps at least half its length.
-pub spec fn only_shortens(book: [Row], shortened: [Row]) -> Bool {
-  shortened.size == book.size and every i in 0..book.size {
+pub spec fn only_shortens(after_cuts: [Row], suggested: [Row]) -> Bool {
+  suggested.size == after_cuts.size and every i in 0..after_cuts.size {
     every track in 0..bits.width {
-      if shortened[i].holes.has(track) != book[i].holes.has(track) {
-        is_in_tail(book, i, track) and not (i + 1 < book.size and shortened[i + 1].holes.has(track))
+      if suggested[i].holes.has(track) != after_cuts[i].holes.has(track) {
+        is_in_tail(after_cuts, i, track)
+          and not (i + 1 < after_cuts.size and suggested[i + 1].holes.has(track))
       }
     }
   }
@@ -118,61 +122,61 @@ pub spec fn only_shortens(book: [Row], shortened: [Row]) -> Bool {
 
 // What the arranger would hear: each of the given notes that wasn't cut still has its first half
 // and no gap, and has all of its holes if any of them is melody.
-pub spec fn keeps_notes(given: [Row], thinned: [Row], shortened: [Row]) -> Bool {
-  thinned.size == given.size and shortened.size == given.size and every track in 0..bits.width {
+pub spec fn keeps_notes(given: [Row], after_cuts: [Row], suggested: [Row]) -> Bool {
+  after_cuts.size == given.size and suggested.size == given.size and every track in 0..bits.width {
     every start in 0..given.size {
       every end in start + 1..given.size + 1 {
-        if is_note(given, track, start, end) and thinned[start].holes.has(track) {
-          keeps_note(given, shortened, track, start, end)
+        if is_note(given, track, start, end) and after_cuts[start].holes.has(track) {
+          keeps_note(given, suggested, track, start, end)
         }
       }
     }
   }
 }
 
-spec fn keeps_note(given: [Row], shortened: [Row], track: Bit, start: Int, end: Int) -> Bool {
-  require 0 <= start < end <= given.size, shortened.size == given.size
+spec fn keeps_note(given: [Row], suggested: [Row], track: Bit, start: Int, end: Int) -> Bool {
+  require 0 <= start < end <= given.size, suggested.size == given.size
 
   is_melody = any i in start..end { given[i].melody.has(track) }
   every i in start..end {
-    is_kept = shortened[i].holes.has(track)
+    is_kept = suggested[i].holes.has(track)
     (is_kept or (2 * (i - start) >= end - start and not is_melody))
-      and (not is_kept or i == start or shortened[i - 1].holes.has(track))
+      and (not is_kept or i == start or suggested[i - 1].holes.has(track))
   }
 }
 
-pub proof fn notes_are_kept(given: [Row], thinned: [Row], shortened: [Row]) {
-  require spares_melody(given, thinned), cuts_whole_notes(given, thinned)
-  require only_shortens(thinned, shortened)
-  claim keeps_notes(given, thinned, shortened)
+pub proof fn notes_are_kept(given: [Row], after_cuts: [Row], suggested: [Row]) {
+  require spares_melody(given, after_cuts), cuts_whole_notes(given, after_cuts)
+  require only_shortens(after_cuts, suggested)
+  claim keeps_notes(given, after_cuts, suggested)
 
   prove every track in 0..bits.width {
     every start in 0..given.size {
       every end in start + 1..given.size + 1 {
-        if is_note(given, track, start, end) and thinned[start].holes.has(track) {
-          keeps_note(given, shortened, track, start, end)
+        if is_note(given, track, start, end) and after_cuts[start].holes.has(track) {
+          keeps_note(given, suggested, track, start, end)
         }
       }
     }
   } by {
-    note_is_kept(given, thinned, shortened, track, start, end)
+    note_is_kept(given, after_cuts, suggested, track, start, end)
   }
 }
 
 proof fn note_is_kept(
   given: [Row],
-  thinned: [Row],
-  shortened: [Row],
+  after_cuts: [Row],
+  suggested: [Row],
   track: Bit,
   start: Int,
   end: Int,
 ) {
-  require spares_melody(given, thinned), cuts_whole_notes(given, thinned)
-  require only_shortens(thinned, shortened)
-  require is_note(given, track, start, end), thinned[start].holes.has(track)
-  claim keeps_note(given, shortened, track, start, end)
+  require spares_melody(given, after_cuts), cuts_whole_notes(given, after_cuts)
+  require only_shortens(after_cuts, suggested)
+  require is_note(given, track, start, end), after_cuts[start].holes.has(track)
+  claim keeps_note(given, suggested, track, start, end)
 
-  prove every i in start..end { thinned[i].holes.has(track) }
+  prove every i in start..end { after_cuts[i].holes.has(track) }
 }
 
 pub spec fn rank_sounds(rank: Rank, holes: Bits, pitch: Int) -> Bool {
@@ -224,9 +228,14 @@ pub proof fn same_chords_chain(
 }
 
 // Only doubled notes are cut.
-pub spec fn keeps_chords(organ: Organ, book: [Row], readings: [Reading], thinned: [Row]) -> Bool {
-  readings.size == book.size and thinned.size == book.size and every i in 0..book.size {
-    is_same_chord(organ, readings[i].ranks_on, book[i].holes, thinned[i].holes)
+pub spec fn keeps_chords(
+  organ: Organ,
+  given: [Row],
+  given_readings: [Reading],
+  after_cuts: [Row],
+) -> Bool {
+  given_readings.size == given.size and after_cuts.size == given.size and every i in 0..given.size {
+    is_same_chord(organ, given_readings[i].ranks_on, given[i].holes, after_cuts[i].holes)
   }
 }
 
@@ -264,15 +273,15 @@ pub proof fn hole_sounds_name(organ: Organ, ranks_on: Bits, holes: Bits, track: 
 pub spec fn is_cut_name(
   organ: Organ,
   given: [Row],
-  readings: [Reading],
-  thinned: [Row],
+  given_readings: [Reading],
+  after_cuts: [Row],
   row: Int,
   name: Int,
 ) -> Bool {
-  0 <= row < min(readings.size, thinned.size) and any track in 0..bits.width {
+  0 <= row < min(given_readings.size, after_cuts.size) and any track in 0..bits.width {
     is_in_first_half(given, row, track)
-      and not thinned[row].holes.has(track)
-      and track_sounds_name(organ, readings[row].ranks_on, track, name)
+      and not after_cuts[row].holes.has(track)
+      and track_sounds_name(organ, given_readings[row].ranks_on, track, name)
   }
 }
 
@@ -280,75 +289,80 @@ pub spec fn is_cut_name(
 pub spec fn keeps_cut_names(
   organ: Organ,
   given: [Row],
-  readings: [Reading],
-  thinned: [Row],
-  shortened: [Row],
+  given_readings: [Reading],
+  after_cuts: [Row],
+  suggested: [Row],
 ) -> Bool {
-  readings.size == given.size
-    and thinned.size == given.size
-    and shortened.size == given.size
+  given_readings.size == given.size
+    and after_cuts.size == given.size
+    and suggested.size == given.size
     and every i in 0..given.size {
       every name in 0..12 {
-        if is_cut_name(organ, given, readings, thinned, i, name) {
-          sounds_name(organ, readings[i].ranks_on, shortened[i].holes, name)
+        if is_cut_name(organ, given, given_readings, after_cuts, i, name) {
+          sounds_name(organ, given_readings[i].ranks_on, suggested[i].holes, name)
         }
       }
     }
 }
 
 // The cuts alone lose none of them.
-pub proof fn cuts_keep_names(organ: Organ, given: [Row], readings: [Reading], thinned: [Row]) {
-  require keeps_chords(organ, given, readings, thinned)
-  claim keeps_cut_names(organ, given, readings, thinned, thinned)
+pub proof fn cuts_keep_names(
+  organ: Organ,
+  given: [Row],
+  given_readings: [Reading],
+  after_cuts: [Row],
+) {
+  require keeps_chords(organ, given, given_readings, after_cuts)
+  claim keeps_cut_names(organ, given, given_readings, after_cuts, after_cuts)
 
   prove every i in 0..given.size {
     every name in 0..12 {
       every track in 0..bits.width {
         if given[i].holes.has(track)
-            and track_sounds_name(organ, readings[i].ranks_on, track, name) {
-          sounds_name(organ, readings[i].ranks_on, thinned[i].holes, name)
+            and track_sounds_name(organ, given_readings[i].ranks_on, track, name) {
+          sounds_name(organ, given_readings[i].ranks_on, after_cuts[i].holes, name)
         }
       }
     }
   } by {
-    hole_sounds_name(organ, readings[i].ranks_on, given[i].holes, track, name)
+    hole_sounds_name(organ, given_readings[i].ranks_on, given[i].holes, track, name)
   }
 }
 
 // Whether each byte that differs is on the line of a row whose bar ran short.
 pub spec fn edits_only_short_bars(
   text: [u8],
-  book: [Row],
-  readings: [Reading],
+  given: [Row],
+  given_readings: [Reading],
   saved: [u8],
 ) -> Bool {
-  readings.size == book.size and saved.size == text.size and every at in 0..text.size {
+  given_readings.size == given.size and saved.size == text.size and every at in 0..text.size {
     if saved[at] != text[at] {
-      any row in book {
+      any row in given {
         row.offset <= at < notation.line_end(text, row.offset)
-          and ran_short(book, readings, row.bar)
+          and ran_short(given, given_readings, row.bar)
       }
     }
   }
 }
 
 // Whether each byte that differs is on the line of a row in the passage.
-pub spec fn edits_only_passage(text: [u8], book: [Row], passage: Passage, saved: [u8]) -> Bool {
+pub spec fn edits_only_passage(text: [u8], given: [Row], passage: Passage, saved: [u8]) -> Bool {
   saved.size == text.size and every at in 0..text.size {
     if saved[at] != text[at] {
-      any row in book {
+      any row in given {
         row.offset <= at < notation.line_end(text, row.offset) and is_in_passage(passage, row.bar)
       }
     }
   }
 }
 
-// Allowed cuts turn no set of pipes on or off.
-pub proof fn stops_are_kept(organ: Organ, book: [Row], readings: [Reading], thinned: [Row]) {
-  require cuts_are_allowed(organ, book, readings, thinned)
+// Allowed tape turns no set of pipes on or off.
+pub proof fn stops_are_kept(organ: Organ, book: [Row], given_readings: [Reading], taped: [Row]) {
+  require tape_is_allowed(organ, book, given_readings, taped)
   claim every rank in organ.ranks {
     every count in 0..book.size + 1 {
-      chests.is_on_after(rank, thinned, count) == chests.is_on_after(rank, book, count)
+      chests.is_on_after(rank, taped, count) == chests.is_on_after(rank, book, count)
     }
   }
 }

@@ -6,32 +6,32 @@ import ./books { Row }
 import ./chests { Reading }
 import ./cranks { Crank }
 import ./organs { Organ }
-import ./rules { cuts_are_allowed }
+import ./rules { tape_is_allowed }
 import ./wind { level_after, pressure_at }
 
-pub proof fn cuts_never_cost_air(
+pub proof fn tape_never_costs_air(
   organ: Organ,
   crank: Crank,
   book: [Row],
-  readings: [Reading],
-  thinned: [Row],
+  given_readings: [Reading],
+  taped: [Row],
 ) {
-  require cuts_are_allowed(organ, book, readings, thinned)
+  require tape_is_allowed(organ, book, given_readings, taped)
   claim every row in 0..book.size {
     (before, after) =
-      (lowest_level(organ, crank, book, row), lowest_level(organ, crank, thinned, row))
+      (lowest_level(organ, crank, book, row), lowest_level(organ, crank, taped, row))
     before <= after
       and pressure_at(capacity_of(organ), before) <= pressure_at(capacity_of(organ), after)
   } by {
-    rows_leave_more(organ, crank, book, readings, thinned, row)
-    load_is_lighter(organ, book, readings, thinned, row)
+    rows_leave_more(organ, crank, book, given_readings, taped, row)
+    load_is_lighter(organ, book, given_readings, taped, row)
     ticks_leave_more(
       capacity_of(organ),
       crank,
       load_of(organ, book, row),
-      load_of(organ, thinned, row),
+      load_of(organ, taped, row),
       level_after_rows(organ, crank, book, row),
-      level_after_rows(organ, crank, thinned, row),
+      level_after_rows(organ, crank, taped, row),
       crank.ticks_in(row),
     )
   }
@@ -41,27 +41,27 @@ proof fn rows_leave_more(
   organ: Organ,
   crank: Crank,
   book: [Row],
-  readings: [Reading],
-  thinned: [Row],
+  given_readings: [Reading],
+  taped: [Row],
   count: Int,
 ) {
-  require cuts_are_allowed(organ, book, readings, thinned), 0 <= count <= book.size
+  require tape_is_allowed(organ, book, given_readings, taped), 0 <= count <= book.size
   claim 0
     <= level_after_rows(organ, crank, book, count)
-    <= level_after_rows(organ, crank, thinned, count)
+    <= level_after_rows(organ, crank, taped, count)
   decreases count
 
   if count > 0 {
     row = count - 1
-    rows_leave_more(organ, crank, book, readings, thinned, row)
-    load_is_lighter(organ, book, readings, thinned, row)
+    rows_leave_more(organ, crank, book, given_readings, taped, row)
+    load_is_lighter(organ, book, given_readings, taped, row)
     ticks_leave_more(
       capacity_of(organ),
       crank,
       load_of(organ, book, row),
-      load_of(organ, thinned, row),
+      load_of(organ, taped, row),
       level_after_rows(organ, crank, book, row),
-      level_after_rows(organ, crank, thinned, row),
+      level_after_rows(organ, crank, taped, row),
       crank.ticks_in(row),
     )
   }
@@ -71,17 +71,23 @@ spec fn is_lighter(light: Load, heavy: Load) -> Bool {
   light.row == heavy.row and 0 <= light.steady <= heavy.steady and 0 <= light.gulp <= heavy.gulp
 }
 
-// A cut on a drum's track could strike it again, and a cut cancel hole would leave pipes on.
-proof fn load_is_lighter(organ: Organ, book: [Row], readings: [Reading], thinned: [Row], row: Int) {
-  require cuts_are_allowed(organ, book, readings, thinned), 0 <= row < book.size
-  claim is_lighter(load_of(organ, thinned, row), load_of(organ, book, row))
+// Tape on a drum's track could strike it again, and a taped cancel hole would leave pipes on.
+proof fn load_is_lighter(
+  organ: Organ,
+  book: [Row],
+  given_readings: [Reading],
+  taped: [Row],
+  row: Int,
+) {
+  require tape_is_allowed(organ, book, given_readings, taped), 0 <= row < book.size
+  claim is_lighter(load_of(organ, taped, row), load_of(organ, book, row))
 
-  rules.stops_are_kept(organ, book, readings, thinned)
+  rules.stops_are_kept(organ, book, given_readings, taped)
   prove every rank in organ.ranks {
-    airflow.rank_air(rank, thinned[row].holes) <= airflow.rank_air(rank, book[row].holes)
+    airflow.rank_air(rank, taped[row].holes) <= airflow.rank_air(rank, book[row].holes)
   }
 
-  prove airflow.figure_air(organ, thinned[row].holes) <= airflow.figure_air(organ, book[row].holes)
+  prove airflow.figure_air(organ, taped[row].holes) <= airflow.figure_air(organ, book[row].holes)
 }
 
 proof fn ticks_leave_more(

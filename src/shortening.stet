@@ -16,59 +16,59 @@ import ./tails { Tails }
 import ./trials { Trial, turns_to_blame }
 import ./wind { Air }
 
-// Returns `book`, which has its cuts, with notes shortened too. `readings` are from playing it, and
-// `as_given` from playing `given`, which is the book before the cuts.
-pub fn suggest(
+// Returns the whole suggestion, which has the cuts and the shortened notes too.
+pub fn shorten_notes(
   organ: Organ,
   crank: Crank,
-  book: [Row],
-  readings: [Reading],
   given: [Row],
-  as_given: [Reading],
+  given_readings: [Reading],
+  after_cuts: [Row],
+  readings_after_cuts: [Reading],
   passage: Passage,
 ) -> List<Row> {
-  require readings.size == book.size, as_given.size == book.size
-  proved require rules.cuts_whole_notes(given, book),
-    rules.keeps_chords(organ, given, as_given, book)
-  claim rules.cuts_are_allowed(organ, book, as_given, result)
-  claim rules.stays_in_passage(passage, book, result)
-  claim rules.only_shortens(book, result)
-  claim rules.keeps_cut_names(organ, given, as_given, book, result)
+  require readings_after_cuts.size == after_cuts.size, given_readings.size == after_cuts.size
+  proved require rules.cuts_whole_notes(given, after_cuts),
+    rules.keeps_chords(organ, given, given_readings, after_cuts)
+  claim rules.tape_is_allowed(organ, after_cuts, given_readings, result)
+  claim rules.stays_in_passage(passage, after_cuts, result)
+  claim rules.only_shortens(after_cuts, result)
+  claim rules.keeps_cut_names(organ, given, given_readings, after_cuts, result)
 
-  var tails = Tails.of(organ, book, as_given, passage)
-  doubles = Doubles.of(organ, given, as_given, book)
-  shorten(edit tails, doubles, organ, crank, readings, passage.end_row(book))
-  shortened = List.filled_by(book.size, i => Row {
-    ..book[i],
-    holes: book[i].holes.difference(tails.rows[i].taped),
+  var tails = Tails.of(organ, after_cuts, given_readings, passage)
+  doubles = Doubles.of(organ, given, given_readings, after_cuts)
+  tape_tails(edit tails, doubles, organ, crank, readings_after_cuts, passage.end_row(after_cuts))
+  suggested = List.filled_by(after_cuts.size, i => Row {
+    ..after_cuts[i],
+    holes: after_cuts[i].holes.difference(tails.rows[i].taped),
   })
 
-  proof rules.cuts_keep_names(organ, given, as_given, book)
-  prove every i in 0..book.size {
+  proof rules.cuts_keep_names(organ, given, given_readings, after_cuts)
+  prove every i in 0..after_cuts.size {
     if tails.rows[i].taped == Bits.empty() {
-      shortened[i].holes == book[i].holes
+      suggested[i].holes == after_cuts[i].holes
     } else {
-      doubles.are_heard(i, shortened[i].holes)
+      doubles.are_heard(i, suggested[i].holes)
     }
   }
 
-  shortened
+  suggested
 }
 
 // The rows from `end` on call for no tape, even if they're short.
-fn shorten(
+fn tape_tails(
   edit tails: Tails,
   doubles: Doubles,
   organ: Organ,
   crank: Crank,
-  readings: [Reading],
+  readings_after_cuts: [Reading],
   end: Size,
 ) {
   proved require tails.spare(doubles)
   claim tails.has_tails_of(old tails) and tails.spare(doubles)
 
-  var trial = Trial.new(organ, crank, readings)
-  var breaths = Breaths.new(organ, readings, tails, reach: turns_to_blame * crank.rows_per_turn)
+  var trial = Trial.new(organ, crank, readings_after_cuts)
+  var breaths =
+    Breaths.new(organ, readings_after_cuts, tails, reach: turns_to_blame * crank.rows_per_turn)
   for row in 0..end {
     if row % crank.rows_per_turn == 0 { breaths.forget_old(row) }
 

@@ -9,10 +9,10 @@ fn suggestions(given: Model) -> (Model, Model) {
   crank = Crank.of(organ, given.speed)
   text = given.book_text()
   (first, last) = given.passage_ends()
-  cut = Review.of(organ, crank, books.parse(text, organ.reader.tracks), Passage { first, last })
+  review = Review.of(organ, crank, books.parse(text, organ.reader.tracks), Passage { first, last })
   (
-    given.with_book(cut.suggested_text(text).utf8_lossy()),
-    given.with_book(cut.shortened(organ, crank).suggested_text(text).utf8_lossy()),
+    given.with_book(review.suggested_text(text).utf8_lossy()),
+    given.with_book(review.shortened(organ, crank).suggested_text(text).utf8_lossy()),
   )
 }
 
@@ -28,13 +28,13 @@ fn air_of(model: Model, row: Int, track: Int) -> Int {
 }
 
 // Whether each name that a cut note would have sounded in its first half still sounds in that row.
-fn keeps_cut_names(given: Model, cut: Model, shortened: Model) -> Bool {
-  for start, line in cut.card {
+fn keeps_cut_names(given: Model, after_cuts: Model, suggested: Model) -> Bool {
+  for start, line in after_cuts.card {
     for track, symbol in line.bytes {
       if not (symbol == 'x' and given.hole_begins(start, track)) { continue }
       note = given.note_rows(start, track)
       for row in note.first_items((note.size + 1) / 2) {
-        heard = shortened.sounding(row).map(pipe => pipe.pitch % 12)
+        heard = suggested.sounding(row).map(pipe => pipe.pitch % 12)
         for rank in given.organ.ranks {
           key = rank.keys.get(track - rank.first) else continue
           if given.is_on(row, rank) and not heard.has(key.pitch % 12) { return false }
@@ -52,15 +52,21 @@ test "a cut note's names still sound in the first half of it" (
   seed: u32,
 ) {
   for given in [Model.of(usual_organ, tune), Model.of(organ, tune), wandering_book(seed)] {
-    (cut, shortened) = suggestions(given)
-    expect keeps_cut_names(given, cut, shortened)
+    (after_cuts, suggested) = suggestions(given)
+    expect keeps_cut_names(given, after_cuts, suggested)
   }
 }
 
 data Choice { air: Int, breath: Int, track: Int, tape: List<Int> }
 
 // Returns the notes that qualify for a row, or none if it has enough air.
-fn choices(given: Model, short_bars: Set<Int>, cut: Model, model: Model, row: Int) -> List<Choice> {
+fn choices(
+  given: Model,
+  short_bars: Set<Int>,
+  after_cuts: Model,
+  model: Model,
+  row: Int,
+) -> List<Choice> {
   ticks = model.run_with_ticks().1
   shortage = ticks.find_where(tick => tick.row == row and tick.pressure < 900) else return []
   var found = List<Choice>()
@@ -74,7 +80,7 @@ fn choices(given: Model, short_bars: Set<Int>, cut: Model, model: Model, row: In
       tape = note.filter(i => i >= breath)
       if 2 * tape.size > note.size or tape.any(i => not short_bars.has(given.bars[i])) { continue }
       if tape.any(i => not given.is_in_passage(i)) { continue }
-      if not keeps_cut_names(given, cut, taped_over(model, tape, track)) { continue }
+      if not keeps_cut_names(given, after_cuts, taped_over(model, tape, track)) { continue }
 
       is_near = row - breath <= 2 * model.rows_per_turn
       ending = ticks.find_last_where(tick => tick.row == breath) else panic("a row has a tick")
@@ -90,13 +96,13 @@ fn choices(given: Model, short_bars: Set<Int>, cut: Model, model: Model, row: In
   found
 }
 
-fn plainly_shortened(given: Model, cut: Model) -> Model {
+fn plainly_shortened(given: Model, after_cuts: Model) -> Model {
   short_bars = given.short_bars()
-  var model = cut
+  var model = after_cuts
   for row in 0..given.card.size {
     if not given.is_in_passage(row) { continue }
     loop {
-      best = choices(given, short_bars, cut, model, row)
+      best = choices(given, short_bars, after_cuts, model, row)
           .max_by(choice => (choice.air, choice.breath, -choice.track))
         else break
       model = taped_over(model, best.tape, best.track)
@@ -108,21 +114,21 @@ fn plainly_shortened(given: Model, cut: Model) -> Model {
 
 test "the notes are shortened just as the rules say" (organ: PlainOrgan, tune: Tune) {
   for given in [Model.of(usual_organ, tune), Model.of(organ, tune)] {
-    (cut, shortened) = suggestions(given)
-    expect shortened.card == plainly_shortened(given, cut).card
+    (after_cuts, suggested) = suggestions(given)
+    expect suggested.card == plainly_shortened(given, after_cuts).card
   }
 }
 
 test "so are the notes before a shortage, with spills and stops in between" (seed: u32) {
   given = wandering_book(seed)
-  (cut, shortened) = suggestions(given)
-  expect shortened.card == plainly_shortened(given, cut).card
+  (after_cuts, suggested) = suggestions(given)
+  expect suggested.card == plainly_shortened(given, after_cuts).card
 }
 
 test "the rest of a batch is still taped when one of its breaths is refused" {
   given = wandering_book(29)  // Few seeds come to that.
-  (cut, shortened) = suggestions(given)
-  expect shortened.card == plainly_shortened(given, cut).card
+  (after_cuts, suggested) = suggestions(given)
+  expect suggested.card == plainly_shortened(given, after_cuts).card
 }
 
 test "a passage is shortened by the same rules, for its own rows alone" (
@@ -132,8 +138,8 @@ test "a passage is shortened by the same rules, for its own rows alone" (
   ends: (u8, u8),
 ) {
   for given in [Model.of(organ, tune).confined(ends)] + plain.wandering_passages(seed) {
-    (cut, shortened) = suggestions(given)
-    expect shortened.card == plainly_shortened(given, cut).card
+    (after_cuts, suggested) = suggestions(given)
+    expect suggested.card == plainly_shortened(given, after_cuts).card
   }
 }
 

@@ -28,60 +28,78 @@ pub type Tails { pub readonly rows: List<TailRow> }
   }
 
 // Whether each loose hole may be taped over, and so may the rest of its note.
-pub spec fn are_tails(rows: [TailRow], organ: Organ, book: [Row], readings: [Reading]) -> Bool {
-  rows.size == book.size and readings.size == book.size and every i in 0..book.size {
-    every track in 0..bits.width {
-      if rows[i].loose.has(track) {
-        may_tape(organ, book, readings, i, track)
-          and (i + 1 == book.size
-            or rows[i + 1].loose.has(track)
-            or not book[i + 1].holes.has(track))
+pub spec fn are_tails(
+  rows: [TailRow],
+  organ: Organ,
+  after_cuts: [Row],
+  given_readings: [Reading],
+) -> Bool {
+  rows.size == after_cuts.size
+    and given_readings.size == after_cuts.size
+    and every i in 0..after_cuts.size {
+      every track in 0..bits.width {
+        if rows[i].loose.has(track) {
+          may_tape(organ, after_cuts, given_readings, i, track)
+            and (i + 1 == after_cuts.size
+              or rows[i + 1].loose.has(track)
+              or not after_cuts[i + 1].holes.has(track))
+        }
       }
     }
-  }
 }
 
-spec fn may_tape(organ: Organ, book: [Row], readings: [Reading], row: Int, track: Bit) -> Bool {
-  require 0 <= row < book.size, readings.size == book.size
+spec fn may_tape(
+  organ: Organ,
+  after_cuts: [Row],
+  given_readings: [Reading],
+  row: Int,
+  track: Bit,
+) -> Bool {
+  require 0 <= row < after_cuts.size, given_readings.size == after_cuts.size
 
-  rules.is_in_tail(book, row, track)
+  rules.is_in_tail(after_cuts, row, track)
     and works_only_pipes(organ, track)
-    and ran_short(book, readings, book[row].bar)
+    and ran_short(after_cuts, given_readings, after_cuts[row].bar)
 }
 
-pub spec fn are_in_passage(rows: [TailRow], book: [Row], passage: Passage) -> Bool {
-  rows.size == book.size and every i in 0..book.size {
+pub spec fn are_in_passage(rows: [TailRow], after_cuts: [Row], passage: Passage) -> Bool {
+  rows.size == after_cuts.size and every i in 0..after_cuts.size {
     every track in 0..bits.width {
-      if rows[i].loose.has(track) { is_in_passage(passage, book[i].bar) }
+      if rows[i].loose.has(track) { is_in_passage(passage, after_cuts[i].bar) }
     }
   }
 }
 
-// `readings` are from playing the book as it was given, before any cuts.
-pub fn Tails.of(organ: Organ, book: [Row], readings: [Reading], passage: Passage) -> Tails {
-  require readings.size == book.size
-  claim are_tails(result.rows, organ, book, readings)
-  claim are_in_passage(result.rows, book, passage)
+// The notes are those that the cuts left, but the short bars are those of the book as it was given.
+pub fn Tails.of(
+  organ: Organ,
+  after_cuts: [Row],
+  given_readings: [Reading],
+  passage: Passage,
+) -> Tails {
+  require given_readings.size == after_cuts.size
+  claim are_tails(result.rows, organ, after_cuts, given_readings)
+  claim are_in_passage(result.rows, after_cuts, passage)
   claim every row in result.rows { row.taped == Bits.empty() }
 
-  short_bars = drafts.find_short_bars(book, readings, passage)
+  short_bars = drafts.find_short_bars(after_cuts, given_readings, passage)
   keys = drafts.pipe_only_tracks(organ)
   blank = TailRow { loose: Bits.empty(), taped: Bits.empty(), refused: Bits.empty() }
-  var rows = List.filled(book.size, blank)
-  for start, row in book {
-    before = if start == 0 { Bits.empty() } else { book[start - 1].holes }
+  var rows = List.filled(after_cuts.size, blank)
+  for start, row in after_cuts {
+    before = if start == 0 { Bits.empty() } else { after_cuts[start - 1].holes }
     starts = row.holes.difference(before).intersection(keys)
     for track in starts.members() {
-      invariant are_tails(rows, organ, book, readings)
-      invariant are_in_passage(rows, book, passage)
+      invariant are_tails(rows, organ, after_cuts, given_readings)
+      invariant are_in_passage(rows, after_cuts, passage)
       invariant every left in 0..bits.width {
         if _rest.unvisited.has(left) { starts.has(left) }
       }
 
-      note = Note { track, start, end: books.note_end(book, start, track) }
-      first = tail_start(book, short_bars, note)
-      prove rules.is_note(book, track, start, note.end)
-      prove every i in first..note.end { may_tape(organ, book, readings, i, track) }
+      note = Note { track, start, end: books.note_end(after_cuts, start, track) }
+      first = tail_start(after_cuts, short_bars, note)
+      prove rules.is_note(after_cuts, track, start, note.end)
+      prove every i in first..note.end { may_tape(organ, after_cuts, given_readings, i, track) }
       for i in first..note.end { rows[i].loose.add(track) }
     }
   }
@@ -90,19 +108,20 @@ pub fn Tails.of(organ: Organ, book: [Row], readings: [Reading], passage: Passage
 }
 
 // Returns the first row from which a note may be taped over, or its end if it's spared.
-fn tail_start(book: [Row], short_bars: Set<Int>, note: Note) -> Size {
-  require note.start < note.end <= book.size
+fn tail_start(after_cuts: [Row], short_bars: Set<Int>, note: Note) -> Size {
+  require note.start < note.end <= after_cuts.size
   claim result <= note.end and 2 * (result - note.start) >= note.end - note.start
-  claim every i in result..note.end { short_bars.has(book[i].bar) }
-  claim result == note.end or every i in note.start..note.end { not book[i].melody.has(note.track) }
+  claim every i in result..note.end { short_bars.has(after_cuts[i].bar) }
+  claim result == note.end
+    or every i in note.start..note.end { not after_cuts[i].melody.has(note.track) }
 
   for i in note.start..note.end {
-    if book[i].melody.has(note.track) { return note.end }
+    if after_cuts[i].melody.has(note.track) { return note.end }
   }
 
   half_kept = note.start + (note.end - note.start).ceil_div(2)
   var first = note.end
-  while first > half_kept and short_bars.has(book[first - 1].bar) { first -= 1 }
+  while first > half_kept and short_bars.has(after_cuts[first - 1].bar) { first -= 1 }
   first
 }
 
@@ -115,7 +134,7 @@ pub fn Tails.try_tape_from(edit self, doubles: Doubles, row: Size, track: Bit) -
   var end = row
   while end < @rows.size and @rows[end].untaped().has(track) {
     invariant self == old self and every i in row..end {
-      doubles.are_heard(i, doubles.thinned[i].holes.difference(@rows[i].taped.including(track)))
+      doubles.are_heard(i, doubles.after_cuts[i].holes.difference(@rows[i].taped.including(track)))
     }
 
     taped = @rows[end].taped.including(track)
@@ -142,8 +161,8 @@ pub spec fn Tails.has_tails_of(self, other: Tails) -> Bool {
 
 // Whether each row that has tape still has the names that it must.
 pub spec fn Tails.spare(self, doubles: Doubles) -> Bool {
-  @rows.size == doubles.thinned.size and every i, row in @rows {
+  @rows.size == doubles.after_cuts.size and every i, row in @rows {
     row.taped == Bits.empty()
-      or doubles.are_heard(i, doubles.thinned[i].holes.difference(row.taped))
+      or doubles.are_heard(i, doubles.after_cuts[i].holes.difference(row.taped))
   }
 }

@@ -58,12 +58,12 @@ test "a note has no tail if its track also works a stop, a cancel, a drum or a f
 // in `book` is one of this run's cuts. Returns the rows that are taped on the first track.
 fn taped_rows(book: Str, tries: [(Size, Bit)]) -> List<Int> {
   organ = organ_file.parse(organ_text.replace("C3", "C3,C4,C5"))
-  (given, thinned) = (books.parse(book.replace("x", "1"), 3), books.parse(book, 3))
+  (given, after_cuts) = (books.parse(book.replace("x", "1"), 3), books.parse(book, 3))
   var readings = chests.perform(organ, Crank.of(organ, 60), given).readings
   readings[0].pressure = 899
 
-  var tails = Tails.of(organ, thinned, readings, Passage.whole(given))
-  doubles = Doubles.of(organ, given, readings, thinned)
+  var tails = Tails.of(organ, after_cuts, readings, Passage.whole(given))
+  doubles = Doubles.of(organ, given, readings, after_cuts)
   for (row, track) in tries { _ = tails.try_tape_from(doubles, row, track) }
   tails.loose_rows().filter(i => tails.rows[i].taped.has(0))
 }

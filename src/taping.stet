@@ -3,50 +3,51 @@
 import ./bits { Bits }
 import ./books { Row }
 import ./notation {
-  has_rows, is_cut_at, is_taped, line_at, line_end, marks, spells, starts_bar_line, starts_row,
+  has_rows, is_taped_at, is_taped, line_at, line_end, marks, spells, starts_bar_line, starts_row,
 }
 import ./rules
 
-pub proof fn reads_back(text: [u8], given: [Row], thinned: [Row], taped: [u8]) {
-  require has_rows(text, text.size + 1, given), is_taped(text, given, thinned, given.size, taped)
-  require rules.spares_melody(given, thinned)
-  claim has_rows(taped, taped.size + 1, thinned)
+pub proof fn reads_back(text: [u8], given: [Row], suggested: [Row], taped_text: [u8]) {
+  require has_rows(text, text.size + 1, given),
+    is_taped(text, given, suggested, given.size, taped_text)
+  require rules.spares_melody(given, suggested)
+  claim has_rows(taped_text, taped_text.size + 1, suggested)
 
-  lines_are_alike(text, taped)
+  lines_are_alike(text, taped_text)
   prove every i in 0..given.size {
-    spells(line_at(taped, given[i].offset), thinned[i].holes, given[i].melody)
+    spells(line_at(taped_text, given[i].offset), suggested[i].holes, given[i].melody)
   } by {
-    only_own_cuts(text, given, thinned, i)
-    row_reads_back(text, given[i], thinned[i], taped)
+    only_own_tape(text, given, suggested, i)
+    row_reads_back(text, given[i], suggested[i], taped_text)
   }
 
   prove every i in 0..given.size {
-    notation.next_bar(taped, thinned[..i], given[i].offset)
+    notation.next_bar(taped_text, suggested[..i], given[i].offset)
       == notation.next_bar(text, given[..i], given[i].offset)
   }
 }
 
 // Whether all that differs is that some 1s have become xs.
-spec fn is_alike(text: [u8], taped: [u8]) -> Bool {
-  taped.size == text.size and every at in 0..text.size {
-    taped[at] == text[at] or (text[at] == '1' and taped[at] == 'x')
+spec fn is_alike(text: [u8], taped_text: [u8]) -> Bool {
+  taped_text.size == text.size and every at in 0..text.size {
+    taped_text[at] == text[at] or (text[at] == '1' and taped_text[at] == 'x')
   }
 }
 
-proof fn lines_are_alike(text: [u8], taped: [u8]) {
-  require is_alike(text, taped)
+proof fn lines_are_alike(text: [u8], taped_text: [u8]) {
+  require is_alike(text, taped_text)
   claim every at in 0..text.size + 1 {
-    starts_row(taped, at) == starts_row(text, at)
-      and starts_bar_line(taped, at) == starts_bar_line(text, at)
+    starts_row(taped_text, at) == starts_row(text, at)
+      and starts_bar_line(taped_text, at) == starts_bar_line(text, at)
   }
 }
 
 // No two rows share a line.
-proof fn only_own_cuts(text: [u8], given: [Row], thinned: [Row], i: Int) {
-  require has_rows(text, text.size + 1, given), thinned.size == given.size, 0 <= i < given.size
+proof fn only_own_tape(text: [u8], given: [Row], suggested: [Row], i: Int) {
+  require has_rows(text, text.size + 1, given), suggested.size == given.size, 0 <= i < given.size
   claim every at in given[i].offset..line_end(text, given[i].offset) {
     every j in 0..given.size {
-      if is_cut_at(text, given[j], thinned[j], at) { j == i }
+      if is_taped_at(text, given[j], suggested[j], at) { j == i }
     }
   }
 
@@ -54,41 +55,43 @@ proof fn only_own_cuts(text: [u8], given: [Row], thinned: [Row], i: Int) {
   prove every back in 1..i + 1 { given[i - back].offset < given[i].offset }
 }
 
-proof fn row_reads_back(text: [u8], given: Row, thinned: Row, taped: [u8]) {
-  require is_alike(text, taped), given.offset <= text.size
+proof fn row_reads_back(text: [u8], given: Row, suggested: Row, taped_text: [u8]) {
+  require is_alike(text, taped_text), given.offset <= text.size
   require spells(line_at(text, given.offset), given.holes, given.melody)
   require every track in 0..bits.width {
-    if thinned.holes.has(track) != given.holes.has(track) {
+    if suggested.holes.has(track) != given.holes.has(track) {
       given.holes.has(track) and not given.melody.has(track)
     }
   }
 
   require every at in given.offset..line_end(text, given.offset) {
-    taped[at] == if is_cut_at(text, given, thinned, at) { 'x' } else { text[at] }
+    taped_text[at] == if is_taped_at(text, given, suggested, at) { 'x' } else { text[at] }
   }
 
-  claim spells(line_at(taped, given.offset), thinned.holes, given.melody)
+  claim spells(line_at(taped_text, given.offset), suggested.holes, given.melody)
 
-  marks_are_taped(text, given, thinned, taped, line_end(text, given.offset))
+  marks_are_taped(text, given, suggested, taped_text, line_end(text, given.offset))
 }
 
-proof fn marks_are_taped(text: [u8], given: Row, thinned: Row, taped: [u8], end: Int) {
-  require taped.size == text.size,
+proof fn marks_are_taped(text: [u8], given: Row, suggested: Row, taped_text: [u8], end: Int) {
+  require taped_text.size == text.size,
     given.offset <= text.size,
     given.offset <= end <= line_end(text, given.offset)
   require every at in given.offset..end {
-    taped[at] == if is_cut_at(text, given, thinned, at) { 'x' } else { text[at] }
+    taped_text[at] == if is_taped_at(text, given, suggested, at) { 'x' } else { text[at] }
   }
 
   spec before = marks(text[given.offset..end])
-  spec after = marks(taped[given.offset..end])
+  spec after = marks(taped_text[given.offset..end])
   claim after.size == before.size and every track, mark in before {
-    is_cut =
-      mark == '1' and track < bits.width and given.holes.has(track) and not thinned.holes.has(track)
-    after[track] == if is_cut { 'x' } else { mark }
+    is_taped_mark = mark == '1'
+      and track < bits.width
+      and given.holes.has(track)
+      and not suggested.holes.has(track)
+    after[track] == if is_taped_mark { 'x' } else { mark }
   }
 
   decreases end - given.offset
 
-  if end > given.offset { marks_are_taped(text, given, thinned, taped, end - 1) }
+  if end > given.offset { marks_are_taped(text, given, suggested, taped_text, end - 1) }
 }

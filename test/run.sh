@@ -13,7 +13,7 @@ test "$(wc -c < daisy/sound.wav)" -eq $((44 + 32500 * 64))
 sed '/^[.1Mx]/s/x/1/g' daisy/suggested.book | cmp - "$examples/daisy.book"
 
 # Only the bar whose doubled note is tied to a good bar is still short.
-"$PROGRAM" "$organ" daisy/suggested.book --out thinned > report
+"$PROGRAM" "$organ" daisy/suggested.book --out again > report
 test "$(grep '^Bar' report | cut -d ' ' -f 2)" = 16
 
 # At a slow crank, shortening mends eight of the nine bars that the cuts leave short. The options can
@@ -23,7 +23,7 @@ test "$(grep 'still sags' report | cut -d ' ' -f 2)" = 14
 test "$(tail -n 1 report)" = 'The suggested book has enough air at crank speed 48.'
 sed '/^[.1Mx]/s/x/1/g' slow/suggested.book | cmp - "$examples/daisy.book"
 for speed in 46 47 48; do
-  "$PROGRAM" "$organ" slow/suggested.book --crank "$speed" --out thinned
+  "$PROGRAM" "$organ" slow/suggested.book --crank "$speed" --out again
 done > report
 test "$(grep -c '^Every bar has enough air' report)" -eq 1
 test "$(tail -n 1 report)" = 'Every bar has enough air.'

@@ -9,61 +9,61 @@ const organ_text = """
   figure name=hog track=7 air=3000
   """
 
-fn whole_book_cut(organ: Organ, crank: Crank, book: [Row]) -> List<Row> {
-  suggest(organ, crank, book, chests.perform(organ, crank, book).readings, Passage.whole(book))
+fn whole_book_cut(organ: Organ, crank: Crank, given: [Row]) -> List<Row> {
+  cut_notes(organ, crank, given, chests.perform(organ, crank, given).readings, Passage.whole(given))
 }
 
 // Plays passages, each of which is a line and how many times it comes. Returns the tracks that are
 // cut from each one's first row, and whether any row is still short.
-fn thinned(passages: [(Str, Size)]) -> (List<List<bits.Bit>>, Bool) {
+fn cuts_in(passages: [(Str, Size)]) -> (List<List<bits.Bit>>, Bool) {
   organ = organ_file.parse(organ_text)
   crank = Crank.of(organ, 60)
-  book = books.parse(passages.map(((line, count)) => "{line}\n".repeat(count)).join(""), 7)
-  suggested = whole_book_cut(organ, crank, book)
+  given = books.parse(passages.map(((line, count)) => "{line}\n".repeat(count)).join(""), 7)
+  after_cuts = whole_book_cut(organ, crank, given)
 
   var cuts = List<List<bits.Bit>>(), row = 0
   for (line, count) in passages {
     if line == "-" { continue }
-    cuts.push(book[row].holes.difference(suggested[row].holes).list())
+    cuts.push(given[row].holes.difference(after_cuts[row].holes).list())
     row += count
   }
 
-  (cuts, chests.perform(organ, crank, suggested).readings.any(reading => reading.is_short()))
+  (cuts, chests.perform(organ, crank, after_cuts).readings.any(reading => reading.is_short()))
 }
 
 test "the greediest double goes first, and the cutting stops when there's enough air" {
-  expect thinned([("11111M.", 20)]) == ([[1]], false)
+  expect cuts_in([("11111M.", 20)]) == ([[1]], false)
 }
 
 test "a thick chord that the reservoir can carry is left alone" {
-  expect thinned([("11111M.", 3)]) == ([[]], false)
+  expect cuts_in([("11111M.", 3)]) == ([[]], false)
 }
 
 test "a note just before a shortage is cut to save air for it" {
-  expect thinned([("11111M.", 5), ("......1", 1)]) == ([[1], []], false)
+  expect cuts_in([("11111M.", 5), ("......1", 1)]) == ([[1], []], false)
 }
 
 test "a note isn't cut if the reservoir filled up again after it" {
-  expect thinned([("11111M.", 3), (".......", 5), ("......1", 5)]) == ([[], [], []], true)
+  expect cuts_in([("11111M.", 3), (".......", 5), ("......1", 5)]) == ([[], [], []], true)
 }
 
 test "a bar that had enough air isn't cut to help the next one" {
-  expect thinned([("11111M.", 5), ("-", 1), ("......1", 1)]) == ([[], []], true)
+  expect cuts_in([("11111M.", 5), ("-", 1), ("......1", 1)]) == ([[], []], true)
 }
 
 test "when nothing is enough, every double goes and the chord stays" {
-  expect thinned([("11111M1", 10)]) == ([[1, 2, 3]], true)
+  expect cuts_in([("11111M1", 10)]) == ([[1, 2, 3]], true)
 }
 
 test "a note is blamed for a shortage in the two turns after it ends, and no later" {
   // The melody takes nearly all that's pumped, so the reservoir doesn't fill up in between.
-  expect thinned([("11111M.", 5), ("M.MMM..", 19), ("......1", 1)]) == ([[1], [], []], false)
-  expect thinned([("11111M.", 5), ("M.MMM..", 20), ("......1", 1)]) == ([[], [], []], true)
+  expect cuts_in([("11111M.", 5), ("M.MMM..", 19), ("......1", 1)]) == ([[1], [], []], false)
+  expect cuts_in([("11111M.", 5), ("M.MMM..", 20), ("......1", 1)]) == ([[], [], []], true)
 }
 
 test "of two doubles that are as greedy, the later one goes" {
   passages: List<(Str, Size)> = [("M1MMMM.", 2), ("M.MMM..", 1), ("M1MMMM.", 2), ("......1", 1)]
-  expect thinned(passages) == ([[], [], [1], []], false)
+  expect cuts_in(passages) == ([[], [], [1], []], false)
 }
 
 test "a hole isn't cut while its set of pipes is off, since that saves no air" {
@@ -74,13 +74,13 @@ test "a hole isn't cut while its set of pipes is off, since that saves no air" {
     pipes tone=flute track=2 notes=C4 air=400 stop=3 cancel=4
     """)
   crank = Crank.of(organ, 60)
-  book = books.parse("11..\n1.1.\n11..", 4)
-  suggested = whole_book_cut(organ, crank, book)
-  expect suggested == books.parse("11..\n1.1.\n1x..", 4)
+  given = books.parse("11..\n1.1.\n11..", 4)
+  after_cuts = whole_book_cut(organ, crank, given)
+  expect after_cuts == books.parse("11..\n1.1.\n1x..", 4)
 }
 
 test "a note isn't cut if the reservoir was full as it ended" {
-  expect thinned([("M..1...", 3), ("......1", 5)]) == ([[], []], true)
+  expect cuts_in([("M..1...", 3), ("......1", 5)]) == ([[], []], true)
 }
 
 test "a held note isn't cut for a shortage that's over before its set of pipes comes on" {
@@ -92,15 +92,15 @@ test "a held note isn't cut for a shortage that's over before its set of pipes c
     figure name=hog track=5 air=3000
     """)
   crank = Crank.of(organ, 60)
-  book = books.parse("M1..1\nM1...\nM1...\nM11..", 5)
-  readings = chests.perform(organ, crank, book).readings
+  given = books.parse("M1..1\nM1...\nM1...\nM11..", 5)
+  readings = chests.perform(organ, crank, given).readings
   expect readings.map(reading => reading.is_short()) == [true, true, false, false]
-  expect suggest(organ, crank, book, readings, Passage.whole(book)) == book
+  expect cut_notes(organ, crank, given, readings, Passage.whole(given)) == given
 }
 
 // Returns the suggested text. There's next to no pump, so each C4 hole takes 100 ml for good, and
 // the drum leaves the reservoir short if more than 50 ml has gone.
-fn thinned_without_wind(text: Str) -> Text {
+fn cut_without_wind(text: Str) -> Text {
   organ = organ_file.parse("""
     reader tracks=4 rows_per_turn=10
     bellows pump=1 reservoir=1000
@@ -109,18 +109,18 @@ fn thinned_without_wind(text: Str) -> Text {
     drum sound=bass track=4 air=500
     """)
   crank = Crank.of(organ, 60)
-  book = books.parse(text, 4)
-  suggested = whole_book_cut(organ, crank, book)
-  books.tape_over(text, book, suggested).utf8_lossy()
+  given = books.parse(text, 4)
+  after_cuts = whole_book_cut(organ, crank, given)
+  books.tape_over(text, given, after_cuts).utf8_lossy()
 }
 
 test "the two turns are the same wherever the crank is" {
   rest = "....\n".repeat(each(0..10))
   (gap, symbol) = each((19, "x"), (20, "1"))
   ending = "{"....\n".repeat(gap)}...1"
-  expect thinned_without_wind("{rest}1.M.\n{ending}") == "{rest}{symbol}.M.\n{ending}"
+  expect cut_without_wind("{rest}1.M.\n{ending}") == "{rest}{symbol}.M.\n{ending}"
 }
 
 test "of two doubles that begin together and are as greedy, the lower track goes" {
-  expect thinned_without_wind("11..\n...1") == "x1..\n...1"
+  expect cut_without_wind("11..\n...1") == "x1..\n...1"
 }

@@ -22,34 +22,34 @@ type Suspect {
   air: Air,     // What it asks for in a tick, added up over its rows.
 }
 
-// Returns the book with its cuts made. `readings` are from playing it as it was given.
-pub fn suggest(
+// Returns the book with its cuts made.
+pub fn cut_notes(
   organ: Organ,
   crank: Crank,
-  book: [Row],
-  readings: [Reading],
+  given: [Row],
+  given_readings: [Reading],
   passage: Passage,
 ) -> List<Row> {
-  require readings.size == book.size
-  claim rules.cuts_are_allowed(organ, book, readings, result)
-  claim rules.stays_in_passage(passage, book, result)
-  claim rules.cuts_whole_notes(book, result)
-  claim rules.keeps_chords(organ, book, readings, result)
+  require given_readings.size == given.size
+  claim rules.tape_is_allowed(organ, given, given_readings, result)
+  claim rules.stays_in_passage(passage, given, result)
+  claim rules.cuts_whole_notes(given, result)
+  claim rules.keeps_chords(organ, given, given_readings, result)
 
-  var draft = Draft.new(organ, book, readings, passage)
-  thin(edit draft, organ, crank, readings, passage.end_row(book))
-  List.filled_by(book.size, i => Row { ..book[i], holes: draft.rows[i].holes })
+  var draft = Draft.new(organ, given, given_readings, passage)
+  make_cuts(edit draft, organ, crank, given_readings, passage.end_row(given))
+  List.filled_by(given.size, i => Row { ..given[i], holes: draft.rows[i].holes })
 }
 
 // The rows from `end` on call for no cuts, even if they're short.
-fn thin(edit draft: Draft, organ: Organ, crank: Crank, readings: [Reading], end: Size) {
-  proved require draft.keeps_chords(organ, readings)
-  claim draft.is_draft_of(old draft) and draft.keeps_chords(organ, readings)
+fn make_cuts(edit draft: Draft, organ: Organ, crank: Crank, given_readings: [Reading], end: Size) {
+  proved require draft.keeps_chords(organ, given_readings)
+  claim draft.is_draft_of(old draft) and draft.keeps_chords(organ, given_readings)
 
-  voicings = Voicings.of(organ, readings)
-  var trial = Trial.new(organ, crank, readings), suspects = Heap<Suspect>()
+  voicings = Voicings.of(organ, given_readings)
+  var trial = Trial.new(organ, crank, given_readings), suspects = Heap<Suspect>()
   for row in 0..end {
-    invariant draft.is_draft_of(old draft) and draft.keeps_chords(organ, readings)
+    invariant draft.is_draft_of(old draft) and draft.keeps_chords(organ, given_readings)
     invariant every suspect in suspects.items() { (old draft).is_whole(suspect.note) }
 
     // Old suspects are passed over when they come up, so this only has to keep them from piling up.
@@ -59,7 +59,7 @@ fn thin(edit draft: Draft, organ: Organ, crank: Crank, readings: [Reading], end:
     }
 
     for note in draft.loose_notes_from(row) {
-      suspect = Suspect.of(organ, readings, note)
+      suspect = Suspect.of(organ, given_readings, note)
       if suspect.air > 0 { suspects.push(suspect, goes_before) }
     }
 
@@ -71,10 +71,12 @@ fn thin(edit draft: Draft, organ: Organ, crank: Crank, readings: [Reading], end:
       // One that can't be cut now never can be, since cuts only take its doubles away.
       suspect = suspects.pop(goes_before) else break
       note = suspect.note
-      if suspect.last_sounded(readings, first, row) is some(sounded)
+      if suspect.last_sounded(given_readings, first, row) is some(sounded)
           and trial.would_help(sounded, row, spilled) {
-        if draft.try_cut(organ, readings, voicings, note) {
-          for i in note.start..note.end { trial.save_air(i, air_in_row(organ, readings[i], note)) }
+        if draft.try_cut(organ, given_readings, voicings, note) {
+          for i in note.start..note.end {
+            trial.save_air(i, air_in_row(organ, given_readings[i], note))
+          }
 
           shortage = trial.play(note.start, row)
         }
@@ -92,7 +94,7 @@ fn goes_before(one: Suspect, other: Suspect) -> Bool {
   (one.air, one.note.start, other.note.track) > (other.air, other.note.start, one.note.track)
 }
 
-fn Suspect.of(organ: Organ, readings: [Reading], note: Note) -> Suspect {
+fn Suspect.of(organ: Organ, given_readings: [Reading], note: Note) -> Suspect {
   claim result.note == note
 
   var ranks = Bits.empty()
@@ -100,7 +102,7 @@ fn Suspect.of(organ: Organ, readings: [Reading], note: Note) -> Suspect {
     if rank.keys.has(note.track) { ranks.add(k) }
   }
 
-  air = readings[note.start..note.end].sum(reading => air_in_row(organ, reading, note))
+  air = given_readings[note.start..note.end].sum(reading => air_in_row(organ, reading, note))
   Suspect { note, ranks, air }
 }
 
@@ -109,9 +111,9 @@ fn air_in_row(organ: Organ, reading: Reading, note: Note) -> Air {
 }
 
 // Returns the latest of the rows from `first` through `last` in which the note takes air.
-fn Suspect.last_sounded(self, readings: [Reading], first: Int, last: Size) -> Size? {
+fn Suspect.last_sounded(self, given_readings: [Reading], first: Int, last: Size) -> Size? {
   for row in reverse max(first, @note.start)..min(last + 1, @note.end) {
-    if not readings[row].ranks_on.intersection(@ranks).is_empty() { return row }
+    if not given_readings[row].ranks_on.intersection(@ranks).is_empty() { return row }
   }
 
   none
