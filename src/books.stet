@@ -88,17 +88,6 @@ pub fn bar_count(rows: [Row]) -> Size {
   if rows.last() is some(last) { last.bar + 1 } else { 0 }
 }
 
-// Returns the first row, from `row` on, that has no hole in a track, or else the number of rows.
-pub fn note_end(rows: [Row], row: Size, track: Bit) -> Size {
-  require row <= rows.size
-  claim row <= result <= rows.size and every i in row..result { rows[i].holes.has(track) }
-  claim result == rows.size or not rows[result].holes.has(track)
-
-  var end = row
-  while end < rows.size and rows[end].holes.has(track) { end += 1 }
-  end
-}
-
 // Returns the row's holes, and those of them that are melody.
 fn parse_row(symbols: [u8], tracks: TrackCount, line: Int) -> (Bits, Bits) fails BadBook {
   claim if succeeds { notation.spells(symbols, result.0, result.1) }

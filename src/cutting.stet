@@ -9,7 +9,8 @@ import ./books { Row }
 import ./chests { Reading }
 import ./chords { Voicings }
 import ./cranks { Crank }
-import ./drafts { Draft, Note }
+import ./drafts { Draft }
+import ./notes { Note }
 import ./organs { Organ }
 import ./passages { Passage }
 import ./rules
@@ -50,7 +51,7 @@ fn make_cuts(edit draft: Draft, organ: Organ, crank: Crank, given_readings: [Rea
   var trial = Trial.new(organ, crank, given_readings), suspects = Heap<Suspect>()
   for row in 0..end {
     invariant draft.is_draft_of(old draft) and draft.keeps_chords(organ, given_readings)
-    invariant every suspect in suspects.items() { (old draft).is_whole(suspect.note) }
+    invariant every suspect in suspects.items() { suspect.note.is_in((old draft).given) }
 
     // Old suspects are passed over when they come up, so this only has to keep them from piling up.
     first = row - turns_to_blame * crank.rows_per_turn
@@ -58,15 +59,15 @@ fn make_cuts(edit draft: Draft, organ: Organ, crank: Crank, given_readings: [Rea
       suspects.retain(suspect => suspect.note.end > first, goes_before)
     }
 
-    for note in draft.loose_notes_from(row) {
+    for note in notes.beginning_in(draft.given, row, draft.rows[row].loose) {
       suspect = Suspect.of(organ, given_readings, note)
       if suspect.air > 0 { suspects.push(suspect, goes_before) }
     }
 
     var shortage = trial.play(row, row), held_over = List<Suspect>()
     while shortage is some(spilled) {
-      invariant every suspect in suspects.items() { (old draft).is_whole(suspect.note) }
-      invariant every suspect in held_over { (old draft).is_whole(suspect.note) }
+      invariant every suspect in suspects.items() { suspect.note.is_in((old draft).given) }
+      invariant every suspect in held_over { suspect.note.is_in((old draft).given) }
 
       // One that can't be cut now never can be, since cuts only take its doubles away.
       suspect = suspects.pop(goes_before) else break

@@ -4,6 +4,7 @@ import ./bits { Bit, Bits }
 import ./books { Row }
 import ./chests { Reading }
 import ./chords { Voicings }
+import ./notes
 import ./organs { Organ }
 import ./rules { is_in_first_half, sounds_name }
 
@@ -75,18 +76,17 @@ fn cut_halves(given: [Row], after_cuts: [Row]) -> List<Bits> {
       every track in 0..bits.width { has_half(given, after_cuts, halves, track, earlier) }
     }
 
-    before = if start == 0 { Bits.empty() } else { given[start - 1].holes }
-    for track in row.holes.difference(before).difference(after_cuts[start].holes).members() {
+    cut = notes.beginning_in(given, start, row.holes.difference(after_cuts[start].holes))
+    for done, note in cut {
       invariant halves.size == given.size and every earlier in 0..start {
-        every other in 0..bits.width { has_half(given, after_cuts, halves, other, earlier) }
+        every track in 0..bits.width { has_half(given, after_cuts, halves, track, earlier) }
       }
 
-      invariant every other in 0..bits.width {
-        _rest.unvisited.has(other) or has_half(given, after_cuts, halves, other, start)
+      invariant every other in cut[..done] {
+        every i in start..start + (other.end - start).ceil_div(2) { halves[i].has(other.track) }
       }
 
-      length = books.note_end(given, start, track) - start
-      add_holes(edit halves, track, start, start + length.ceil_div(2))
+      add_holes(edit halves, note.track, start, note.first_half_end())
     }
   }
 

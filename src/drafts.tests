@@ -21,7 +21,7 @@ fn cuts(lines: [Str], pressures: [wind.Pressure], extra_part: Str = "") -> List<
   voicings = Voicings.of(organ, readings)
   var draft = Draft.new(organ, book, readings, Passage.whole(book)), made = List<(Int, Int)>()
   for row in 0..book.size {
-    for note in draft.loose_notes_from(row) {
+    for note in notes.beginning_in(book, row, draft.rows[row].loose) {
       if draft.try_cut(organ, readings, voicings, note) { made.push((note.track, note.start)) }
     }
   }

@@ -13,6 +13,7 @@ import ./chests { Performance }
 import ./cranks { Crank }
 import ./cutting
 import ./notation
+import ./notes { Note }
 import ./organs { Organ }
 import ./passages { Passage }
 import ./rules
@@ -129,10 +130,8 @@ pub data Tape { track: Bit, holes: Size, kept: Size }
 
 // Returns the tapes that begin in a row, from the lowest track up.
 pub fn Review.tapes_from(self, row: Size) -> List<Tape> {
-  before = if row == 0 { Bits.empty() } else { @taped_holes(row - 1) }
-  @taped_holes(row).difference(before).members().map(track => {
-    var start = row
-    while start > 0 and @given[start - 1].holes.has(track) { start -= 1 }
-    Tape { track, holes: books.note_end(@given, row, track) - start, kept: row - start }
+  notes.first_holes(row, i => @taped_holes(i)).members().map(track => {
+    note = Note.around(@given, row, track)
+    Tape { track, holes: note.size(), kept: row - note.start }
   })
 }

@@ -4,10 +4,12 @@ import ./bits { Bit, Bits }
 import ./books { Row }
 import ./chests { Reading }
 import ./doubles { Doubles }
-import ./drafts { Note }
+import ./drafts
+import ./notes { Note }
 import ./organs { Organ }
 import ./passages { Passage }
 import ./rules { is_in_passage, ran_short, works_only_pipes }
+import ./tape_limits
 
 // A note's tail is the holes at its end that may be taped over. This has a row's holes that are in
 // a tail, those of them that have been taped, and those from which tape has been refused.
@@ -82,25 +84,21 @@ pub fn Tails.of(
   claim are_in_passage(result.rows, after_cuts, passage)
   claim every row in result.rows { row.taped == Bits.empty() }
 
-  short_bars = drafts.find_short_bars(after_cuts, given_readings, passage)
-  keys = drafts.pipe_only_tracks(organ)
+  short_bars = tape_limits.find_short_bars(after_cuts, given_readings, passage)
+  keys = tape_limits.pipe_only_tracks(organ)
   blank = TailRow { loose: Bits.empty(), taped: Bits.empty(), refused: Bits.empty() }
   var rows = List.filled(after_cuts.size, blank)
-  for start, row in after_cuts {
-    before = if start == 0 { Bits.empty() } else { after_cuts[start - 1].holes }
-    starts = row.holes.difference(before).intersection(keys)
-    for track in starts.members() {
+  for start in 0..after_cuts.size {
+    for note in notes.beginning_in(after_cuts, start, keys) {
       invariant are_tails(rows, organ, after_cuts, given_readings)
       invariant are_in_passage(rows, after_cuts, passage)
-      invariant every left in 0..bits.width {
-        if _rest.unvisited.has(left) { starts.has(left) }
+
+      first = tail_start(after_cuts, short_bars, note)
+      prove every i in first..note.end {
+        may_tape(organ, after_cuts, given_readings, i, note.track)
       }
 
-      note = Note { track, start, end: books.note_end(after_cuts, start, track) }
-      first = tail_start(after_cuts, short_bars, note)
-      prove rules.is_note(after_cuts, track, start, note.end)
-      prove every i in first..note.end { may_tape(organ, after_cuts, given_readings, i, track) }
-      for i in first..note.end { rows[i].loose.add(track) }
+      for i in first..note.end { rows[i].loose.add(note.track) }
     }
   }
 
@@ -119,7 +117,7 @@ fn tail_start(after_cuts: [Row], short_bars: Set<Int>, note: Note) -> Size {
     if after_cuts[i].melody.has(note.track) { return note.end }
   }
 
-  half_kept = note.start + (note.end - note.start).ceil_div(2)
+  half_kept = note.first_half_end()
   var first = note.end
   while first > half_kept and short_bars.has(after_cuts[first - 1].bar) { first -= 1 }
   first
