@@ -67,15 +67,15 @@ pub fn Breaths.remove(edit self, breath: Breath) {
   if @breath_before(breath.row, breath.track) is some(earlier) { @enqueue(earlier, breath.track) }
 }
 
-// Returns the greediest last breath that's within reach of a row, and takes it out of the queue.
-pub fn Breaths.pop(edit self, row: Size) -> Breath? {
+// Returns the greediest last breath, and takes it out of the queue.
+pub fn Breaths.pop(edit self) -> Breath? {
   loop {
     breath = try @queue.pop(goes_before)
-    if breath.row >= row - @reach and @rows[breath.row].last.has(breath.track) { return breath }
+    if @rows[breath.row].last.has(breath.track) { return breath }
   }
 }
 
-// `pop` passes over old breaths, so this only has to keep them from piling up.
+// Old breaths are never to blame, so this only has to keep them from piling up.
 pub fn Breaths.forget_old(edit self, row: Size) {
   first = row - @reach
   @queue.retain(breath => breath.row >= first, goes_before)

@@ -14,7 +14,7 @@ import ./notes { Note }
 import ./organs { Organ }
 import ./passages { Passage }
 import ./rules
-import ./trials { Trial, turns_to_blame }
+import ./trials { Trial }
 import ./wind { Air }
 
 type Suspect {
@@ -54,7 +54,7 @@ fn make_cuts(edit draft: Draft, organ: Organ, crank: Crank, given_readings: [Rea
     invariant every suspect in suspects.items() { suspect.note.is_in((old draft).given) }
 
     // Old suspects are passed over when they come up, so this only has to keep them from piling up.
-    first = row - turns_to_blame * crank.rows_per_turn
+    first = row - trial.reach()
     if row % crank.rows_per_turn == 0 {
       suspects.retain(suspect => suspect.note.end > first, goes_before)
     }
@@ -64,8 +64,8 @@ fn make_cuts(edit draft: Draft, organ: Organ, crank: Crank, given_readings: [Rea
       if suspect.air > 0 { suspects.push(suspect, goes_before) }
     }
 
-    var shortage = trial.play(row, row), held_over = List<Suspect>()
-    while shortage is some(spilled) {
+    var held_over = List<Suspect>()
+    while trial.shortage_in(row) is some(shortage) {
       invariant every suspect in suspects.items() { suspect.note.is_in((old draft).given) }
       invariant every suspect in held_over { suspect.note.is_in((old draft).given) }
 
@@ -73,13 +73,11 @@ fn make_cuts(edit draft: Draft, organ: Organ, crank: Crank, given_readings: [Rea
       suspect = suspects.pop(goes_before) else break
       note = suspect.note
       if suspect.last_sounded(given_readings, first, row) is some(sounded)
-          and trial.would_help(sounded, row, spilled) {
+          and trial.is_to_blame(sounded, shortage) {
         if draft.try_cut(organ, given_readings, voicings, note) {
           for i in note.start..note.end {
             trial.save_air(i, air_in_row(organ, given_readings[i], note))
           }
-
-          shortage = trial.play(note.start, row)
         }
       } else if note.end > row + 1 {
         held_over.push(suspect)  // A stop may yet bring its pipes on.

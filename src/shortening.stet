@@ -13,8 +13,7 @@ import ./organs { Organ }
 import ./passages { Passage }
 import ./rules
 import ./tails { Tails }
-import ./trials { Trial, turns_to_blame }
-import ./wind { Air }
+import ./trials { Shortage, Trial }
 
 // Returns the whole suggestion, which has the cuts and the shortened notes too.
 pub fn shorten_notes(
@@ -67,8 +66,7 @@ fn tape_tails(
   claim tails.has_tails_of(old tails) and tails.spare(doubles)
 
   var trial = Trial.new(organ, crank, readings_after_cuts)
-  var breaths =
-    Breaths.new(organ, readings_after_cuts, tails, reach: turns_to_blame * crank.rows_per_turn)
+  var breaths = Breaths.new(organ, readings_after_cuts, tails, trial.reach())
   for row in 0..end {
     if row % crank.rows_per_turn == 0 { breaths.forget_old(row) }
 
@@ -95,15 +93,14 @@ fn mend_row(
   proved require tails.spare(doubles)
   claim tails.has_tails_of(old tails) and tails.spare(doubles)
 
-  var shortage = trial.play(row, row), count = 1, is_narrowing = false
-  while shortage is some(spilled) {
-    batch = take_batch(edit breaths, edit trial, row, spilled, count)
-    first = batch.map(breath => breath.row).min() else break
-    shortage = trial.play(first, row)
+  var count = 1, is_narrowing = false
+  while trial.shortage_in(row) is some(shortage) {
+    batch = take_batch(edit breaths, edit trial, shortage, count)
+    if batch.is_empty() { break }
     var refusals = 0
     if batch.size == 1
-        or (shortage is some(after)
-          and batch.all(breath => trial.would_help(breath.row, row, after))) {
+        or (trial.shortage_in(row) is some(after)
+          and batch.all(breath => trial.is_to_blame(breath.row, after))) {
       for breath in batch {
         if tails.try_tape_from(doubles, breath.row, breath.track) { continue }
 
@@ -113,7 +110,6 @@ fn mend_row(
         refusals += 1
       }
 
-      if refusals > 0 { shortage = trial.play(first, row) }
       if batch.size == 1 { is_narrowing = false }
     } else {
       for breath in reverse batch {
@@ -121,7 +117,6 @@ fn mend_row(
         trial.spend_air(breath.row, breath.air)
       }
 
-      shortage = trial.play(first, row)
       is_narrowing = true
     }
 
@@ -129,19 +124,18 @@ fn mend_row(
   }
 }
 
-// Takes up to `count` breaths that would help a row, as it was last played.
+// Takes up to `count` breaths that are to blame for a shortage.
 fn take_batch(
   edit breaths: Breaths,
   edit trial: Trial,
-  row: Size,
-  spilled: Air,
+  shortage: Shortage,
   count: Size,
 ) -> List<Breath> {
   var batch = List<Breath>()
   while batch.size < count {
-    // One that wouldn't help now never will.
-    breath = breaths.pop(row) else break
-    if not trial.would_help(breath.row, row, spilled) { continue }
+    // One that isn't to blame now never will be.
+    breath = breaths.pop() else break
+    if not trial.is_to_blame(breath.row, shortage) { continue }
 
     breaths.remove(breath)
     trial.save_air(breath.row, breath.air)

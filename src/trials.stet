@@ -1,19 +1,24 @@
-// Plays a book again as holes are taped over, to judge what that does for a short row.
+// Plays a book again as holes are taped over, to find its shortages and what's to blame for them.
 import ./chests { Demand, Reading }
 import ./cranks { Crank }
 import ./organs { Organ }
 import ./wind { Air, Reservoir }
 
-// A note that last sounded more turns of the crank ago than this isn't blamed for a shortage. That
-// keeps the tape near the sag that it mends, and the time in proportion to the book's length.
-pub const turns_to_blame = 2
+// A hole that sounded more turns of the crank ago than this isn't blamed for a shortage. That keeps
+// the tape near the sag that it mends, and the time in proportion to the book's length.
+const turns_to_blame = 2
+
+// A row that ran short, and all the air that had been spilled by the time that it first did.
+pub data Shortage { row: Size, spilled: Air }
 
 // The air as the book plays, with the tape so far. Each row's demand is kept, so that playing it
 // again takes no longer on a large organ than on a small one.
 pub type Trial {
   crank: Crank,
   demands: List<Demand>,
-  reservoir_at: List<Reservoir>,  // As each row arrives.
+  reservoir_at: List<Reservoir>,  // As each row arrived, when it was last played.
+  next_row: Size = 0,             // The rows before this have been played since they last changed.
+  shortage: Shortage? = none,     // In the row that was played last.
 }
 
 // `readings` are from playing the book before any of this trial's tape.
@@ -25,15 +30,33 @@ pub fn Trial.new(organ: Organ, crank: Crank, readings: [Reading]) -> Trial {
   }
 }
 
-// Has a row ask for less air in each tick, from when it's next played.
-pub fn Trial.save_air(edit self, row: Size, air: Air) { @demands[row].steady -= air }
+// Has a row ask for less air in each tick.
+pub fn Trial.save_air(edit self, row: Size, air: Air) {
+  @demands[row].steady -= air
+  @next_row = min(@next_row, row)
+}
 
 // Undoes `save_air`.
-pub fn Trial.spend_air(edit self, row: Size, air: Air) { @demands[row].steady += air }
+pub fn Trial.spend_air(edit self, row: Size, air: Air) {
+  @demands[row].steady += air
+  @next_row = min(@next_row, row)
+}
 
-// Plays from row `first` through row `last`. If that one runs short, this returns all the air that
-// had been spilled by then.
-pub fn Trial.play(edit self, first: Size, last: Size) -> Air? {
+// Plays to the end of a row, from the earliest one that has changed, and returns none if that row
+// has enough air. The rows have to be asked about in order.
+pub fn Trial.shortage_in(edit self, row: Size) -> Shortage? {
+  require row + 1 >= @next_row
+
+  if row >= @next_row {
+    @shortage = @play(@next_row, row).map(spilled => Shortage { row, spilled })
+    @next_row = row + 1
+  }
+
+  @shortage
+}
+
+// If row `last` runs short, this returns all the air that had been spilled by then.
+fn Trial.play(edit self, first: Size, last: Size) -> Air? {
   var reservoir = @reservoir_at[first], row = first
   loop {
     ebb = chests.blow_row(edit reservoir, @crank, row, @demands[row], _ => {})
@@ -43,9 +66,17 @@ pub fn Trial.play(edit self, first: Size, last: Size) -> Air? {
   }
 }
 
-// Whether air that was saved in row `sounded` would help row `short`, which ran short when
-// `spilled` had been spilled in all.
-pub fn Trial.would_help(self, sounded: Size, short: Size, spilled: Air) -> Bool {
+// The whole rule for blame, for both kinds of tape. Returns whether air that was taken in row
+// `sounded` is to blame for a shortage, going by how the book last played. Once the reservoir has
+// filled, saving that air would only spill more.
+pub fn Trial.is_to_blame(self, sounded: Size, shortage: Shortage) -> Bool {
   after = @reservoir_at[sounded + 1]
-  sounded == short or (after.stored < after.capacity() and after.spilled == spilled)
+  sounded == shortage.row
+    or (shortage.row - sounded <= @reach()
+      and after.stored < after.capacity()
+      and after.spilled == shortage.spilled)
 }
+
+// Returns how many rows after a hole it can still be blamed. There's no use in looking further
+// back.
+pub fn Trial.reach(self) -> Size { turns_to_blame * @crank.rows_per_turn }
