@@ -49,16 +49,11 @@ fn track_airs(organ: Organ, ranks_on: Bits) -> List<Air> {
 
 pub fn Breaths.air(self, row: Size, track: Bit) -> Air { @airs[@rows[row].choice][track] }
 
-// Makes a hole its note's last breath, if it takes air.
+// Makes a hole its note's last breath, in place of the one before, if it takes air.
 pub fn Breaths.add(edit self, row: Size, track: Bit) {
   if @air(row, track) == 0 { return }
-  @pass_over_earlier(row, track)
-  @enqueue(row, track)
-}
-
-// Keeps the breath before this hole from being chosen, since it's not its note's last.
-pub fn Breaths.pass_over_earlier(edit self, row: Size, track: Bit) {
   if @breath_before(row, track) is some(earlier) { @rows[earlier].last.remove(track) }
+  @enqueue(row, track)
 }
 
 // Takes a last breath away, so that the one before it is the last.

@@ -3,9 +3,10 @@
 // It plays the book a row at a time. When a row runs short, it tapes over the greediest last breath
 // that could be to blame, and the rest of that note. Then it winds back to that hole and plays the
 // row again. It moves on once the row has enough air, or no note qualifies.
+import ./batches { Batch, Pace }
 import ./bits { Bits }
 import ./books { Row }
-import ./breaths { Breath, Breaths }
+import ./breaths { Breaths }
 import ./chests { Reading }
 import ./cranks { Crank }
 import ./doubles { Doubles }
@@ -13,7 +14,7 @@ import ./organs { Organ }
 import ./passages { Passage }
 import ./rules
 import ./tails { Tails }
-import ./trials { Shortage, Trial }
+import ./trials { Trial }
 
 // Returns the whole suggestion, which has the cuts and the shortened notes too.
 pub fn shorten_notes(
@@ -77,12 +78,7 @@ fn tape_tails(
   }
 }
 
-// Plays a row, and tapes over breaths until it has enough air or none qualifies.
-//
-// Winding back for each of thousands of breaths would be slower than the tune, so it tries them in
-// batches. Tape only ever adds air and spills. So if each breath of a batch would still help once
-// they're all gone, then one at a time would have chosen the same, even if some of them are
-// refused. If not, they're put back.
+// Tapes over breaths until a row has enough air, or none qualifies.
 fn mend_row(
   edit tails: Tails,
   doubles: Doubles,
@@ -93,54 +89,32 @@ fn mend_row(
   proved require tails.spare(doubles)
   claim tails.has_tails_of(old tails) and tails.spare(doubles)
 
-  var count = 1, is_narrowing = false
+  var pace = Pace.growing(1)
   while trial.shortage_in(row) is some(shortage) {
-    batch = take_batch(edit breaths, edit trial, shortage, count)
-    if batch.is_empty() { break }
-    var refusals = 0
-    if batch.size == 1
-        or (trial.shortage_in(row) is some(after)
-          and batch.all(breath => trial.is_to_blame(breath.row, after))) {
-      for breath in batch {
-        if tails.try_tape_from(doubles, breath.row, breath.track) { continue }
-
-        // The note keeps this breath, and isn't tried again until it has a later one.
-        breaths.pass_over_earlier(breath.row, breath.track)
-        trial.spend_air(breath.row, breath.air)
-        refusals += 1
-      }
-
-      if batch.size == 1 { is_narrowing = false }
+    batch = batches.take_next(edit breaths, edit trial, tails, shortage, pace.count()) else break
+    if batch.is_all_needed(edit trial) {
+      taped = tape_batch(edit tails, doubles, edit trial, batch)
+      pace = pace.after_taping(batch, taped)
     } else {
-      for breath in reverse batch {
-        breaths.add(breath.row, breath.track)
-        trial.spend_air(breath.row, breath.air)
-      }
-
-      is_narrowing = true
+      batch.put_back(edit breaths, edit trial)
+      pace = Pace.after_putting_back(batch)
     }
-
-    count = if is_narrowing { batch.size / 2 } else { max(2 * (batch.size - refusals), 1) }
   }
 }
 
-// Takes up to `count` breaths that are to blame for a shortage.
-fn take_batch(
-  edit breaths: Breaths,
-  edit trial: Trial,
-  shortage: Shortage,
-  count: Size,
-) -> List<Breath> {
-  var batch = List<Breath>()
-  while batch.size < count {
-    // One that isn't to blame now never will be.
-    breath = breaths.pop() else break
-    if not trial.is_to_blame(breath.row, shortage) { continue }
+// Returns how many of the breaths were taped. One that's refused takes its air again.
+fn tape_batch(edit tails: Tails, doubles: Doubles, edit trial: Trial, batch: Batch) -> Size {
+  proved require tails.spare(doubles)
+  claim tails.has_tails_of(old tails) and tails.spare(doubles)
 
-    breaths.remove(breath)
-    trial.save_air(breath.row, breath.air)
-    batch.push(breath)
+  var taped = 0
+  for breath in batch.breaths {
+    if tails.try_tape_from(doubles, breath.row, breath.track) {
+      taped += 1
+    } else {
+      trial.spend_air(breath.row, breath.air)
+    }
   }
 
-  batch
+  taped
 }

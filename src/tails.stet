@@ -12,7 +12,7 @@ import ./rules { is_in_passage, ran_short, works_only_pipes }
 import ./tape_limits
 
 // A note's tail is the holes at its end that may be taped over. This has a row's holes that are in
-// a tail, those of them that have been taped, and those from which tape has been refused.
+// a tail, those of them that have been taped, and those that are known to have to stay.
 pub data TailRow { loose: Bits, taped: Bits, refused: Bits }
 
 pub type Tails { pub readonly rows: List<TailRow> }
@@ -129,16 +129,16 @@ pub fn Tails.try_tape_from(edit self, doubles: Doubles, row: Size, track: Bit) -
   claim @has_tails_of(old self)
   claim if (old self).spare(doubles) { @spare(doubles) }
 
+  if @is_refused(row, track) { return false }
+
   var end = row
   while end < @rows.size and @rows[end].untaped().has(track) {
     invariant self == old self and every i in row..end {
       doubles.are_heard(i, doubles.after_cuts[i].holes.difference(@rows[i].taped.including(track)))
     }
 
-    taped = @rows[end].taped.including(track)
-    if @rows[end].refused.has(track) or not doubles.survive(end, taped) {
-      // More tape can't change that. Without a record, a long note would be searched from each row.
-      for i in row..end + 1 { @rows[i].refused.add(track) }
+    if not doubles.survive(end, @rows[end].taped.including(track)) {
+      @refuse_through(end, track)
       return false
     }
 
@@ -147,6 +147,19 @@ pub fn Tails.try_tape_from(edit self, doubles: Doubles, row: Size, track: Bit) -
 
   for i in row..end { @rows[i].taped = @rows[i].taped.including(track) }
   true
+}
+
+// Whether tape from this hole is already known to lose a cut note's name. This only saves time,
+// since otherwise a long note would be searched again from each of its rows.
+pub fn Tails.is_refused(self, row: Size, track: Bit) -> Bool { @rows[row].refused.has(track) }
+
+// Records that a hole has to stay, which more tape can't change. So do the earlier holes of its
+// tail, since tape from any of them would cover it.
+fn Tails.refuse_through(edit self, last: Size, track: Bit) {
+  for i in reverse 0..last + 1 {
+    if not @rows[i].loose.has(track) or @is_refused(i, track) { break }
+    @rows[i].refused.add(track)
+  }
 }
 
 pub fn TailRow.untaped(self) -> Bits { @loose.difference(@taped) }

@@ -55,8 +55,8 @@ test "a note has no tail if its track also works a stop, a cancel, a drum or a f
 }
 
 // Tries tape from each of some rows and tracks in turn, on three Cs in a bar that ran short. Each x
-// in `book` is one of this run's cuts. Returns the rows that are taped on the first track.
-fn taped_rows(book: Str, tries: [(Size, Bit)]) -> List<Int> {
+// in `book` is one of this run's cuts.
+fn tails_after(book: Str, tries: [(Size, Bit)]) -> Tails {
   organ = organ_file.parse(organ_text.replace("C3", "C3,C4,C5"))
   (given, after_cuts) = (books.parse(book.replace("x", "1"), 3), books.parse(book, 3))
   var readings = chests.perform(organ, Crank.of(organ, 60), given).readings
@@ -65,6 +65,12 @@ fn taped_rows(book: Str, tries: [(Size, Bit)]) -> List<Int> {
   var tails = Tails.of(organ, after_cuts, readings, Passage.whole(given))
   doubles = Doubles.of(organ, given, readings, after_cuts)
   for (row, track) in tries { _ = tails.try_tape_from(doubles, row, track) }
+  tails
+}
+
+// Returns the rows that are then taped on the first track.
+fn taped_rows(book: Str, tries: [(Size, Bit)]) -> List<Int> {
+  tails = tails_after(book, tries)
   tails.loose_rows().filter(i => tails.rows[i].taped.has(0))
 }
 
@@ -79,6 +85,15 @@ test "tape is refused until the first half of a cut note is over, even if that's
   book = "{"1..\n".repeat(5)}{"1.x\n".repeat(3)}"
   expect taped_rows(book, [(4, 0), (5, 0), (6, 0)]).is_empty()
   expect taped_rows(book, [(4, 0), (7, 0), (6, 0)]) == [7]
+}
+
+test "a refusal covers its tail up to the hole that has to stay, and no other note" {
+  tails = tails_after("1..\n1..\n...\n{"1..\n".repeat(5)}{"1.x\n".repeat(3)}", [(8, 0)])
+  expect tails.loose_rows() == [1, 7, 8, 9, 10]
+  expect tails.loose_rows().filter(row => tails.is_refused(row, 0)) == [7, 8]
+
+  later = tails_after("{"1..\n".repeat(7)}1.x\n", [(4, 0)])
+  expect later.loose_rows().filter(row => later.is_refused(row, 0)) == [4, 5, 6, 7]
 }
 
 test "of a cut note's two doubles, only one can be taped" {
