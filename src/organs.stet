@@ -10,7 +10,8 @@ pub type DrumSound = bass | snare | cymbal | block
 pub const max_rows_per_turn = 200
 pub type RowsPerTurn = Int where 1 <= it <= max_rows_per_turn
 pub type Volume = Int where 1 <= it <= 100
-pub type Cents = Int where -50 <= it <= 50
+pub const max_cents = 50
+pub type Cents = Int where -max_cents <= it <= max_cents
 
 // `air` is what the pipe takes in each tick, at full pressure.
 pub data Pipe { pitch: Pitch, air: Air }

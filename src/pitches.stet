@@ -1,7 +1,8 @@
 // Note names and their frequencies, in equal temperament with A4 at 440 Hz.
 
 // Semitones as MIDI numbers them, from C0 to B8.
-pub type Pitch = Int where 12 <= it < 120
+pub const pitch_limit = 120
+pub type Pitch = Int where 12 <= it < pitch_limit
 
 pub const middle_c: Pitch = 60
 

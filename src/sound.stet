@@ -44,7 +44,7 @@ pub fn record<E>(organ: Organ, crank: Crank, rows: [Row], add: fn([u8]) fails E)
 // Steps the reader, the stops, the valves and the bellows together.
 fn play<E>(organ: Organ, crank: Crank, rows: [Row], each_tick: fn(edit Voices, Pressure) fails E)
     fails E {
-  var chest = Chest.new(organ), sounding = Voices.new()
+  var chest = Chest.new(organ), sounding = Voices.new(), scratch = voices.new_scratch()
   for i, row in rows {
     invariant sounding.is_from(organ)
     invariant every k, rank in organ.ranks {
@@ -52,7 +52,7 @@ fn play<E>(organ: Organ, crank: Crank, rows: [Row], each_tick: fn(edit Voices, P
     }
 
     chest.read(organ, row.holes)
-    sounding.follow(organ, chest)
+    sounding.follow(organ, chest, edit scratch)
     ranks_on = chest.ranks_on
     _ = chest.blow(organ, crank, pressure => {
       invariant sounding.is_from(organ) and sounding.is_playing(organ, ranks_on, row.holes)

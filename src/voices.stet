@@ -1,7 +1,7 @@
 // The pipes and drums that are sounding, stepped a tick at a time beside the chest.
 import ./bits { Bit, Bits }
 import ./chests { Chest }
-import ./organs { Cents, DrumSound, Organ, Rank, Tone, Volume }
+import ./organs { Cents, DrumSound, Organ, Rank, Tone, Volume, max_cents }
 import ./pitches { Pitch }
 import ./waves { samples_per_tick }
 import ./wind { Pressure }
@@ -20,11 +20,19 @@ type Level = Int where 0 <= it <= 1 << level_bits
 // A tick's samples, each with level_bits more bits than the file has.
 pub type Mix = [Int; samples_per_tick]
 
-// A note and its cents, as one number.
-const tuning_count = 120 * 101
+// A note and its cents, as one number. Each pitch has a run of them, from its flattest through the
+// one that's in tune to its sharpest.
+const tunings_per_pitch = 2 * max_cents + 1
+const tuning_count = pitches.pitch_limit * tunings_per_pitch
 type Tuning = Int where 0 <= it < tuning_count
 
-fn tuning_of(pitch: Pitch, cents: Cents) -> Tuning { 101 * pitch + cents + 50 }
+fn tuning_of(pitch: Pitch, cents: Cents) -> Tuning { pitch * tunings_per_pitch + max_cents + cents }
+
+// Room for `join_waves` to work in, with a phase for each tuning. What it holds beforehand doesn't
+// matter. The caller lends it, since making one this large would take longer than a short row does.
+pub type Scratch = [u32; tuning_count]
+
+pub fn new_scratch() -> Scratch { [0; tuning_count] }
 
 type PipeVoice {
   rank: Bit,
@@ -46,13 +54,7 @@ type PipeVoice {
 // it.
 type DrumVoice { sound: DrumSound, volume: Size, age: Int = -1, loudness: Size = 0 }
 
-pub type Voices {
-  pipes: List<PipeVoice>,
-  drums: List<DrumVoice>,
-  pressure: Pressure,
-  // Where a pipe of each tuning begins in this row: with those that are sounding, or else at 0.
-  phases: [u32; tuning_count],
-}
+pub type Voices { pipes: List<PipeVoice>, drums: List<DrumVoice>, pressure: Pressure }
   claim move_together(@pipes)
 
 // Whether the pipes of each tuning have one phase and one step.
@@ -89,10 +91,12 @@ spec fn is_in_tune(step: Int, pitch: Pitch, cents: Int) -> Bool {
 }
 
 // Whether every voice is one of the organ's pipes, and no pipe has two.
-pub spec fn Voices.is_from(self, organ: Organ) -> Bool {
-  (every pipe in @pipes { pipe.is_from(organ) }) and every i in 0..@pipes.size {
+pub spec fn Voices.is_from(self, organ: Organ) -> Bool { are_from(@pipes, organ) }
+
+spec fn are_from(pipes: [PipeVoice], organ: Organ) -> Bool {
+  (every pipe in pipes { pipe.is_from(organ) }) and every i in 0..pipes.size {
     every j in 0..i {
-      @pipes[i].rank != @pipes[j].rank or @pipes[i].track != @pipes[j].track
+      pipes[i].rank != pipes[j].rank or pipes[i].track != pipes[j].track
     }
   }
 }
@@ -125,11 +129,6 @@ pub spec fn Voices.are_in_step(self, organ: Organ) -> Bool {
   }
 }
 
-// Whether a pipe that began now would be in step with the others of its tuning.
-spec fn Voices.have_phases(self) -> Bool {
-  every pipe in @pipes { pipe.phase == @phases[pipe.tuning] }
-}
-
 // Whether the same pipes have voices, and the same ones are open.
 pub spec fn Voices.has_valves_of(self, other: Voices) -> Bool {
   @pipes.size == other.pipes.size and every i, pipe in @pipes {
@@ -145,18 +144,49 @@ pub spec fn Voices.has_valves_of(self, other: Voices) -> Bool {
 }
 
 pub fn Voices.new() -> Voices {
-  Voices { pipes: [], drums: [], pressure: wind.full_pressure, phases: [0; tuning_count] }
+  Voices { pipes: [], drums: [], pressure: wind.full_pressure }
 }
 
 // Opens and closes the valves, and strikes the drums, for the row that the chest has just read.
-pub fn Voices.follow(edit self, organ: Organ, chest: Chest) {
+pub fn Voices.follow(edit self, organ: Organ, chest: Chest, edit scratch: Scratch) {
   proved require @is_from(organ)
   claim @is_from(organ) and @is_playing(organ, chest.ranks_on, chest.holes)
 
-  // Only the pipes that are kept put their phases back, so a note that had stopped begins afresh.
-  for pipe in @pipes { @phases[pipe.tuning] = 0 }
+  @drop_finished()
+  voiced = @set_valves(chest)
+  @start_pipes(organ, chest, voiced, edit scratch)
+  @strike_drums(organ, chest.new_holes)
+}
+
+// Drops the pipes whose valves have shut, and the drums that have died away.
+fn Voices.drop_finished(edit self) {
   @pipes.retain(pipe => pipe.opening > 0)
-  prove @is_from(organ) and move_together(@pipes)
+  @drums.retain(drum => drum.age < waves.stroke_ticks)
+}
+
+// For each set, the tracks whose pipes have voices.
+type Voiced = [Bits; bits.width]
+
+spec fn are_voiced(pipes: [PipeVoice], voiced: Voiced) -> Bool {
+  every k in 0..bits.width {
+    every track in 0..bits.width { voiced[k].has(track) == has_voice(pipes, k, track) }
+  }
+}
+
+spec fn have_valves_set(pipes: [PipeVoice], chest: Chest) -> Bool {
+  every pipe in pipes {
+    pipe.is_open == (chest.ranks_on.has(pipe.rank) and chest.holes.has(pipe.track))
+  }
+}
+
+// Opens or closes the valve of each pipe that has a voice, and returns which pipes those are.
+fn Voices.set_valves(edit self, chest: Chest) -> Voiced {
+  claim @pipes.size == (old @pipes).size and every i, pipe in @pipes {
+    pipe == PipeVoice { ..(old @pipes)[i], is_open: pipe.is_open }
+  }
+
+  claim have_valves_set(@pipes, chest) and are_voiced(@pipes, result)
+
   spec kept = @pipes
   var voiced = [Bits.empty(); bits.width]
   for i, edit pipe in @pipes {
@@ -171,19 +201,28 @@ pub fn Voices.follow(edit self, organ: Organ, chest: Chest) {
       }
     }
 
-    invariant every j in 0..i { kept[j].phase == @phases[kept[j].tuning] }
-
     pipe.is_open = chest.ranks_on.has(pipe.rank) and chest.holes.has(pipe.track)
     voiced[pipe.rank].add(pipe.track)
-    @phases[pipe.tuning] = pipe.phase
   }
 
-  for k, rank in organ.ranks {
-    invariant @is_from(organ) and @have_phases()
-    invariant every pipe in @pipes {
-      pipe.is_open == (chest.ranks_on.has(pipe.rank) and chest.holes.has(pipe.track))
-    }
+  voiced
+}
 
+// Gives a voice to each pipe that the row calls for, if it has none.
+fn Voices.start_pipes(
+  edit self,
+  organ: Organ,
+  chest: Chest,
+  voiced: Voiced,
+  edit scratch: Scratch,
+) {
+  proved require @is_from(organ), have_valves_set(@pipes, chest), are_voiced(@pipes, voiced)
+  claim @is_from(organ) and @is_playing(organ, chest.ranks_on, chest.holes)
+
+  first_new = @pipes.size
+  for k, rank in organ.ranks {
+    invariant are_from(@pipes, organ) and have_valves_set(@pipes, chest)
+    invariant first_new <= @pipes.size and every i in 0..first_new { @pipes[i] == (old @pipes)[i] }
     invariant every j in 0..organ.ranks.size {
       every track in 0..bits.width {
         has_voice(@pipes, j, track)
@@ -193,13 +232,96 @@ pub fn Voices.follow(edit self, organ: Organ, chest: Chest) {
     }
 
     if chest.ranks_on.has(k) {
-      @add_voices(organ, k, chest.holes.intersection(rank.keys).difference(voiced[k]))
+      add_voices(edit @pipes, organ, k, chest.holes.intersection(rank.keys).difference(voiced[k]))
     }
   }
 
-  @drums.retain(drum => drum.age < waves.stroke_ticks)
+  if @pipes.size > first_new { join_waves(edit @pipes, first_new, edit scratch) }
+}
+
+// Gives voices to some pipes in one set, which have none yet.
+fn add_voices(edit pipes: List<PipeVoice>, organ: Organ, k: Bit, tracks: Bits) {
+  proved require are_from(pipes, organ), k < organ.ranks.size
+  proved require every track in 0..bits.width {
+    if tracks.has(track) {
+      organ.ranks[k].keys.has(track) and not has_voice(pipes, k, track)
+    }
+  }
+
+  claim are_from(pipes, organ)
+  claim pipes.size >= (old pipes).size and every i, pipe in pipes {
+    if i < (old pipes).size {
+      pipe == (old pipes)[i]
+    } else {
+      pipe.is_open and pipe.rank == k and tracks.has(pipe.track)
+    }
+  }
+
+  claim every j in 0..bits.width {
+    every track in 0..bits.width {
+      has_voice(pipes, j, track)
+        == (has_voice(old pipes, j, track) or (j == k and tracks.has(track)))
+    }
+  }
+
+  for track in tracks.members() {
+    invariant every left in 0..bits.width {
+      if _rest.unvisited.has(left) { tracks.has(left) }
+    }
+
+    invariant are_from(pipes, organ)
+    invariant pipes.size >= (old pipes).size and every i, pipe in pipes {
+      if i < (old pipes).size {
+        pipe == (old pipes)[i]
+      } else {
+        pipe.is_open and pipe.rank == k and tracks.has(pipe.track)
+      }
+    }
+
+    invariant every j in 0..bits.width {
+      every done in 0..bits.width {
+        has_voice(pipes, j, done)
+          == (has_voice(old pipes, j, done)
+            or (j == k and tracks.has(done) and not _rest.unvisited.has(done)))
+      }
+    }
+
+    pipes.push(PipeVoice.new(organ, k, track))
+  }
+}
+
+fn PipeVoice.new(organ: Organ, k: Bit, track: Bit) -> PipeVoice {
+  claim result.is_from(organ) and result.rank == k and result.track == track and result.is_open
+
+  rank = organ.ranks[k]
+  pitch = rank.pipe(track).pitch
+  PipeVoice {
+    rank: k,
+    track,
+    tone: rank.tone,
+    pitch,
+    volume: rank.volume,
+    tuning: tuning_of(pitch, rank.cents),
+    tuned_step: step_of(pitch, rank.cents),
+    phase: 0,
+  }
+}
+
+// Each pipe from `first_new` on takes the phase of the earlier ones of its tuning, or else 0.
+fn join_waves(edit pipes: [PipeVoice], first_new: Size, edit phases: Scratch) {
+  proved require first_new <= pipes.size, move_together(pipes[..first_new])
+  claim every i, pipe in pipes {
+    pipe == PipeVoice { ..(old pipes)[i], phase: phases[pipe.tuning] }
+  }
+
+  for pipe in pipes[first_new..] { phases[pipe.tuning] = 0 }
+  for pipe in pipes[..first_new] { phases[pipe.tuning] = pipe.phase }
+  for edit pipe in pipes[first_new..] { pipe.phase = phases[pipe.tuning] }
+}
+
+fn Voices.strike_drums(edit self, organ: Organ, new_holes: Bits) {
   for sound in DrumSound.all {
-    volume = organ.drums.sum(drum => if drum.sound == sound and chest.new_holes.has(drum.track) {
+    volume = organ.drums.sum(drum => if drum.sound == sound and new_holes.has(drum.track) {
       drum.volume
     } else {
       0
@@ -209,76 +331,19 @@ pub fn Voices.follow(edit self, organ: Organ, chest: Chest) {
   }
 }
 
-// Opens the valves of some pipes in one set, which have no voices yet.
-fn Voices.add_voices(edit self, organ: Organ, k: Bit, tracks: Bits) {
-  proved require @is_from(organ), @have_phases(), k < organ.ranks.size
-  proved require every track in 0..bits.width {
-    if tracks.has(track) {
-      organ.ranks[k].keys.has(track) and not has_voice(@pipes, k, track)
-    }
-  }
-
-  claim @is_from(organ) and @have_phases()
-  claim every pipe in @pipes {
-    (old @pipes).has(pipe) or (pipe.is_open and pipe.rank == k and tracks.has(pipe.track))
-  }
-
-  claim every j in 0..bits.width {
-    every track in 0..bits.width {
-      has_voice(@pipes, j, track)
-        == (has_voice(old @pipes, j, track) or (j == k and tracks.has(track)))
-    }
-  }
-
-  for track in tracks.members() {
-    invariant every left in 0..bits.width {
-      if _rest.unvisited.has(left) { tracks.has(left) }
-    }
-
-    invariant @is_from(organ) and @have_phases()
-    invariant every pipe in @pipes {
-      (old @pipes).has(pipe) or (pipe.is_open and pipe.rank == k and tracks.has(pipe.track))
-    }
-
-    invariant every j in 0..bits.width {
-      every done in 0..bits.width {
-        has_voice(@pipes, j, done)
-          == (has_voice(old @pipes, j, done)
-            or (j == k and tracks.has(done) and not _rest.unvisited.has(done)))
-      }
-    }
-
-    @pipes.push(@pipe_voice(organ, k, track))
-  }
-}
-
 pub fn Voices.close_valves(edit self) {
   for edit pipe in @pipes { pipe.is_open = false }
 }
 
-fn Voices.pipe_voice(self, organ: Organ, k: Bit, track: Bit) -> PipeVoice {
-  claim result.is_from(organ) and result.rank == k and result.track == track and result.is_open
-  claim result.phase == @phases[result.tuning]
-
-  rank = organ.ranks[k]
-  pitch = rank.pipe(track).pitch
-  tuning = tuning_of(pitch, rank.cents)
-  PipeVoice {
-    rank: k,
-    track,
-    tone: rank.tone,
-    pitch,
-    volume: rank.volume,
-    tuning,
-    tuned_step: step_of(pitch, rank.cents),
-    phase: @phases[tuning],
-  }
-}
-
+// Returns how much of a cycle goes by in a sample, where the whole cycle is 2^32.
 fn step_of(pitch: Pitch, cents: Cents) -> Int {
   // A cent is 578 millionths, which is true to within a cent for up to 50 of them.
   microhertz = pitches.millihertz(pitch) * (1_000_000 + 578 * cents) / 1000
-  microhertz * (1 << 26) / (waves.sample_rate * 1_000_000 / 64)
+
+  // A high note's microhertz times 2^32 wouldn't fit in an Int, so the fraction is reduced first.
+  // Both of its sides are multiples of this, so nothing is lost.
+  common_factor = 64
+  microhertz * ((1 << 32) / common_factor) / (waves.sample_rate * 1_000_000 / common_factor)
 }
 
 // A pipe loses an eighth of its frequency between full pressure and none.

@@ -23,6 +23,18 @@ test "less pressure never makes a pipe sharper" (step: u32, one: Pressure, other
   expect sagged(step, wind.full_pressure) == step
 }
 
+test "a new pipe takes the phase of its tuning or else 0, whatever the scratch held" (junk: u32) {
+  organ = organ_file.parse("""
+    reader tracks=3 rows_per_turn=1
+    bellows pump=1 reservoir=1
+    pipes tone=flute track=1 air=1 notes=A4,A4,E5
+    """)
+  var pipes = [0, 1, 2].map(track => PipeVoice.new(organ, 0, track)), scratch = [junk; tuning_count]
+  pipes[0].phase = 7
+  join_waves(edit pipes, 1, edit scratch)
+  expect pipes.map(pipe => pipe.phase) == [7, 7, 0]
+}
+
 type Count = Int where 1 <= it <= bits.width
 
 // Plays an A4 on each pipe of `sets` sets of `width`, and strikes as many drums. The valves open at
@@ -38,9 +50,9 @@ fn unison(sets: Count, width: Count, last_pressure: Pressure) -> List<Int> {
   organ.ranks = List.filled(sets, organ.ranks[0])
   organ.drums = List.filled(sets * width, organ.drums[0])
 
-  var chest = Chest.new(organ), voices = Voices.new(), loudest = 0
+  var chest = Chest.new(organ), voices = Voices.new(), scratch = new_scratch(), loudest = 0
   chest.read(organ, Bits.of(List.filled_by(width, track => track)))
-  voices.follow(organ, chest)
+  voices.follow(organ, chest, edit scratch)
   for _ in 0..valve_travel { loudest = max(loudest, voices.advance(wind.full_pressure)) }
   _ = voices.advance(last_pressure)
   voices.mix(Gain.for_loudest(loudest)).map(mixed => Int(to_sample(mixed)))
