@@ -146,7 +146,7 @@ These hold for any organ, book and speed, in a run that doesn't stop with a pani
 - This stops before the samples. That the pipes are given the reservoir's pressure, and are mixed at
   that pitch, loudness and place in their cycles, is only tested.
 
-**The suggestion** (src/reviews.stet, and src/rules.stet for the terms)
+**The suggestion** (src/rules.stet lists the promises, and src/reviews.stet claims them)
 - With or without `--shorten`, it adds no hole. It tapes no hole of the melody, and none that works a
   stop, a cancel, a drum or a figure, so the same sets of pipes are on in every row.
 - It leaves a bar alone unless the pressure fell below 90% in that bar, as the given book played.

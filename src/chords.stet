@@ -2,7 +2,7 @@
 import ./bits { Bit, Bits }
 import ./chests { Reading }
 import ./organs { Organ }
-import ./rules
+import ./terms
 
 // The pitches that each track sounds, for each choice of sets that's ever on. They're worked out
 // once, so that trying a cut takes no longer with many sets than with one.
@@ -57,7 +57,7 @@ fn track_pitches(organ: Organ, ranks_on: Bits, track: Bit) -> Bits {
 pub fn Voicings.is_doubled(self, organ: Organ, ranks_on: Bits, holes: Bits, track: Bit) -> Bool {
   proved require @is_of(organ)
   claim if result {
-    rules.is_same_chord(organ, ranks_on, holes, holes.without(track))
+    terms.is_same_chord(organ, ranks_on, holes, holes.without(track))
   }
 
   voicing = @by_ranks_on.get(ranks_on) else panic("these sets are on in some row")
@@ -69,7 +69,7 @@ pub fn Voicings.is_doubled(self, organ: Organ, ranks_on: Bits, holes: Bits, trac
 pub fn Voicings.names(self, organ: Organ, ranks_on: Bits, holes: Bits) -> Bits {
   proved require @is_of(organ)
   claim every name in 0..12 {
-    result.has(name) == rules.sounds_name(organ, ranks_on, holes, name)
+    result.has(name) == terms.sounds_name(organ, ranks_on, holes, name)
   }
 
   voicing = @by_ranks_on.get(ranks_on) else panic("these sets are on in some row")
@@ -82,17 +82,17 @@ data Harmony { names: Bits, bass: Bit? }
 fn harmony(organ: Organ, ranks_on: Bits, voicing: [Bits], holes: Bits) -> Harmony {
   proved require is_voicing(organ, ranks_on, voicing)
   claim every name in 0..12 {
-    result.names.has(name) == rules.sounds_name(organ, ranks_on, holes, name)
+    result.names.has(name) == terms.sounds_name(organ, ranks_on, holes, name)
   }
 
   claim every limit in 0..bits.width {
     (result.bass is some(bass) and bass < limit)
-      == rules.sounds_below(organ, ranks_on, holes, limit)
+      == terms.sounds_below(organ, ranks_on, holes, limit)
   }
 
   pitches = sounding_pitches(voicing, holes)
   prove every pitch in 0..bits.width {
-    pitches.has(pitch) == rules.sounds(organ, ranks_on, holes, pitch)
+    pitches.has(pitch) == terms.sounds(organ, ranks_on, holes, pitch)
   }
 
   var names = Bits.empty()

@@ -4,9 +4,11 @@ import ./bits { Bit, Bits }
 import ./books { Row }
 import ./chests { Reading }
 import ./chords { Voicings }
+import ./lemmas
 import ./notes
 import ./organs { Organ }
-import ./rules { is_in_first_half, sounds_name }
+import ./rules
+import ./terms { is_in_first_half, sounds_name }
 
 pub type Doubles {
   pub readonly organ: read Organ,
@@ -32,7 +34,7 @@ pub fn Doubles.of(
     and result.given_readings == given_readings
   claim every i in 0..given.size {
     every name in 0..12 {
-      if rules.is_cut_name(organ, given, given_readings, after_cuts, i, name) {
+      if terms.is_cut_name(organ, given, given_readings, after_cuts, i, name) {
         result.names[i].has(name)
       }
     }
@@ -46,13 +48,13 @@ pub fn Doubles.of(
     every track in 0..bits.width {
       every name in 0..12 {
         if halves[i].has(track)
-            and rules.track_sounds_name(organ, given_readings[i].ranks_on, track, name) {
+            and terms.track_sounds_name(organ, given_readings[i].ranks_on, track, name) {
           names[i].has(name)
         }
       }
     }
   } by {
-    rules.hole_sounds_name(organ, given_readings[i].ranks_on, halves[i], track, name)
+    lemmas.hole_sounds_name(organ, given_readings[i].ranks_on, halves[i], track, name)
   }
 
   Doubles { organ, after_cuts, given_readings, names, voicings }
@@ -94,14 +96,14 @@ fn cut_halves(given: [Row], after_cuts: [Row]) -> List<Bits> {
     every track in 0..bits.width {
       every start in 0..i + 1 {
         every end in i + 1..given.size + 1 {
-          if rules.is_note(given, track, start, end) {
+          if terms.is_note(given, track, start, end) {
             after_cuts[i].holes.has(track) == after_cuts[start].holes.has(track)
           }
         }
       }
     }
   } by {
-    if rules.is_note(given, track, start, end) { cut_alike(given, after_cuts, track, start, end) }
+    if terms.is_note(given, track, start, end) { cut_alike(given, after_cuts, track, start, end) }
   }
 
   halves
@@ -122,14 +124,14 @@ spec fn has_half(given: [Row], after_cuts: [Row], halves: [Bits], track: Bit, st
   require after_cuts.size == given.size, halves.size == given.size
 
   every end in start + 1..given.size + 1 {
-    if rules.is_note(given, track, start, end) and not after_cuts[start].holes.has(track) {
+    if terms.is_note(given, track, start, end) and not after_cuts[start].holes.has(track) {
       every i in start..start + (end - start).ceil_div(2) { halves[i].has(track) }
     }
   }
 }
 
 proof fn cut_alike(given: [Row], after_cuts: [Row], track: Bit, start: Int, end: Int) {
-  require rules.cuts_whole_notes(given, after_cuts), rules.is_note(given, track, start, end)
+  require rules.cuts_whole_notes(given, after_cuts), terms.is_note(given, track, start, end)
   claim every i in start..end {
     after_cuts[i].holes.has(track) == after_cuts[start].holes.has(track)
   }

@@ -7,8 +7,8 @@ import ./chords { Voicings }
 import ./notes { Note }
 import ./organs { Organ }
 import ./passages { Passage }
-import ./rules { is_in_passage, ran_short, works_only_pipes }
 import ./tape_limits
+import ./terms { is_in_passage, ran_short, works_only_pipes }
 
 // The holes in a row that may be cut, and the holes that it has left.
 pub data DraftRow { loose: Bits, holes: Bits }
@@ -72,7 +72,7 @@ pub fn Draft.try_cut(
   for i in note.start..note.end {
     invariant every j in note.start..i {
       @rows[j].loose.has(note.track)
-        and rules.is_same_chord(
+        and terms.is_same_chord(
           organ,
           given_readings[j].ranks_on,
           @rows[j].holes,
@@ -99,6 +99,6 @@ pub spec fn Draft.is_draft_of(self, other: Draft) -> Bool {
 
 pub spec fn Draft.keeps_chords(self, organ: Organ, given_readings: [Reading]) -> Bool {
   given_readings.size == @rows.size and every i, row in @rows {
-    rules.is_same_chord(organ, given_readings[i].ranks_on, @given[i].holes, row.holes)
+    terms.is_same_chord(organ, given_readings[i].ranks_on, @given[i].holes, row.holes)
   }
 }

@@ -1,13 +1,13 @@
 // Finds the notes in a book, for both kinds of tape.
 import ./bits { Bit, Bits }
 import ./books { Row }
-import ./rules
+import ./terms
 
 // A run of holes in one track, from row `start` up to but not including row `end`.
 pub data Note { track: Bit, start: Size, end: Size }
 
 // Whether the book has a hole in each of a note's rows, and none just before it or just after it.
-pub spec fn Note.is_in(self, book: [Row]) -> Bool { rules.is_note(book, @track, @start, @end) }
+pub spec fn Note.is_in(self, book: [Row]) -> Bool { terms.is_note(book, @track, @start, @end) }
 
 // Returns the whole note that a hole is part of.
 pub fn Note.around(book: [Row], row: Size, track: Bit) -> Note {
@@ -38,7 +38,7 @@ pub fn beginning_in(book: [Row], row: Size, tracks: Bits) -> List<Note> {
 
   claim every track in 0..bits.width {
     every end in row + 1..book.size + 1 {
-      if tracks.has(track) and rules.is_note(book, track, row, end) {
+      if tracks.has(track) and terms.is_note(book, track, row, end) {
         any note in result { note.track == track and note.end == end }
       }
     }

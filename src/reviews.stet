@@ -12,6 +12,7 @@ import ./books { Row }
 import ./chests { Performance }
 import ./cranks { Crank }
 import ./cutting
+import ./lemmas
 import ./notation
 import ./notes { Note }
 import ./organs { Organ }
@@ -58,7 +59,7 @@ pub fn Review.of(organ: Organ, crank: Crank, take given: List<Row>, passage: Pas
   as_given = chests.perform(organ, crank, given)
   after_cuts = cutting.cut_notes(organ, crank, given, as_given.readings, passage)
   as_suggested = chests.perform(organ, crank, after_cuts)
-  proof rules.stops_are_kept(organ, given, as_given.readings, after_cuts)
+  proof lemmas.stops_are_kept(organ, given, as_given.readings, after_cuts)
   proof savings.tape_never_costs_air(organ, crank, given, as_given.readings, after_cuts)
   Review { given, as_given, passage, suggested: after_cuts, as_suggested }
 }
@@ -103,8 +104,8 @@ pub fn Review.shortened(take self, organ: Organ, crank: Crank) -> Review {
     organ, crank, @given, @as_given.readings, after_cuts, readings_after_cuts, @passage,
   )
   as_suggested = chests.perform(organ, crank, suggested)
-  proof rules.notes_are_kept(@given, after_cuts, suggested)
-  proof rules.stops_are_kept(organ, after_cuts, @as_given.readings, suggested)
+  proof lemmas.notes_are_kept(@given, after_cuts, suggested)
+  proof lemmas.stops_are_kept(organ, after_cuts, @as_given.readings, suggested)
   proof savings.tape_never_costs_air(organ, crank, after_cuts, @as_given.readings, suggested)
   Review { ..self, suggested, as_suggested }
 }

@@ -5,6 +5,7 @@ import ./airflow {
 import ./books { Row }
 import ./chests { Reading }
 import ./cranks { Crank }
+import ./lemmas
 import ./organs { Organ }
 import ./rules { tape_is_allowed }
 import ./wind { level_after, pressure_at }
@@ -82,7 +83,7 @@ proof fn load_is_lighter(
   require tape_is_allowed(organ, book, given_readings, taped), 0 <= row < book.size
   claim is_lighter(load_of(organ, taped, row), load_of(organ, book, row))
 
-  rules.stops_are_kept(organ, book, given_readings, taped)
+  lemmas.stops_are_kept(organ, book, given_readings, taped)
   prove every rank in organ.ranks {
     airflow.rank_air(rank, taped[row].holes) <= airflow.rank_air(rank, book[row].holes)
   }

@@ -10,6 +10,7 @@ import ./breaths { Breaths }
 import ./chests { Reading }
 import ./cranks { Crank }
 import ./doubles { Doubles }
+import ./lemmas
 import ./organs { Organ }
 import ./passages { Passage }
 import ./rules
@@ -42,7 +43,7 @@ pub fn shorten_notes(
     holes: after_cuts[i].holes.difference(tails.rows[i].taped),
   })
 
-  proof rules.cuts_keep_names(organ, given, given_readings, after_cuts)
+  proof lemmas.cuts_keep_names(organ, given, given_readings, after_cuts)
   prove every i in 0..after_cuts.size {
     if tails.rows[i].taped == Bits.empty() {
       suggested[i].holes == after_cuts[i].holes

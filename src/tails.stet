@@ -8,8 +8,8 @@ import ./drafts
 import ./notes { Note }
 import ./organs { Organ }
 import ./passages { Passage }
-import ./rules { is_in_passage, ran_short, works_only_pipes }
 import ./tape_limits
+import ./terms { is_in_passage, ran_short, works_only_pipes }
 
 // A note's tail is the holes at its end that may be taped over. This has a row's holes that are in
 // a tail, those of them that have been taped, and those that are known to have to stay.
@@ -59,7 +59,7 @@ spec fn may_tape(
 ) -> Bool {
   require 0 <= row < after_cuts.size, given_readings.size == after_cuts.size
 
-  rules.is_in_tail(after_cuts, row, track)
+  terms.is_in_tail(after_cuts, row, track)
     and works_only_pipes(organ, track)
     and ran_short(after_cuts, given_readings, after_cuts[row].bar)
 }

@@ -4,14 +4,14 @@ import ./books { Row }
 import ./chests { Reading }
 import ./organs { Organ }
 import ./passages { Passage }
-import ./rules
+import ./terms
 
 // Returns the bars that may have tape, which are the passage's short ones. `book` can be any of
 // the three, since tape moves no bar line.
 pub fn find_short_bars(book: [Row], given_readings: [Reading], passage: Passage) -> Set<Int> {
   require given_readings.size == book.size
   claim every bar in result {
-    rules.ran_short(book, given_readings, bar) and rules.is_in_passage(passage, bar)
+    terms.ran_short(book, given_readings, bar) and terms.is_in_passage(passage, bar)
   }
 
   var bars = Set<Int>()
@@ -25,7 +25,7 @@ pub fn find_short_bars(book: [Row], given_readings: [Reading], passage: Passage)
 // A track that also works a stop, a drum or a figure is left alone.
 pub fn pipe_only_tracks(organ: Organ) -> Bits {
   claim every track in 0..bits.width {
-    if result.has(track) { rules.works_only_pipes(organ, track) }
+    if result.has(track) { terms.works_only_pipes(organ, track) }
   }
 
   var tracks = Bits.empty()
