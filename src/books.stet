@@ -114,13 +114,7 @@ fn parse_row(symbols: [u8], tracks: TrackCount, line: Int) -> (Bits, Bits) fails
 // Returns the text that `given` was read from, with an x for each hole that `suggested` lacks. The
 // arranger's spacing and comments are kept, so the two can be compared line by line.
 pub fn tape_over(text: [u8], given: [Row], suggested: [Row]) -> List<u8> {
-  // All that can change is that a 1 becomes an x.
-  claim result.size == text.size
-  claim every at in 0..text.size {
-    result[at] == text[at] or (text[at] == '1' and result[at] == 'x')
-  }
-
-  // That happens just where a hole is taped.
+  // All that changes is that a 1 becomes an x, just where a hole is taped.
   claim notation.is_taped(text, given, suggested, given.size, result)
 
   var taped_text = copy text

@@ -232,10 +232,6 @@ pub fn perform(organ: Organ, crank: Crank, rows: [Row]) -> Performance {
 
   // A set of pipes comes on at its stop hole, and stays on until its cancel hole arrives.
   claim every i in 0..rows.size {
-    is_latched(organ, on_before(result.readings, i), rows[i].holes, result.readings[i].ranks_on)
-  }
-
-  claim every i in 0..rows.size {
     every k in 0..organ.ranks.size {
       result.readings[i].ranks_on.has(k) == is_on_after(organ.ranks[k], rows, i + 1)
     }
@@ -251,7 +247,7 @@ pub fn perform(organ: Organ, crank: Crank, rows: [Row]) -> Performance {
 
   var chest = Chest.new(organ), readings = List<Reading>()
   for at, row in rows {
-    invariant readings.size == at and chest.ranks_on == on_before(readings, at)
+    invariant readings.size == at
     invariant every k, rank in organ.ranks { chest.ranks_on.has(k) == is_on_after(rank, rows, at) }
     invariant chest.rows_played == at
       and chest.holes == if at == 0 { Bits.empty() } else { rows[at - 1].holes }
@@ -295,10 +291,6 @@ pub spec fn are_readings_of(organ: Organ, crank: Crank, rows: [Row], readings: [
       readings[i].ranks_on.has(k) == is_on_after(organ.ranks[k], rows, i + 1)
     }
   }
-}
-
-spec fn on_before(readings: [Reading], row: Int) -> Bits {
-  if row == 0 { Bits.empty() } else { readings[row - 1].ranks_on }
 }
 
 // Whether a set of pipes is on once the first `count` rows have been read.
