@@ -109,7 +109,7 @@ pub fn Bits.list(self) -> List<Bit> { @members().list() }
 
 expect Bits.of([127, 64, 0, 63, 64]).list() == [0, 63, 64, 127]
 
-test "it has and lists just what was added" (members: List<Bit>) {
+test "a set of bits has and lists just what was added" (members: List<Bit>) {
   bits = Bits.of(members)
   expect bits.list() == Set.of(members).keys().sorted()
   expect bits.is_empty() == members.is_empty()

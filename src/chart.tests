@@ -1,7 +1,4 @@
-import ./books
-import ./cranks { Crank }
-import ./organ_file
-import ./passages { Passage }
+import ./setups { Setup }
 
 const organ_text = """
   reader tracks=4 rows_per_turn=10
@@ -10,12 +7,10 @@ const organ_text = """
   figure name=<Punch&Judy> track=4 air=1
   """
 
-fn svg(book: Str, description: Str = organ_text) -> Text {
-  organ = organ_file.parse(description)
-  rows = books.parse(book, 4)
-  review = Review.of(organ, Crank.of(organ, 60), rows, Passage.whole(rows))
+fn svg(book: Str, organ: Str = organ_text, shorten: Bool = false) -> Text {
+  setup = Setup.read(organ, book)
   var file = List<u8>()
-  draw(organ, review, piece => file.extend(piece))
+  draw(setup.organ, setup.review(shorten), piece => file.extend(piece))
   file.into_text() else panic("a chart is text")
 }
 
@@ -66,13 +61,7 @@ expect Span { start: 2, end: 8 }.runs(row => row % 4 != 0)
   == [Span { start: 2, end: 4 }, Span { start: 5, end: 8 }]
 
 test "the end of a shortened note is drawn as tape, and the second line follows it" {
-  organ = organ_file.parse(organ_text)
-  crank = Crank.of(organ, 60)
-  book = books.parse("1.M.\n1.M.\n....\n--\n{"1MM.\n".repeat(4)}", 4)
-  review = Review.of(organ, crank, book, Passage.whole(book)).shortened(organ, crank)
-  var file = List<u8>()
-  draw(organ, review, piece => file.extend(piece))
-  chart = file.utf8_lossy()
+  chart = svg("1.M.\n1.M.\n....\n--\n{"1MM.\n".repeat(4)}", shorten: true)
   expect chart.contains(box(18, card_top + 9, 12, track_height, ink).xml())
   expect chart.contains(box(30, card_top + 9, 12, track_height, given_color).xml())
 

@@ -1,4 +1,4 @@
-import ./organ_file
+import ./setups { Setup }
 
 // A row lasts 100 ticks. The bellows deliver 1,500 a tick, and the pipes ask for 801, 400, 318,
 // 200, 159 and 100. The figure asks for more than there is.
@@ -9,26 +9,25 @@ const organ_text = """
   figure name=hog track=7 air=3000
   """
 
-fn whole_book_cut(organ: Organ, crank: Crank, given: [Row]) -> List<Row> {
-  cut_notes(organ, crank, given, chests.perform(organ, crank, given).readings, Passage.whole(given))
+fn Setup.after_cuts(self) -> List<Row> {
+  cut_notes(@organ, @crank, @given, @given_readings(), @passage)
 }
 
 // Plays passages, each of which is a line and how many times it comes. Returns the tracks that are
 // cut from each one's first row, and whether any row is still short.
 fn cuts_in(passages: [(Str, Size)]) -> (List<List<bits.Bit>>, Bool) {
-  organ = organ_file.parse(organ_text)
-  crank = Crank.of(organ, 60)
-  given = books.parse(passages.map(((line, count)) => "{line}\n".repeat(count)).join(""), 7)
-  after_cuts = whole_book_cut(organ, crank, given)
+  setup = Setup.read(organ_text, passages.map(((line, count)) => "{line}\n".repeat(count)).join(""))
+  after_cuts = setup.after_cuts()
 
   var cuts = List<List<bits.Bit>>(), row = 0
   for (line, count) in passages {
     if line == "-" { continue }
-    cuts.push(given[row].holes.difference(after_cuts[row].holes).list())
+    cuts.push(setup.given[row].holes.difference(after_cuts[row].holes).list())
     row += count
   }
 
-  (cuts, chests.perform(organ, crank, after_cuts).readings.any(reading => reading.is_short()))
+  readings_after_cuts = chests.perform(setup.organ, setup.crank, after_cuts).readings
+  (cuts, readings_after_cuts.any(reading => reading.is_short()))
 }
 
 test "the greediest double goes first, and the cutting stops when there's enough air" {
@@ -67,16 +66,13 @@ test "of two doubles that are as greedy, the later one goes" {
 }
 
 test "a hole isn't cut while its set of pipes is off, since that saves no air" {
-  organ = organ_file.parse("""
+  organ = """
     reader tracks=4 rows_per_turn=10
     bellows pump=1 reservoir=1
     pipes tone=flute track=1 notes=C3 air=400
     pipes tone=flute track=2 notes=C4 air=400 stop=3 cancel=4
-    """)
-  crank = Crank.of(organ, 60)
-  given = books.parse("11..\n1.1.\n11..", 4)
-  after_cuts = whole_book_cut(organ, crank, given)
-  expect after_cuts == books.parse("11..\n1.1.\n1x..", 4)
+    """
+  expect Setup.read(organ, "11..\n1.1.\n11..").after_cuts() == books.parse("11..\n1.1.\n1x..", 4)
 }
 
 test "a note isn't cut if the reservoir was full as it ended" {
@@ -84,34 +80,30 @@ test "a note isn't cut if the reservoir was full as it ended" {
 }
 
 test "a held note isn't cut for a shortage that's over before its set of pipes comes on" {
-  organ = organ_file.parse("""
+  organ = """
     reader tracks=5 rows_per_turn=2
     bellows pump=1000 reservoir=600
     pipes tone=flute track=1 notes=C3 air=1
     pipes tone=flute track=2 notes=C4 air=1 stop=3 cancel=4
     figure name=hog track=5 air=3000
-    """)
-  crank = Crank.of(organ, 60)
-  given = books.parse("M1..1\nM1...\nM1...\nM11..", 5)
-  readings = chests.perform(organ, crank, given).readings
-  expect readings.map(reading => reading.is_short()) == [true, true, false, false]
-  expect cut_notes(organ, crank, given, readings, Passage.whole(given)) == given
+    """
+  setup = Setup.read(organ, "M1..1\nM1...\nM1...\nM11..")
+  expect setup.given_readings().map(reading => reading.is_short()) == [true, true, false, false]
+  expect setup.after_cuts() == setup.given
 }
 
 // Returns the suggested text. There's next to no pump, so each C4 hole takes 100 ml for good, and
 // the drum leaves the reservoir short if more than 50 ml has gone.
 fn cut_without_wind(text: Str) -> Text {
-  organ = organ_file.parse("""
+  organ = """
     reader tracks=4 rows_per_turn=10
     bellows pump=1 reservoir=1000
     pipes tone=flute track=1 notes=C4,C4 air=1000
     pipes tone=flute track=3 notes=C3 air=1
     drum sound=bass track=4 air=500
-    """)
-  crank = Crank.of(organ, 60)
-  given = books.parse(text, 4)
-  after_cuts = whole_book_cut(organ, crank, given)
-  books.tape_over(text, given, after_cuts).utf8_lossy()
+    """
+  setup = Setup.read(organ, text)
+  books.tape_over(text, setup.given, setup.after_cuts()).utf8_lossy()
 }
 
 test "the two turns are the same wherever the crank is" {

@@ -3,13 +3,13 @@ test "a passage is one number, or two that are joined by a hyphen" {
   expect Passage.read(each("13", "13-13", "013")) == Passage { first: 13, last: 13 }
 }
 
-test "anything else is refused" {
+test "a passage that isn't plain digits, with at most one hyphen between them, is refused" {
   text =
     each("", "-", "3-", "-3", "1-2-3", "1--2", "+1", "1-+2", " 1", "1 - 2", "1,000", "1.0", "a")
   expect Passage.read(text) is none
 }
 
-test "so is a bar 0, and a first bar that comes after the last" {
+test "a passage is refused if it has a bar 0, or its first bar comes after its last" {
   expect Passage.read(each("0", "0-0", "0-2", "1-0", "3-2", "10-9")) is none
 }
 

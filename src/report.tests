@@ -1,6 +1,5 @@
-import ./organ_file
-import ./passages { Passage }
 import ./plain { Model, PlainOrgan, Tune }
+import ./setups { Outcome, Setup }
 
 fn lowest_in_bar(model: Model, pressures: [Int], bar: Int) -> Int {
   var lowest = 1000
@@ -76,17 +75,11 @@ fn plain_summary(given: Model, suggested: Model, detail: Detail) -> Text {
 }
 
 fn expect_plain_summary(given: Model) {
-  organ = organ_file.parse(given.organ_text())
-  crank = Crank.of(organ, given.speed)
-  text = given.book_text()
-  rows = books.parse(text, organ.reader.tracks)
-  (first, last) = given.passage_ends()
-  var review = Review.of(organ, crank, rows, Passage { first, last })
   for shorten in [false, true] {
-    if shorten { review = review.shortened(organ, crank) }
-    suggested = given.with_book(review.suggested_text(text).utf8_lossy())
+    Outcome { setup, review, suggested, .. } = Outcome.of(given, shorten)
     for detail in [Detail { shorten }, Detail { shorten, list: true }] {
-      expect summary(organ, review, crank, detail) == plain_summary(given, suggested, detail)
+      expect summary(setup.organ, review, setup.crank, detail)
+        == plain_summary(given, suggested, detail)
     }
   }
 }
@@ -100,9 +93,8 @@ test "a passage's summary is of the whole book" (organ: PlainOrgan, tune: Tune, 
 }
 
 fn verdict_on(before: Pressure, after: Pressure) -> Text {
-  organ = organ_file.parse("reader tracks=1 rows_per_turn=1\nbellows pump=1 reservoir=1")
-  book = books.parse(".", 1)
-  var review = Review.of(organ, Crank.of(organ, 60), book, Passage.whole(book))
+  var review =
+    Setup.read("reader tracks=1 rows_per_turn=1\nbellows pump=1 reservoir=1", ".").review()
   review.as_given.readings[0].pressure = before
   review.as_suggested.readings[0].pressure = after
   short_bars(review, Detail {})
@@ -115,14 +107,12 @@ test verdict_on {
 }
 
 test "counts of 1,000 or more have commas, and a row's number doesn't" {
-  organ = organ_file.parse("""
+  organ = """
     reader tracks=3 rows_per_turn=200
     bellows pump=1 reservoir=1
     pipes tone=flute track=1 notes=C3,C4,E4 air=100000
-    """)
-  crank = Crank.of(organ, 300)
-  book = books.parse("111\n111\n11.\n".repeat(1000), 3)
-  review = Review.of(organ, crank, book, Passage.whole(book)).shortened(organ, crank)
+    """
+  review = Setup.read(organ, "111\n111\n11.\n".repeat(1000), speed: 300).review(shorten: true)
   lines = short_bars(review, Detail { shorten: true, list: true }).lines().map(line => "{line}")
   expect lines[0].contains("With 1 note cut and 1,001 shortened")
   expect lines[1] == "  Row 1, track 2: cut 3,000 holes"

@@ -1,24 +1,11 @@
 // Compares whole books with the model in plain.tests, on a usual organ and on generated ones.
-import ./organ_file
 import ./plain {
   Model, PlainFigure, PlainOrgan, PlainRank, PlainRun, Tune, used_tracks, usual_organ,
 }
+import ./setups { Outcome }
 
-// What the program made of a book. `after_cuts` is read from the text that it suggested.
-data Outcome { review: Review, given: Model, after_cuts: Model }
-
-fn outcome(organ: PlainOrgan, tune: Tune) -> Outcome { outcome_of(Model.of(organ, tune)) }
-
-fn outcome_of(given: Model) -> Outcome {
-  organ = organ_file.parse(given.organ_text())
-  text = given.book_text()
-  rows = books.parse(text, organ.reader.tracks)
-  (first, last) = given.passage_ends()
-  review = Review.of(organ, Crank.of(organ, given.speed), rows, Passage { first, last })
-  taped = review.suggested_text(text).into_text() else panic("it was text")
-  expect books.parse(taped, organ.reader.tracks) == review.suggested
-  Outcome { review, given, after_cuts: given.with_book(taped) }
-}
+// With no shortening, the suggestion is the book after the cuts.
+fn outcome(organ: PlainOrgan, tune: Tune) -> Outcome { Outcome.of(Model.of(organ, tune)) }
 
 fn as_plain(played: Performance) -> PlainRun {
   air = played.reservoir
@@ -34,7 +21,7 @@ fn as_plain(played: Performance) -> PlainRun {
 test "both books play as the model does, to the unit" (organ: PlainOrgan, tune: Tune) {
   for got in [outcome(usual_organ, tune), outcome(organ, tune)] {
     expect as_plain(got.review.as_given) == got.given.run()
-    expect as_plain(got.review.as_suggested) == got.after_cuts.run()
+    expect as_plain(got.review.as_suggested) == got.suggested.run()
   }
 }
 
@@ -49,7 +36,7 @@ test "the suggested book lacks only whole doubled notes, in short bars" (
   tune: Tune,
 ) {
   for got in [outcome(usual_organ, tune), outcome(organ, tune)] {
-    Outcome { review, given, after_cuts } = got
+    Outcome { review, given, suggested: after_cuts, .. } = got
     short = given.short_bars()
     for row, line in given.card {
       expect chord(after_cuts, row) == chord(given, row)
@@ -71,7 +58,7 @@ fn without_track(model: Model, track: Int) -> Model {
 
 test "a row that's still short has no note left that could be cut" (organ: PlainOrgan, tune: Tune) {
   for got in [outcome(usual_organ, tune), outcome(organ, tune)] {
-    Outcome { given, after_cuts, .. } = got
+    Outcome { given, suggested: after_cuts, .. } = got
     short = given.short_bars()
     for row, pressure in after_cuts.run().pressures {
       if pressure >= 900 { continue }
@@ -118,7 +105,7 @@ const lopsided_organ = PlainOrgan {
 test "every note that's cut added to a shortage" (organ: PlainOrgan, tune: Tune) {
   brisk = Tune { ..tune, speed: tune.speed | 128, pump: tune.pump | 128 }
   for got in [outcome(lopsided_organ, brisk), outcome(organ, tune)] {
-    Outcome { given, after_cuts, .. } = got
+    Outcome { given, suggested: after_cuts, .. } = got
     for row, line in after_cuts.card {
       for track, symbol in line.bytes {
         if symbol == 'x' and given.hole_begins(row, track) {
@@ -156,11 +143,11 @@ test "a passage is cut as it would be if the book ended there, and the rest were
 ) {
   tunes = [Model.of(usual_organ, tune).confined(ends), Model.of(organ, tune).confined(ends)]
   for model in tunes + plain.wandering_passages(seed) {
-    Outcome { review, given, after_cuts } = outcome_of(model)
+    Outcome { review, given, suggested: after_cuts, .. } = Outcome.of(model)
     expect as_plain(review.as_given) == given.run()
     expect as_plain(review.as_suggested) == after_cuts.run()
 
-    alone = outcome_of(passage_alone(given)).after_cuts
+    alone = Outcome.of(passage_alone(given)).suggested
     for row, line in given.card {
       for track, symbol in line.bytes {
         is_cut = given.is_in_passage(row) and alone.card[row][track] == 'x'

@@ -1,19 +1,10 @@
 // Compares the shortening with the rules as they're written, tried one hole at a time on the model.
-import ./organ_file
 import ./plain { Model, PlainOrgan, Tune, used_tracks, usual_organ, wandering_book }
-import ./reviews { Review }
+import ./setups { Outcome, Setup }
 
 // Returns the book as the program cuts it, and as it then shortens it.
 fn suggestions(given: Model) -> (Model, Model) {
-  organ = organ_file.parse(given.organ_text())
-  crank = Crank.of(organ, given.speed)
-  text = given.book_text()
-  (first, last) = given.passage_ends()
-  review = Review.of(organ, crank, books.parse(text, organ.reader.tracks), Passage { first, last })
-  (
-    given.with_book(review.suggested_text(text).utf8_lossy()),
-    given.with_book(review.shortened(organ, crank).suggested_text(text).utf8_lossy()),
-  )
+  (Outcome.of(given).suggested, Outcome.of(given, shorten: true).suggested)
 }
 
 fn taped_over(model: Model, rows: [Int], track: Int) -> Model {
@@ -112,43 +103,39 @@ fn plainly_shortened(given: Model, after_cuts: Model) -> Model {
   model
 }
 
+fn expect_plain_shortening(given: Model) {
+  (after_cuts, suggested) = suggestions(given)
+  expect suggested.card == plainly_shortened(given, after_cuts).card
+}
+
 test "the notes are shortened just as the rules say" (organ: PlainOrgan, tune: Tune) {
   for given in [Model.of(usual_organ, tune), Model.of(organ, tune)] {
-    (after_cuts, suggested) = suggestions(given)
-    expect suggested.card == plainly_shortened(given, after_cuts).card
+    expect_plain_shortening(given)
   }
 }
 
-test "so are the notes before a shortage, with spills and stops in between" (seed: u32) {
-  given = wandering_book(seed)
-  (after_cuts, suggested) = suggestions(given)
-  expect suggested.card == plainly_shortened(given, after_cuts).card
+test "notes before a shortage are shortened by the rules, across spills and stops" (seed: u32) {
+  expect_plain_shortening(wandering_book(seed))
 }
 
 test "the rest of a batch is still taped when one of its breaths is refused" {
-  given = wandering_book(29)  // Few seeds come to that.
-  (after_cuts, suggested) = suggestions(given)
-  expect suggested.card == plainly_shortened(given, after_cuts).card
+  expect_plain_shortening(wandering_book(29))  // Few seeds come to that.
 }
 
-test "a passage is shortened by the same rules, for its own rows alone" (
+test "a passage is shortened by the rules, for its own rows alone" (
   organ: PlainOrgan,
   tune: Tune,
   seed: u32,
   ends: (u8, u8),
 ) {
   for given in [Model.of(organ, tune).confined(ends)] + plain.wandering_passages(seed) {
-    (after_cuts, suggested) = suggestions(given)
-    expect suggested.card == plainly_shortened(given, after_cuts).card
+    expect_plain_shortening(given)
   }
 }
 
-fn suggested_text(organ_text: Str, book: Str) -> Text {
-  organ = organ_file.parse(organ_text)
-  crank = Crank.of(organ, 60)
-  rows = books.parse(book, organ.reader.tracks)
-  review = Review.of(organ, crank, rows, Passage.whole(rows))
-  review.shortened(organ, crank).suggested_text(book).utf8_lossy()
+fn suggested_text(organ: Str, book: Str) -> Text {
+  setup = Setup.read(organ, book)
+  setup.suggested_text(setup.review(shorten: true))
 }
 
 // There's next to no pump, so each hole of track 1 or 2 takes 100 ml for good, and the drum leaves

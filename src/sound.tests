@@ -1,25 +1,27 @@
 import math { tau }
-import ./organ_file
 import ./organs { Cents, DrumSound, Tone, Volume }
 import ./pitches { Pitch }
 import ./plain { Key, Model, PlainOrgan, PlainRank, PlainTick, Tune }
+import ./setups { Setup }
 
 const second = waves.sample_rate
 
-// Each row lasts a quarter of a second, and the bellows deliver 1,000 ml a second.
-fn recording(parts: Str, book: Str) -> List<u8> {
-  organ =
-    organ_file.parse("reader tracks=3 rows_per_turn=4\nbellows pump=1000 reservoir=400\n{parts}")
+fn recording(setup: Setup) -> List<u8> {
   var file = List<u8>()
-  record(organ, Crank.of(organ, 60), books.parse(book, 3), piece => file.extend(piece))
+  record(setup.organ, setup.crank, setup.given, piece => file.extend(piece))
   file
 }
 
-fn samples_in(file: [u8]) -> List<Int> {
-  file[header_size..].chunks(2).map(pair => Int(i16.wrap(pair.load_le16(0))))
+fn samples_of(setup: Setup) -> List<Int> {
+  recording(setup)[header_size..].chunks(2).map(pair => Int(i16.wrap(pair.load_le16(0))))
 }
 
-fn samples(parts: Str, book: Str) -> List<Int> { samples_in(recording(parts, book)) }
+// The bellows deliver 1,000 ml a second, and by default each row lasts a quarter of a second.
+fn small_organ(parts: Str, reader: Str = "tracks=3 rows_per_turn=4") -> Text {
+  "reader {reader}\nbellows pump=1000 reservoir=400\n{parts}"
+}
+
+fn samples(parts: Str, book: Str) -> List<Int> { samples_of(Setup.read(small_organ(parts), book)) }
 
 // A flute's wave rises through zero once in each cycle, however loud it is.
 fn cycle_count(sound: [Int]) -> Int {
@@ -31,7 +33,7 @@ fn cycle_count(sound: [Int]) -> Int {
 fn loudest_sample(sound: [Int]) -> Int { sound.map(sample => sample.abs()).max() else 0 }
 
 test "a blank book is a WAV file of silence" {
-  file = recording("", "...")
+  file = recording(Setup.read(small_organ(""), "..."))
   expect file[..header_size] == concat([
     "RIFF",
     u32(48_036).le_bytes(),
@@ -96,19 +98,12 @@ test "many pipes in unison are no louder than one" {
 }
 
 test "a roll on many drums isn't silent" {
-  organ = organ_file.parse("""
+  organ = """
     reader tracks=1 rows_per_turn=200
     bellows pump=1000000 reservoir=1000000
     {"drum sound=bass track=1 air=1\n".repeat(200)}
-    """)
-  var file = List<u8>()
-  record(
-    organ,
-    Crank.of(organ, 300),
-    books.parse("1\n.\n".repeat(250), 1),
-    piece => file.extend(piece),
-  )
-  expect loudest_sample(samples_in(file)) > 100
+    """
+  expect loudest_sample(samples_of(Setup.read(organ, "1\n.\n".repeat(250), speed: 300))) > 100
 }
 
 // The amplitude at one frequency, in a row's last 200 ms. By then the valves have finished moving,
@@ -177,15 +172,13 @@ test "a part is as loud as its volume" {
 test "a part is as loud as the pressure" {
   // The bellows barely move and the reservoir holds 1,000 ml, so a drum that takes three quarters
   // of that leaves half pressure for the rest of the book.
-  organ = organ_file.parse("""
+  organ = """
     reader tracks=2 rows_per_turn=1
     bellows pump=1 reservoir=1000
     {each("pipes tone=flute notes=A4", "drum sound=block")} track=1 air=1
     drum sound=bass track=2 air=750
-    """)
-  var file = List<u8>()
-  record(organ, Crank.of(organ, 60), books.parse("1.\n.1\n1.", 2), piece => file.extend(piece))
-  sound = samples_in(file)
+    """
+  sound = samples_of(Setup.read(organ, "1.\n.1\n1."))
   expect percent_as_loud(sound[2 * second..], sound[..second]) == 50
 }
 
@@ -198,24 +191,16 @@ test "a pipe that joins another like it, by a hole or a stop, doubles the level"
   bourdon = "pipes tone=bourdon track=1 air=100 notes=A3"
   parts = each("{bourdon},A3", "{bourdon}\n{bourdon} stop=2 cancel=3")
   rows_alone = each(1, 2)
-  organ =
-    organ_file.parse("reader tracks=3 rows_per_turn=8\nbellows pump=1000 reservoir=1000\n{parts}")
-  book = books.parse("M..\n".repeat(rows_alone) + "M1.\n".repeat(8 - rows_alone), 3)
-  var file = List<u8>()
-  record(organ, Crank.of(organ, 60), book, piece => file.extend(piece))
+  organ = "reader tracks=3 rows_per_turn=8\nbellows pump=1000 reservoir=1000\n{parts}"
+  sound = samples_of(Setup.read(organ, "M..\n".repeat(rows_alone) + "M1.\n".repeat(8 - rows_alone)))
 
   // Each stretch is 100 ms, or 22 cycles.
-  sound = samples_in(file)
   expect 1.96 < level(sound[16_000..19_200]) / level(sound[640..3840]) < 2.04
 }
 
-// Plays a book of four tracks, whose rows last 5 ms, on an organ like that of `recording`.
+// Plays a book of four tracks, whose rows last 5 ms.
 fn fine_samples(parts: Str, book: Str) -> List<Int> {
-  organ =
-    organ_file.parse("reader tracks=4 rows_per_turn=200\nbellows pump=1000 reservoir=400\n{parts}")
-  var file = List<u8>()
-  record(organ, Crank.of(organ, 60), books.parse(book, 4), piece => file.extend(piece))
-  samples_in(file)
+  samples_of(Setup.read(small_organ(parts, reader: "tracks=4 rows_per_turn=200"), book))
 }
 
 data Voice { tone: Tone, volume: Volume }
@@ -264,14 +249,14 @@ test "a pipe that joins one of its note and tuning adds to it, whenever it does"
   expect 1.96 < doubling.gain(held, held) < 2.04
 }
 
-test "neither pipe clicks as the other joins or leaves" {
+test "two pipes in unison don't click as one joins or leaves" {
   (alone, ending) = ("1...\n".repeat(each(1..12)), each("1...\n", ".1..\n").repeat(9))
   sound =
     fine_samples("pipes tone=flute track=1 notes=A2,A2 air=9", alone + "11..\n".repeat(9) + ending)
   for i in 1..sound.size { expect (sound[i] - sound[i - 1]).abs() < 1500 }
 }
 
-test "pipes that are tuned apart still beat" {
+test "pipes that are tuned apart beat" {
   // They're 5 Hz apart, so each second has five lulls. Each piece is 11 whole cycles.
   flute = "pipes tone=flute notes=A4 air=9"
   sound = samples("{flute} track=1\n{flute} track=2 cents=20", "1..\n{"11.\n".repeat(5)}")
@@ -381,9 +366,5 @@ fn plain_samples(model: Model) -> List<Int> {
 
 test "every sample is the plain synthesizer's" (plain_organ: PlainOrgan, tune: Tune) {
   model = Model.of(plain_organ, tune)
-  organ = organ_file.parse(model.organ_text())
-  rows = books.parse(model.book_text(), organ.reader.tracks)
-  var file = List<u8>()
-  record(organ, Crank.of(organ, model.speed), rows, piece => file.extend(piece))
-  expect samples_in(file) == plain_samples(model)
+  expect samples_of(Setup.of(model)) == plain_samples(model)
 }

@@ -1,17 +1,16 @@
-import ./books
-import ./organ_file
+import ./setups { Setup }
 
 // There's next to no pump, so each hole of the pipe takes 100 ml for good, which is 200 in each of
 // its 500 ticks. The drum leaves the reservoir short if more than 50 ml has gone.
 fn trial_of(book: Str) -> Trial {
-  organ = organ_file.parse("""
+  organ = """
     reader tracks=2 rows_per_turn=2
     bellows pump=1 reservoir=1000
     pipes tone=flute track=1 notes=C4 air=200
     drum sound=bass track=2 air=500
-    """)
-  crank = Crank.of(organ, 60)
-  Trial.new(organ, crank, chests.perform(organ, crank, books.parse(book, 2)).readings)
+    """
+  setup = Setup.read(organ, book)
+  Trial.new(setup.organ, setup.crank, setup.given_readings())
 }
 
 test "a row is judged again once the air of an earlier one has changed" {
