@@ -6,7 +6,7 @@ import ./setups { Setup }
 
 const second = waves.sample_rate
 
-fn recording(setup: Setup) -> List<u8> {
+pub fn recording(setup: Setup) -> List<u8> {
   var file = List<u8>()
   record(setup.organ, setup.crank, setup.given, piece => file.extend(piece))
   file
