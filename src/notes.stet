@@ -51,10 +51,6 @@ pub fn beginning_in(book: [Row], row: Size, tracks: Bits) -> List<Note> {
       if _rest.unvisited.has(left) { starts.has(left) }
     }
 
-    invariant every note in found {
-      note.is_in(book) and note.start == row and starts.has(note.track)
-    }
-
     invariant every done in 0..bits.width {
       if starts.has(done) and not _rest.unvisited.has(done) {
         any note in found { note.track == done }

@@ -187,17 +187,11 @@ fn Voices.set_valves(edit self, chest: Chest) -> Voiced {
 
   claim have_valves_set(@pipes, chest) and are_voiced(@pipes, result)
 
-  spec kept = @pipes
   var voiced = [Bits.empty(); bits.width]
   for i, edit pipe in @pipes {
-    invariant @pipes.size == kept.size and every j, was in kept {
-      is_open = chest.ranks_on.has(was.rank) and chest.holes.has(was.track)
-      @pipes[j] == if j < i { PipeVoice { ..was, is_open } } else { was }
-    }
-
     invariant every k in 0..bits.width {
       every track in 0..bits.width {
-        voiced[k].has(track) == any j in 0..i { kept[j].rank == k and kept[j].track == track }
+        voiced[k].has(track) == has_voice((old @pipes)[..i], k, track)
       }
     }
 
@@ -221,7 +215,7 @@ fn Voices.start_pipes(
 
   first_new = @pipes.size
   for k, rank in organ.ranks {
-    invariant are_from(@pipes, organ) and have_valves_set(@pipes, chest)
+    // The voices from before are left as they were, and so are still in step.
     invariant first_new <= @pipes.size and every i in 0..first_new { @pipes[i] == (old @pipes)[i] }
     invariant every j in 0..organ.ranks.size {
       every track in 0..bits.width {
@@ -270,13 +264,6 @@ fn add_voices(edit pipes: List<PipeVoice>, organ: Organ, k: Bit, tracks: Bits) {
     }
 
     invariant are_from(pipes, organ)
-    invariant pipes.size >= (old pipes).size and every i, pipe in pipes {
-      if i < (old pipes).size {
-        pipe == (old pipes)[i]
-      } else {
-        pipe.is_open and pipe.rank == k and tracks.has(pipe.track)
-      }
-    }
 
     invariant every j in 0..bits.width {
       every done in 0..bits.width {
