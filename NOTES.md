@@ -16,7 +16,8 @@ Tape is of two kinds: it cuts a note, or it shortens one.
 7. However notes are shortened, a cut note's names still sound, in some octave, in each row of the
    first half of its length, rounded up.
 8. `--bars` does nothing but confine the suggestion. Outside the passage, the suggested book is the
-   given text, byte for byte, and a passage of every bar gives the same summary and files as none.
+   given text, byte for byte. A passage of every bar gives the same summary and files as a run
+   without `--bars`.
 9. The sound is of the book as it was given, with just the pipes that its holes and stops call for.
 10. Greedy chords sag in pitch, and a pipe with full pressure is in tune.
 11. Pipes of the same note and `cents` sound in step, whatever their tones and whenever each began,
@@ -41,12 +42,13 @@ Tape is of two kinds: it cuts a note, or it shortens one.
   until it has enough air or no note qualifies. So the tape may not be the least that would do.
 - A hole is to blame for a short row if it takes air in that row. It's also to blame if it took air
   in the two turns before, and the reservoir hasn't been full or spilled from then to the shortage.
-- A note qualifies for a cut if it's doubled in every row that it lasts, by a unison or an octave, and
-  its latest hole to take air is to blame. The greediest over its whole length goes first. On a tie
-  it's the one that begins later, and then the one on the lower track.
-- A note's last breath is its latest remaining hole, at or before the short row, that takes air. The
-  note qualifies for shortening if that hole is to blame, and rules 3, 6, 7 and 8 allow tape from
-  there to its end. So it may begin in a bar that had enough air, but not end in one.
+- A note's last breath is its latest remaining hole, at or before the short row, that takes air. A
+  note qualifies only if that hole is to blame.
+- To be cut, it has to be doubled in every row that it lasts, by a unison or an octave, and rules 3
+  and 8 have to allow tape on all of it, even if that leaves a bar short. The greediest over its whole
+  length is cut first. On a tie it's the one that begins later, and then the one on the lower track.
+- To be shortened, rules 3, 6, 7 and 8 have to allow tape from its last breath to its end, and that's
+  what is taped. So it may begin in a bar that had enough air, but not end in one.
 - The note whose last breath asks for the most air a second is shortened first. On a tie it's the
   later last breath, and then the lower track. A note can be chosen again.
 - Rule 7 counts rows that are yet to come. So of two notes that double a cut one, only the first to
